@@ -1,0 +1,37 @@
+// Returns the text with | where a line may break, and ~ where it may as a last resort.
+fn marked(text: Str) -> Text {
+  split(text)
+    .map(character => match character.break_before {
+      :allowed => "|{character.text}"
+      :last_resort => "~{character.text}"
+      :avoided => character.text
+    })
+    .join("")
+}
+
+test "an accented letter, a flag and a family are one character each" {
+  expect split("e\u{301}🇯🇵👩‍👩‍👧").map(character => character.offset) == [0, 3, 11]
+}
+
+test "spaces and breaks are told from letters" {
+  kinds = split("a \u{3000}\u{a0}\r\n\n\u{c}").map(character => character.kind)
+  expect kinds == [:letter, :space, :space, :letter, :line_break, :line_break, :page_break]
+}
+
+test "a line may break between words, but not before their punctuation" {
+  expect marked("Well, \"no\" then.") == "Well, |\"no\" |then."
+  expect marked("Quoi ? Non") == "Quoi ~? |Non"
+  expect marked("Mr.\u{a0}Li") == "Mr.\u{a0}Li"
+}
+
+test "a hyphenated word is one word" {
+  expect marked("a well-known - fact") == "a |well-~known |- |fact"
+}
+
+test "Japanese breaks between characters, but not before a full stop" {
+  expect marked("雨だ。傘") == "雨|だ。|傘"
+}
+
+test "the characters add up to the text" (text: Text) {
+  expect split(text).map(character => character.text).join("") == text
+}
