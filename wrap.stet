@@ -1,0 +1,95 @@
+// Decides, before any of it is shown, on which page and line each character goes.
+
+import ./characters { Character }
+
+// The width is in whatever unit the characters are measured in, such as pixels or terminal cells.
+pub data TextBox { width: Size, lines: Size } where lines >= 1
+
+pub data Measured { character: Character, width: Size }
+
+// Where a character's left edge is on its page. Both count from 0.
+pub data Place { x: Size, line: Size }
+
+// A character that isn't drawn has no place. Those are the breaks, and the spaces at a line's end.
+pub data Slot { place: Place? = none, ends_page: Bool = false }
+
+// Returns a slot for each character. Every page has a letter, unless the text has none at all.
+pub fn wrap(text: [Measured], box: TextBox) -> List<Slot> {
+  require every each in text { each.width <= box.width }
+
+  var slots = List.filled(text.size, Slot {}), x = 0, line = 0
+  var has_drawn = false, page_break: Size? = none
+  var done = 0  // The spaces from here on wait to see whether a word follows them on their line.
+  var at = 0
+  while at < text.size {
+    match text[at].character.kind {
+      :space => {
+        at += 1
+        continue
+      }
+      :line_break => {
+        (x, line) = (0, line + 1)
+        at += 1
+      }
+      :page_break => {
+        (x, line) = (0, 0)
+        if has_drawn and page_break is none { page_break = at }
+        at += 1
+      }
+      :letter => {
+        end = word_end(text, at, box.width)
+        if not fits(text[done..end], box.width - x) {
+          if x > 0 { (x, line) = (0, line + 1) }
+          done = at
+        }
+
+        if page_break.take() is some(last) {
+          slots[last].ends_page = true
+        } else if line >= box.lines and has_drawn {
+          slots[done - 1].ends_page = true
+        }
+
+        if line >= box.lines { line = 0 }
+        for index in done..end {
+          slots[index].place = Place { x, line }
+          x += text[index].width
+        }
+
+        has_drawn = true
+        at = end
+      }
+    }
+
+    done = at
+  }
+
+  slots
+}
+
+// Returns where the word that begins at start ends, without the spaces after it. Of a word that's
+// wider than the box, this takes as much as fits on one line.
+fn word_end(text: [Measured], start: Size, box_width: Size) -> Size {
+  var used: i128 = text[start].width, end = start + 1, last_resort: Size? = none
+  for at in start + 1..text.size {
+    character = text[at].character
+    if character.kind is :line_break | :page_break or character.break_before is :allowed { break }
+    if character.break_before is :last_resort { last_resort = end }
+    used += text[at].width
+    if character.kind is :letter {
+      if used > box_width { return last_resort else end }
+      end = at + 1
+    }
+  }
+
+  end
+}
+
+fn fits(text: [Measured], room: Int) -> Bool {
+  var left = room
+  for each in text {
+    if each.width > left { return false }
+    left -= each.width
+  }
+
+  true
+}

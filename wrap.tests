@@ -1,0 +1,77 @@
+import unicode
+import ./characters
+
+// Returns the pages, with | between lines and # between pages.
+fn wrapped(text: Str, width: Size, lines: Size) -> Text {
+  measured = characters.split(text)
+    .map(character => Measured { character, width: unicode.display_width(character.text) })
+
+  var drawn = "", line = 0
+  for at, slot in wrap(measured, TextBox { width, lines }) {
+    if slot.place is some(place) {
+      drawn += "|".repeat(place.line - line) + measured[at].character.text
+      line = place.line
+    }
+
+    if slot.ends_page {
+      drawn += "#"
+      line = 0
+    }
+  }
+
+  drawn
+}
+
+test "a word that doesn't fit goes to the next line, and then to the next page" {
+  expect wrapped("the tide is coming in fast", 8, 2) == "the tide|is#coming|in fast"
+  expect wrapped("a well-known fact", 10, 3) == "a|well-known|fact"
+}
+
+test "a word that's wider than the box is split, at a hyphen if it has one" {
+  expect wrapped("oh aaaaaaah no", 5, 9) == "oh|aaaaa|aah|no"
+  expect wrapped("out-of-the-way", 8, 9) == "out-of-|the-way"
+  expect wrapped("( hello )", 5, 9) == "(|hello|)"
+}
+
+test "spaces are kept, except at the end of a line" {
+  expect wrapped("  a  b   \nc    d ", 5, 9) == "  a|b|c|d"
+  expect wrapped("    abc", 5, 9) == "abc"
+}
+
+test "blank lines are kept, except at the top of a page that the text ran on to" {
+  expect wrapped("\na\n\nb\n\n\nc", 5, 4) == "|a||b#c"
+  expect wrapped("a\u{c}\nb", 5, 2) == "a#|b"
+}
+
+test "no page is empty" {
+  expect wrapped("\u{c}a\u{c}\u{c} \u{c}b\n\n\n\u{c}", 5, 2) == "a#b"
+  expect wrapped("\n\n\na", 5, 2) == "a"
+  expect wrapped("", 5, 2) == ""
+}
+
+test "a Japanese full stop takes the character before it to the next line" {
+  expect wrapped("今日は雨。傘", 8, 9) == "今日は|雨。傘"
+}
+
+// The plain way to wrap words of one-cell letters.
+fn plainly_wrapped(words: [Text], width: Size, lines: Size) -> Text {
+  var rows = List<Text>()
+  for word in words {
+    if edit rows.last() is some(row) and row.size + 1 + word.size <= width {
+      row += " {word}"
+    } else {
+      rows.push(word)
+    }
+  }
+
+  rows.chunks(lines).map(page => page.join("|")).join("#")
+}
+
+type WordSize = Int where 1 <= it <= 6
+type Width = Int where 6 <= it <= 20
+type Lines = Int where 1 <= it <= 3
+
+test "words wrap as they do the plain way" (sizes: List<WordSize>, width: Width, lines: Lines) {
+  words = sizes.map(size => "w".repeat(size))
+  expect wrapped(words.join(" "), width, lines) == plainly_wrapped(words, width, lines)
+}
