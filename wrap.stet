@@ -17,11 +17,24 @@ pub data Slot { place: Place? = none, ends_page: Bool = false }
 pub fn wrap(text: [Measured], box: TextBox) -> List<Slot> {
   require every each in text { each.width <= box.width }
 
+  claim result.size == text.size
+  claim every i in 0..text.size { is_inside(result[i].place, text[i].width, box) }
+  claim every i in 0..text.size {
+    if text[i].character.kind is :letter { result[i].place is not none }
+  }
+
   var slots = List.filled(text.size, Slot {}), x = 0, line = 0
   var has_drawn = false, page_break: Size? = none
   var done = 0  // The spaces from here on wait to see whether a word follows them on their line.
   var at = 0
   while at < text.size {
+    decreases text.size - at
+    invariant slots.size == text.size and 0 <= done <= at <= text.size and 0 <= x <= box.width
+    invariant every i in 0..text.size { is_inside(slots[i].place, text[i].width, box) }
+    invariant every i in 0..at {
+      if text[i].character.kind is :letter { slots[i].place is not none }
+    }
+
     match text[at].character.kind {
       :space => {
         at += 1
@@ -51,6 +64,13 @@ pub fn wrap(text: [Measured], box: TextBox) -> List<Slot> {
 
         if line >= box.lines { line = 0 }
         for index in done..end {
+          invariant slots.size == text.size
+          invariant 0 <= x and x + total_width(text[index..end]) <= box.width
+          invariant every i in 0..text.size { is_inside(slots[i].place, text[i].width, box) }
+          invariant every i in 0..index {
+            if text[i].character.kind is :letter { slots[i].place is not none }
+          }
+
           slots[index].place = Place { x, line }
           x += text[index].width
         }
@@ -69,8 +89,18 @@ pub fn wrap(text: [Measured], box: TextBox) -> List<Slot> {
 // Returns where the word that begins at start ends, without the spaces after it. Of a word that's
 // wider than the box, this takes as much as fits on one line.
 fn word_end(text: [Measured], start: Size, box_width: Size) -> Size {
+  require start < text.size and text[start].width <= box_width
+
+  claim start < result <= text.size and total_width(text[start..result]) <= box_width
+
   var used: i128 = text[start].width, end = start + 1, last_resort: Size? = none
   for at in start + 1..text.size {
+    invariant used == total_width(text[start..at])
+    invariant start < end <= at and total_width(text[start..end]) <= box_width
+    invariant if last_resort is some(cut) {
+      start < cut <= at and total_width(text[start..cut]) <= box_width
+    }
+
     character = text[at].character
     if character.kind is :line_break | :page_break or character.break_before is :allowed { break }
     if character.break_before is :last_resort { last_resort = end }
@@ -84,7 +114,9 @@ fn word_end(text: [Measured], start: Size, box_width: Size) -> Size {
   end
 }
 
-fn fits(text: [Measured], room: Int) -> Bool {
+fn fits(text: [Measured], room: Size) -> Bool {
+  claim result == (total_width(text) <= room)
+
   var left = room
   for each in text {
     if each.width > left { return false }
@@ -92,4 +124,10 @@ fn fits(text: [Measured], room: Int) -> Bool {
   }
 
   true
+}
+
+spec fn total_width(text: [Measured]) -> Int { text.sum(each => each.width) }
+
+pub spec fn is_inside(place: Place?, width: Size, box: TextBox) -> Bool {
+  if place is some(at) { at.x + width <= box.width and at.line < box.lines } else { true }
 }
