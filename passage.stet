@@ -1,0 +1,34 @@
+// What a developer writes: one speaker's turn, with all that happens while it's typed.
+
+pub type Wait = Duration where it >= 0s
+
+// A speed as a share of the player's own, so 50 is half as fast and 200 is twice as fast.
+pub type Percent = Int where it >= 1
+
+// Style and Cue are the caller's own types. The package only hands their values back.
+pub type Part<Style: Owned + Copy, Cue: Owned + Copy> =
+  | text(Text)
+  | styled(Style, Text)
+  | speed(Percent)  // This lasts until the next one, or the end of the passage.
+  | pause(Wait)
+  | cue(Cue)
+  | page_break
+
+pub data Passage<Style: Owned + Copy, Cue: Owned + Copy> {
+  id: Text,
+  speaker: Text = "",
+  parts: List<Part<Style, Cue>>,
+}
+
+// The text that a part adds. A page break is a form feed, so that it also ends a word.
+pub fn Part.added_text(self) -> Str {
+  match self {
+    :text(text) | :styled(_, text) => text
+    :page_break => "\u{c}"
+    :speed(_) | :pause(_) | :cue(_) => ""
+  }
+}
+
+pub fn Part.style(self) -> Style? {
+  if self is :styled(style, _) { style } else { none }
+}

@@ -1,0 +1,131 @@
+// Lays a passage out in advance, as a list of steps that only have to be played in order.
+
+import ./characters
+import ./passage { Part, Passage, Percent, Wait }
+import ./wrap { Measured, Slot, TextBox }
+
+// A character to draw. Its left edge is at x, and the page's first line is 0.
+pub data Glyph<Style: Owned + Copy> { text: Text, style: Style?, x: Size, line: Size, width: Size }
+
+// Breaks, and the spaces at a line's end, have no glyph.
+pub data Typed<Style: Owned + Copy> { glyph: Glyph<Style>?, speed: Percent }
+
+// There's a page_end between each two pages, and none after the last.
+pub type Step<Style: Owned + Copy, Cue: Owned + Copy> =
+  | character(Typed<Style>)
+  | pause(Wait)
+  | cue(Cue)
+  | page_end
+
+// A passage that has been wrapped into pages for one box.
+pub type Script<Style: Owned + Copy, Cue: Owned + Copy> {
+  pub readonly id: Text,
+  pub readonly speaker: Text,
+  pub readonly steps: List<Step<Style, Cue>>,
+}
+
+// A character's width was negative, or more than the box's, so no line could hold it.
+pub data BadWidth { character: Text, width: Int, box_width: Size }
+
+BadWidth is Shown {
+  fn text(self) -> Text {
+    "\"{@character}\" has a width of {@width}, which isn't from 0 to the box's {@box_width}"
+  }
+}
+
+// Wraps a passage into pages. width_of is given each character, and its style if it has one.
+pub fn Script.new(
+  passage: Passage<Style, Cue>,
+  box: TextBox,
+  width_of: fn(Str, Style?) -> Int,
+) -> Script<Style, Cue> fails BadWidth {
+  (text, owners) = measure(passage.parts, box.width, width_of)
+  steps = to_steps(passage.parts, text, owners, wrap.wrap(text, box))
+  Script { id: passage.id, speaker: passage.speaker, steps }
+}
+
+// Returns each page as it looks when it's finished. There's always at least one.
+pub fn Script.pages(self) -> List<List<Glyph<Style>>> {
+  var pages = List<List<Glyph<Style>>>(), page = List<Glyph<Style>>()
+  for step in @steps {
+    if step is :character(typed) and typed.glyph is some(glyph) { page.push(glyph) }
+    if step is :page_end { pages.push(replace(edit page, [])) }
+  }
+
+  pages + [page]
+}
+
+// Returns the glyphs of one page as plain text, with a line break between their lines.
+pub fn plain_text<Style: Owned + Copy>(glyphs: [Glyph<Style>]) -> Text {
+  var text = "", line = 0
+  for glyph in glyphs {
+    for _ in line..glyph.line { text.add("\n") }
+    text.add(glyph.text)
+    line = glyph.line
+  }
+
+  text
+}
+
+// Returns the characters, and for each one the index of the part that it begins in. The parts are
+// joined first, since a word may run across several.
+fn measure<Style: Owned + Copy, Cue: Owned + Copy>(
+  parts: [Part<Style, Cue>],
+  box_width: Size,
+  width_of: fn(Str, Style?) -> Int,
+) -> (List<Measured>, List<Size>) {
+  var joined = "", part_ends = List<Size>()
+  for part in parts {
+    joined.add(part.added_text())
+    part_ends.push(joined.size)
+  }
+
+  var text = List<Measured>(), owners = List<Size>()
+  for character in take characters.split(joined) {
+    owner = part_ends.partition_point(end => end <= character.offset)
+    width = match character.kind {
+      :letter | :space => width_of(character.text, parts[owner].style())
+      :line_break | :page_break => 0
+    }
+
+    if not (0 <= width <= box_width) {
+      fail BadWidth { character: character.text, width, box_width }
+    }
+
+    text.push(Measured { character, width })
+    owners.push(owner)
+  }
+
+  (text, owners)
+}
+
+fn to_steps<Style: Owned + Copy, Cue: Owned + Copy>(
+  parts: [Part<Style, Cue>],
+  text: [Measured],
+  owners: [Size],
+  slots: [Slot],
+) -> List<Step<Style, Cue>> {
+  var steps = List<Step<Style, Cue>>(), speed: Percent = 100, next = 0
+  for index, part in parts {
+    match part {
+      :speed(percent) => speed = percent
+      :pause(wait) => steps.push(:pause(wait))
+      :cue(cue) => steps.push(:cue(cue))
+      :text(_) | :styled(_, _) | :page_break => while next < text.size and owners[next] == index {
+        glyph = slots[next].place.map(place => Glyph {
+          text: text[next].character.text,
+          style: part.style(),
+          x: place.x,
+          line: place.line,
+          width: text[next].width,
+        })
+
+        steps.push(:character(Typed { glyph, speed }))
+        if slots[next].ends_page { steps.push(:page_end) }
+        next += 1
+      }
+    }
+  }
+
+  steps
+}
