@@ -21,7 +21,7 @@ pub type Step<Style: Owned + Copy, Cue: Owned + Copy> =
 pub type Script<Style: Owned + Copy, Cue: Owned + Copy> {
   pub readonly id: Text,
   pub readonly speaker: Text,
-  pub readonly steps: List<Step<Style, Cue>>,
+  internal readonly steps: List<Step<Style, Cue>>,
 }
 
 // A character's width was negative, or more than the box's, so no line could hold it.
@@ -43,6 +43,8 @@ pub fn Script.new(
   steps = to_steps(passage.parts, text, owners, wrap.wrap(text, box))
   Script { id: passage.id, speaker: passage.speaker, steps }
 }
+
+internal fn Script.empty() -> Script<Style, Cue> { Script { id: "", speaker: "", steps: [] } }
 
 // Returns each page as it looks when it's finished. There's always at least one.
 pub fn Script.pages(self) -> List<List<Glyph<Style>>> {

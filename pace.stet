@@ -1,0 +1,24 @@
+// How long things take. These are the player's settings, so they may change at any time.
+
+import ./passage { Wait }
+import ./script { Step }
+
+pub data Pace {
+  // With 0s, text appears at once, apart from its pauses.
+  per_character: Wait = 30ms,
+  // How long presses are ignored once a page is finished. A press that was meant to finish the
+  // page may come just after it has finished by itself.
+  press_guard: Wait = 150ms,
+}
+
+// How long to wait before a step.
+internal fn Pace.delay<Style: Owned + Copy, Cue: Owned + Copy>(
+  self,
+  step: Step<Style, Cue>,
+) -> Duration {
+  match step {
+    :character(typed) => if typed.glyph is none { 0s } else { @per_character * 100 / typed.speed }
+    :pause(wait) => wait
+    :cue(_) | :page_end => 0s
+  }
+}

@@ -1,0 +1,79 @@
+import dialogue { Busy, Passage }
+import ./helpers { in_box, reading, shown }
+
+test "characters appear one at a time, and time that's left over isn't lost" {
+  var reader = reading([:text("Hello")])
+  reader.tick(29ms)
+  expect shown(reader) == ""
+  reader.tick(1ms)
+  expect shown(reader) == "H"
+  reader.tick(75ms)
+  reader.tick(15ms)
+  expect shown(reader) == "Hell" and reader.phase is :typing
+  reader.tick(30ms)
+  expect shown(reader) == "Hello" and reader.phase is :page_finished
+}
+
+test "a speed is a share of the player's own" {
+  var reader = reading([:speed(50), :text("a"), :speed(200), :text("bcd")])
+  reader.pace.per_character = 100ms
+  reader.tick(199ms)
+  expect shown(reader) == ""
+  reader.tick(101ms)
+  expect shown(reader) == "abc"
+}
+
+test "a cue between two pauses waits for the first" {
+  var reader = reading([:cue(1), :text("a"), :pause(1s), :cue(2), :pause(1s), :text("b")])
+  reader.tick(1029ms)
+  expect reader.take_cues() == [1]
+  reader.tick(1ms)
+  expect reader.take_cues() == [2] and reader.take_cues() == []
+  reader.tick(1029ms)
+  expect shown(reader) == "a"
+}
+
+test "a page is finished as soon as its last letter appears" {
+  var reader = reading([:text("eight ten   more")])
+  reader.tick(270ms)
+  expect shown(reader) == "eight ten" and reader.phase is :page_finished
+}
+
+test "a press finishes the page, and fires that page's cues only" {
+  var reader = reading([:text("a"), :cue(1), :pause(9s), :cue(2), :page_break, :cue(3), :text("b")])
+  expect reader.press() is :finished_page
+  expect shown(reader) == "a" and reader.take_cues() == [1, 2]
+}
+
+test "the next presses turn the page and end the passage" {
+  var reader = reading([:text("first page second")])
+  for page in ["first page", "second"] {
+    expect reader.press() is :finished_page and shown(reader) == page
+    reader.tick(150ms)
+    expect reader.press() is :advanced and shown(reader) == ""
+  }
+
+  expect reader.phase is :idle and reader.press() is :ignored
+}
+
+test "a press that comes just as the page finishes doesn't turn it, even after a long frame" {
+  var reader = reading([:text("Hello")])
+  reader.tick(each(150ms, 24h))
+  expect reader.press() is :ignored
+  reader.tick(149ms)
+  expect reader.press() is :ignored
+  reader.tick(1ms)
+  expect reader.press() is :advanced
+}
+
+test "a passage can't be started over another, and cues that weren't taken wait their turn" {
+  var reader = reading([:text("a"), :cue(1)])
+  next = in_box(Passage { id: "next", speaker: "Ida", parts: [:cue(2)] })
+  expect reader.start(next) fails Busy {}
+  _ = reader.press()
+  reader.tick(1s)
+  _ = reader.press()
+  reader.start(next)
+  reader.tick(0s)
+  expect reader.speaker() == "Ida" and reader.take_cues() == [1, 2]
+}
