@@ -6,6 +6,10 @@ import ./script { Step }
 pub data Pace {
   // With 0s, text appears at once, apart from its pauses.
   per_character: Wait = 30ms,
+  // How long to linger after a comma and after a full stop, counted in characters so that they
+  // follow the speed.
+  clause_linger: Size = 4,
+  sentence_linger: Size = 10,
   // How long presses are ignored once a page is finished. A press that was meant to finish the
   // page may come just after it has finished by itself.
   press_guard: Wait = 150ms,
@@ -17,7 +21,16 @@ internal fn Pace.delay<Style: Owned + Copy, Cue: Owned + Copy>(
   step: Step<Style, Cue>,
 ) -> Duration {
   match step {
-    :character(typed) => if typed.glyph is none { 0s } else { @per_character * 100 / typed.speed }
+    :character(typed) => {
+      linger = match typed.linger {
+        some(:clause) => @clause_linger
+        some(:sentence) => @sentence_linger
+        none => 0
+      }
+
+      beats = linger + if typed.glyph is none { 0 } else { 1 }
+      @per_character * beats * 100 / typed.speed
+    }
     :pause(wait) => wait
     :cue(_) | :page_end => 0s
   }

@@ -1,14 +1,15 @@
 // Lays a passage out in advance, as a list of steps that only have to be played in order.
 
 import ./characters
+import ./linger { Linger }
 import ./passage { Part, Passage, Percent, Wait }
 import ./wrap { Measured, Slot, TextBox }
 
 // A character to draw. Its left edge is at x, and the page's first line is 0.
 pub data Glyph<Style: Owned + Copy> { text: Text, style: Style?, x: Size, line: Size, width: Size }
 
-// Breaks, and the spaces at a line's end, have no glyph.
-pub data Typed<Style: Owned + Copy> { glyph: Glyph<Style>?, speed: Percent }
+// Breaks, and the spaces at a line's end, have no glyph. The linger comes before the character.
+pub data Typed<Style: Owned + Copy> { glyph: Glyph<Style>?, speed: Percent, linger: Linger? }
 
 // There's a page_end between each two pages, and none after the last.
 pub type Step<Style: Owned + Copy, Cue: Owned + Copy> =
@@ -107,6 +108,7 @@ fn to_steps<Style: Owned + Copy, Cue: Owned + Copy>(
   owners: [Size],
   slots: [Slot],
 ) -> List<Step<Style, Cue>> {
+  lingers = linger.find(text, slots)
   var steps = List<Step<Style, Cue>>(), speed: Percent = 100, next = 0
   for index, part in parts {
     match part {
@@ -122,7 +124,7 @@ fn to_steps<Style: Owned + Copy, Cue: Owned + Copy>(
           width: text[next].width,
         })
 
-        steps.push(:character(Typed { glyph, speed }))
+        steps.push(:character(Typed { glyph, speed, linger: lingers[next] }))
         if slots[next].ends_page { steps.push(:page_end) }
         next += 1
       }

@@ -77,3 +77,22 @@ test "a passage can't be started over another, and cues that weren't taken wait 
   reader.tick(0s)
   expect reader.speaker() == "Ida" and reader.take_cues() == [1, 2]
 }
+
+test "typing lingers after punctuation, though not before a cue that's on it" {
+  var reader = reading([:text("A."), :cue(1), :text(" B, C.")])
+  reader.tick(60ms)
+  expect shown(reader) == "A." and reader.take_cues() == [1]
+  reader.tick(329ms)
+  expect shown(reader) == "A."
+  reader.tick(1ms + 60ms + 149ms)
+  expect shown(reader) == "A. B,"
+  reader.tick(1ms + 60ms)
+  expect reader.phase is :page_finished
+}
+
+test "with no time for a character, a page appears at once" {
+  var reader = reading([:text("Oh, no. Go")])
+  reader.pace.per_character = 0s
+  reader.tick(0s)
+  expect shown(reader) == "Oh, no. Go"
+}

@@ -1,0 +1,42 @@
+// Decides where typing lingers on punctuation.
+
+import unicode
+import ./wrap { Measured, Slot }
+
+pub type Linger = clause | sentence
+
+// Returns the linger that comes before each character. One comes where a word with punctuation
+// ends, so "3.14" has none, and "Wait...!" has one, after any closing quote.
+//
+// A linger needs a glyph on each side of it, on the same page. One after a page's last glyph would
+// swallow a press, by "finishing" a page that already looked finished.
+pub fn find(text: [Measured], slots: [Slot]) -> List<Linger?> {
+  var lingers = List<Linger?>.filled(text.size, none)
+  var owed: Linger? = none, unconfirmed: (Size, Linger)? = none
+  for at, each in text {
+    character = each.character
+    ends_word = character.kind is not :letter or character.break_before is :allowed
+    if ends_word and owed.take() is some(linger) { unconfirmed = (at, linger) }
+    if slots[at].place is not none and unconfirmed.take() is some((before, linger)) {
+      lingers[before] = linger
+    }
+
+    if slots[at].ends_page {
+      (owed, unconfirmed) = (none, none)
+    } else if slots[at].place is not none {
+      owed = owed_after(character.text, owed)
+    }
+  }
+
+  lingers
+}
+
+fn owed_after(character: Str, owed: Linger?) -> Linger? {
+  (first, _) = try character.decode_char(0)
+  match first {
+    '.' | '!' | '?' | '…' | '‼' | '⁉' | '。' | '．' | '！' | '？' | '؟' | '۔' | '।' | '॥' =>
+      :sentence
+    ',' | ';' | ':' | '—' | '、' | '，' | '；' | '：' | '،' | '؛' => :clause
+    else => if unicode.is_punctuation_or_symbol(first) { owed } else { none }
+  }
+}

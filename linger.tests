@@ -1,0 +1,36 @@
+import ./characters
+import ./wrap { TextBox }
+
+// Returns the text with <s> at each sentence's linger, and <c> at each clause's.
+fn marked(text: Str, width: Size = 80, lines: Size = 2) -> Text {
+  measured = characters.split(text).map(character => Measured { character, width: 1 })
+  var result = ""
+  for at, linger in find(measured, wrap.wrap(measured, TextBox { width, lines })) {
+    if linger is some(kind) { result += "<{kind.name[..1]}>" }
+    result += measured[at].character.text
+  }
+
+  result
+}
+
+test "it lingers after clauses and sentences" {
+  expect marked("Oh, you. Sit—now") == "Oh,<c> you.<s> Sit—<c>now"
+  expect marked("雨、だ。傘") == "雨、<c>だ。<s>傘"
+}
+
+test "it lingers once for a run of punctuation, after a closing quote" {
+  expect marked("\"Wait...!\" she said") == "\"Wait...!\"<s> she said"
+  expect marked("「雨。」傘") == "「雨。」<s>傘"
+}
+
+test "it doesn't linger inside a number or a name" {
+  for text in ["3.14 or 1,000 at 9:30 on example.com today", "Mr.\u{a0}Li came"] {
+    expect marked(text) == text
+  }
+}
+
+test "it lingers at the end of a line, but not of a page" {
+  expect marked("One. Two. Six.  ", 4) == "One.<s> Two. Six.  "
+  expect marked("One.\n\u{c}Two") == "One.\n\u{c}Two"
+  expect marked("雨。傘", 2, 1) == "雨。傘"
+}
