@@ -24,9 +24,11 @@ pub type Phase =
   | idle  // The box is empty, and ready for a passage.
   | typing
   | page_finished
+  | before_choices  // The last page is finished, but its choices may not be picked yet.
+  | choosing
 
 // What a press did.
-pub type Press = finished_page | advanced | ignored
+pub type Press = finished_page | advanced | picked(Size) | ignored
 
 // The reader was still showing a passage, whose cues would have been lost.
 pub data Busy {}
@@ -41,11 +43,14 @@ pub type Reader<Style: Owned + Copy, Cue: Owned + Copy> {
   pub readonly phase: Phase = :idle,
   // What to draw. It only grows, until the page is turned.
   pub readonly visible: List<Glyph<Style>> = [],
+  // The position of the choice that ended the last passage. Starting another clears it.
+  pub readonly picked: Size? = none,
   script: Script<Style, Cue>,
   next_step: Size = 0,
   // The time since the last step, or since the page was finished.
   waited: Duration = 0s,
   due: List<Cue> = [],
+  is_button_down: Bool = false,
 }
 
 pub fn Reader.new(pace: Pace = Pace {}) -> Reader<Style, Cue> {
@@ -57,6 +62,7 @@ pub fn Reader.start(edit self, take script: Script<Style, Cue>) fails Busy {
   if @phase is not :idle { fail Busy {} }
   @script = script
   @next_step = 0
+  @picked = none
   @enter(:typing)
 }
 
@@ -66,11 +72,18 @@ pub fn Reader.tick(edit self, elapsed: Duration) {
   require elapsed >= 0s
 
   @waited += elapsed
-  if @phase is :typing { @type_what_is_due() }
+  match @phase {
+    :typing => @type_what_is_due()
+    :before_choices if @is_button_down => @waited = 0s
+    :before_choices => if @waited >= @pace.choice_guard { @enter(:choosing) }
+    :idle | :page_finished | :choosing => {}
+  }
 }
 
-// Call this once for each press of the button.
-pub fn Reader.press(edit self) -> Press {
+// Call this once for each press of the button, with the position of the choice that's highlighted
+// or under the pointer, if any is. There's no other way to pick one, so a press can't be used
+// twice.
+pub fn Reader.press(edit self, highlighted: Int? = none) -> Press {
   match @phase {
     :typing => {
       @finish_page()
@@ -80,9 +93,33 @@ pub fn Reader.press(edit self) -> Press {
       @turn_page()
       :advanced
     }
-    :page_finished | :idle => :ignored
+    :before_choices => {
+      // Someone who's hammering the button hasn't read the choices, so the wait begins again.
+      @waited = 0s
+      :ignored
+    }
+    :choosing if highlighted is some(choice) and 0 <= choice < @script.choices.size => {
+      @picked = choice
+      @turn_page()
+      :picked(choice)
+    }
+    :idle | :page_finished | :choosing => :ignored
   }
 }
+
+// Use this in place of `press` for a button that you poll, or that repeats while it's held. It only
+// counts as a press when it goes down, and choices don't open until it has been let go.
+pub fn Reader.set_button(edit self, is_down: Bool, highlighted: Int? = none) -> Press {
+  was_down = replace(edit @is_button_down, is_down)
+  if is_down and not was_down { @press(highlighted) } else { :ignored }
+}
+
+// The choices to draw. There are none until the last page is finished.
+pub fn Reader.choices(self) -> [Text] {
+  if @phase is :before_choices | :choosing { @script.choices } else { [] }
+}
+
+pub fn Reader.can_pick(self) -> Bool { @phase is :choosing }
 
 // Returns the cues that have fallen due since the last call, in order.
 pub fn Reader.take_cues(edit self) -> List<Cue> { replace(edit @due, []) }
@@ -110,12 +147,13 @@ fn Reader.type_what_is_due(edit self) {
     @take_step()
   }
 
-  @enter(:page_finished)
+  @finish_page()
 }
 
 fn Reader.finish_page(edit self) {
   while not @is_at_page_end() { @take_step() }
-  @enter(:page_finished)
+  has_choices = @next_step == @script.steps.size and not @script.choices.is_empty()
+  @enter(if has_choices { :before_choices } else { :page_finished })
 }
 
 // Text that's read and text that's skipped both come through here, so they fire the same cues.

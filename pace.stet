@@ -13,6 +13,8 @@ pub data Pace {
   // How long presses are ignored once a page is finished. A press that was meant to finish the
   // page may come just after it has finished by itself.
   press_guard: Wait = 150ms,
+  // How long the button has to be left alone before a choice may be picked.
+  choice_guard: Wait = 400ms,
 }
 
 // How long to wait before a step.

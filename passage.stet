@@ -18,6 +18,8 @@ pub data Passage<Style: Owned + Copy, Cue: Owned + Copy> {
   id: Text,
   speaker: Text = "",
   parts: List<Part<Style, Cue>>,
+  // If there are any, they're offered with the last page, and picking one ends the passage.
+  choices: List<Text> = [],
 }
 
 // The text that a part adds. A page break is a form feed, so that it also ends a word.

@@ -22,6 +22,7 @@ pub type Step<Style: Owned + Copy, Cue: Owned + Copy> =
 pub type Script<Style: Owned + Copy, Cue: Owned + Copy> {
   pub readonly id: Text,
   pub readonly speaker: Text,
+  pub readonly choices: List<Text>,
   internal readonly steps: List<Step<Style, Cue>>,
 }
 
@@ -42,10 +43,12 @@ pub fn Script.new(
 ) -> Script<Style, Cue> fails BadWidth {
   (text, owners) = measure(passage.parts, box.width, width_of)
   steps = to_steps(passage.parts, text, owners, wrap.wrap(text, box))
-  Script { id: passage.id, speaker: passage.speaker, steps }
+  Script { id: passage.id, speaker: passage.speaker, choices: passage.choices, steps }
 }
 
-internal fn Script.empty() -> Script<Style, Cue> { Script { id: "", speaker: "", steps: [] } }
+internal fn Script.empty() -> Script<Style, Cue> {
+  Script { id: "", speaker: "", choices: [], steps: [] }
+}
 
 // Returns each page as it looks when it's finished. There's always at least one.
 pub fn Script.pages(self) -> List<List<Glyph<Style>>> {

@@ -9,9 +9,9 @@ pub fn in_box(passage: Passage<Look, Int>, width: Size = 10, lines: Size = 1) ->
 }
 
 // Returns a reader that has just started on these parts, with 10 characters to a page.
-pub fn reading(parts: List<Part<Look, Int>>) -> Reader<Look, Int> {
+pub fn reading(parts: List<Part<Look, Int>>, choices: List<Text> = []) -> Reader<Look, Int> {
   var reader = Reader<Look, Int>.new()
-  reader.start(in_box(Passage { id: "test", parts }))
+  reader.start(in_box(Passage { id: "test", parts, choices }))
   reader
 }
 
