@@ -40,6 +40,8 @@ Busy is Shown {
 // One text box. Keep it for the whole game, and give it one passage after another.
 pub type Reader<Style: Owned + Copy, Cue: Owned + Copy> {
   pub pace: Pace,
+  // Whether finished pages turn by themselves. To wait for a voice, turn it off until that ends.
+  pub auto_advance: Bool = false,
   pub readonly phase: Phase = :idle,
   // What to draw. It only grows, until the page is turned.
   pub readonly visible: List<Glyph<Style>> = [],
@@ -76,7 +78,10 @@ pub fn Reader.tick(edit self, elapsed: Duration) {
     :typing => @type_what_is_due()
     :before_choices if @is_button_down => @waited = 0s
     :before_choices => if @waited >= @pace.choice_guard { @enter(:choosing) }
-    :idle | :page_finished | :choosing => {}
+    :page_finished => if @auto_advance and @waited >= @pace.reading_time(@visible.size) {
+      @turn_page()
+    }
+    :idle | :choosing => {}
   }
 }
 

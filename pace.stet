@@ -15,6 +15,13 @@ pub data Pace {
   press_guard: Wait = 150ms,
   // How long the button has to be left alone before a choice may be picked.
   choice_guard: Wait = 400ms,
+  // With automatic advance, a finished page stays for the first, and the second for each glyph.
+  auto_per_page: Wait = 1s,
+  auto_per_glyph: Wait = 30ms,
+}
+
+internal fn Pace.reading_time(self, glyphs: Size) -> Duration {
+  @auto_per_page + @auto_per_glyph * glyphs
 }
 
 // How long to wait before a step.
