@@ -30,6 +30,14 @@ pub type Phase =
 // What a press did.
 pub type Press = finished_page | advanced | picked(Size) | ignored
 
+// A page that has left the box, with the choice that was picked on it, if one was.
+pub data PastPage<Style: Owned + Copy> {
+  id: Text,
+  speaker: Text,
+  glyphs: List<Glyph<Style>>,
+  choice: Text?,
+}
+
 // The reader was still showing a passage, whose cues would have been lost.
 pub data Busy {}
 
@@ -45,6 +53,8 @@ pub type Reader<Style: Owned + Copy, Cue: Owned + Copy> {
   pub readonly phase: Phase = :idle,
   // What to draw. It only grows, until the page is turned.
   pub readonly visible: List<Glyph<Style>> = [],
+  // The pages that have left the box, oldest first.
+  pub readonly backlog: List<PastPage<Style>> = [],
   // The position of the choice that ended the last passage. Starting another clears it.
   pub readonly picked: Size? = none,
   script: Script<Style, Cue>,
@@ -129,6 +139,11 @@ pub fn Reader.can_pick(self) -> Bool { @phase is :choosing }
 // Returns the cues that have fallen due since the last call, in order.
 pub fn Reader.take_cues(edit self) -> List<Cue> { replace(edit @due, []) }
 
+// Forgets all but the newest pages of the backlog, which otherwise keeps growing.
+pub fn Reader.trim_backlog(edit self, keep: Size) {
+  if @backlog.size > keep { @backlog.remove_range(0, @backlog.size - keep) }
+}
+
 // Who is speaking, or "" between passages.
 pub fn Reader.speaker(self) -> Str { @script.speaker }
 
@@ -173,7 +188,7 @@ fn Reader.take_step(edit self) {
 }
 
 fn Reader.turn_page(edit self) {
-  @visible.clear()
+  @move_page_to_backlog()
   if @next_step < @script.steps.size {
     @next_step += 1
     @enter(:typing)
@@ -182,4 +197,11 @@ fn Reader.turn_page(edit self) {
     @next_step = 0
     @enter(:idle)
   }
+}
+
+fn Reader.move_page_to_backlog(edit self) {
+  if @visible.is_empty() and @picked is none { return }
+  choice = @picked.map(position => copy @script.choices[position])
+  glyphs = replace(edit @visible, [])
+  @backlog.push(PastPage { id: @script.id, speaker: @script.speaker, glyphs, choice })
 }

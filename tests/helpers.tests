@@ -16,3 +16,15 @@ pub fn reading(parts: List<Part<Look, Int>>, choices: List<Text> = []) -> Reader
 }
 
 pub fn shown(reader: Reader<Look, Int>) -> Text { dialogue.plain_text(reader.visible) }
+
+// Presses through to the end of the passage, and picks its first choice.
+pub fn read_to_end(edit reader: Reader<Look, Int>) {
+  while reader.phase is not :idle {
+    reader.tick(1s)
+    _ = reader.press(0)
+  }
+}
+
+pub fn backlog_texts(reader: Reader<Look, Int>) -> List<Text> {
+  reader.backlog.map(page => dialogue.plain_text(page.glyphs))
+}
