@@ -38,7 +38,7 @@ pub data PastPage<Style: Owned + Copy> {
   choice: Text?,
 }
 
-// The reader was still showing a passage, whose cues would have been lost.
+// The reader was still showing a passage, whose cues would have been lost. Call `close` first.
 pub data Busy {}
 
 Busy is Shown {
@@ -136,6 +136,18 @@ pub fn Reader.choices(self) -> [Text] {
 
 pub fn Reader.can_pick(self) -> Bool { @phase is :choosing }
 
+// Ends the passage now, as when a scene is skipped or the time to choose runs out. Its other cues
+// all fall due. The rest of its text isn't shown, and no choice is picked.
+pub fn Reader.close(edit self) {
+  if @phase is :idle { return }
+  for step in @script.steps[@next_step..] {
+    if step is :cue(cue) { @due.push(cue) }
+  }
+
+  @move_page_to_backlog()
+  @end_passage()
+}
+
 // Returns the cues that have fallen due since the last call, in order.
 pub fn Reader.take_cues(edit self) -> List<Cue> { replace(edit @due, []) }
 
@@ -193,10 +205,14 @@ fn Reader.turn_page(edit self) {
     @next_step += 1
     @enter(:typing)
   } else {
-    @script = Script.empty()
-    @next_step = 0
-    @enter(:idle)
+    @end_passage()
   }
+}
+
+fn Reader.end_passage(edit self) {
+  @script = Script.empty()
+  @next_step = 0
+  @enter(:idle)
 }
 
 fn Reader.move_page_to_backlog(edit self) {

@@ -45,3 +45,10 @@ test "trimming keeps the newest pages" {
   reader.trim_backlog(2)
   expect backlog_texts(reader) == ["b", "c"]
 }
+
+test "closing after a choice adds nothing" {
+  var reader = reading([:text("Tea?")], ["Yes"])
+  read_to_end(edit reader)
+  reader.close()
+  expect reader.backlog.size == 1 and reader.picked == 0
+}

@@ -1,5 +1,5 @@
 import dialogue { Busy, Passage }
-import ./helpers { in_box, reading, shown }
+import ./helpers { backlog_texts, in_box, reading, shown }
 
 test "characters appear one at a time, and time that's left over isn't lost" {
   var reader = reading([:text("Hello")])
@@ -95,4 +95,15 @@ test "with no time for a character, a page appears at once" {
   reader.pace.per_character = 0s
   reader.tick(0s)
   expect shown(reader) == "Oh, no. Go"
+}
+
+test "closing a passage fires the rest of its cues once, and shows no more of it" {
+  var reader =
+    reading([:cue(1), :text("Hello"), :cue(2), :page_break, :text("there"), :cue(3)], ["Hi"])
+  reader.tick(60ms)
+  expect reader.take_cues() == [1]
+  reader.close()
+  reader.close()
+  expect reader.take_cues() == [2, 3] and reader.phase is :idle and reader.picked is none
+  expect shown(reader) == "" and backlog_texts(reader) == ["He"]
 }
