@@ -8,6 +8,7 @@ pub module
 import ./pace
 import ./passage
 import ./script
+import ./seen
 import ./wrap
 
 pub type Wait = passage.Wait
@@ -19,6 +20,7 @@ pub type Glyph<Style: Owned + Copy> = script.Glyph<Style>
 pub type BadWidth = script.BadWidth
 pub type TextBox = wrap.TextBox
 pub type Pace = pace.Pace
+pub type Seen = seen.Seen
 
 pub type Phase =
   | idle  // The box is empty, and ready for a passage.
@@ -59,21 +61,24 @@ pub type Reader<Style: Owned + Copy, Cue: Owned + Copy> {
   pub readonly picked: Size? = none,
   script: Script<Style, Cue>,
   next_step: Size = 0,
+  characters_shown: Size = 0,
+  // What had been seen before this passage began. The passage is only added when it ends.
+  seen_before: Seen,
   // The time since the last step, or since the page was finished.
   waited: Duration = 0s,
   due: List<Cue> = [],
   is_button_down: Bool = false,
 }
 
-pub fn Reader.new(pace: Pace = Pace {}) -> Reader<Style, Cue> {
-  Reader { pace, script: Script.empty() }
+// To carry on from a saved game, pass what `seen` returned.
+pub fn Reader.new(pace: Pace = Pace {}, take seen: Seen = Seen.new()) -> Reader<Style, Cue> {
+  Reader { pace, script: Script.empty(), seen_before: seen }
 }
 
 // Begins a passage. Nothing appears until the next tick or press.
 pub fn Reader.start(edit self, take script: Script<Style, Cue>) fails Busy {
   if @phase is not :idle { fail Busy {} }
   @script = script
-  @next_step = 0
   @picked = none
   @enter(:typing)
 }
@@ -151,6 +156,13 @@ pub fn Reader.close(edit self) {
 // Returns the cues that have fallen due since the last call, in order.
 pub fn Reader.take_cues(edit self) -> List<Cue> { replace(edit @due, []) }
 
+// Returns all that the player has been shown, up to this moment, for saving.
+pub fn Reader.seen(self) -> Seen {
+  var all = copy @seen_before
+  all.record(@script.seen_key, @characters_shown)
+  all
+}
+
 // Forgets all but the newest pages of the backlog, which otherwise keeps growing.
 pub fn Reader.trim_backlog(edit self, keep: Size) {
   if @backlog.size > keep { @backlog.remove_range(0, @backlog.size - keep) }
@@ -191,7 +203,10 @@ fn Reader.finish_page(edit self) {
 // Text that's read and text that's skipped both come through here, so they fire the same cues.
 fn Reader.take_step(edit self) {
   match @script.steps[@next_step] {
-    :character(typed) => if typed.glyph is some(glyph) { @visible.push(glyph) }
+    :character(typed) => {
+      if typed.glyph is some(glyph) { @visible.push(glyph) }
+      @characters_shown += 1
+    }
     :cue(cue) => @due.push(cue)
     :pause(_) | :page_end => {}
   }
@@ -210,8 +225,9 @@ fn Reader.turn_page(edit self) {
 }
 
 fn Reader.end_passage(edit self) {
+  @seen_before.record(@script.seen_key, @characters_shown)
   @script = Script.empty()
-  @next_step = 0
+  (@next_step, @characters_shown) = (0, 0)
   @enter(:idle)
 }
 

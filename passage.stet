@@ -15,6 +15,7 @@ pub type Part<Style: Owned + Copy, Cue: Owned + Copy> =
   | page_break
 
 pub data Passage<Style: Owned + Copy, Cue: Owned + Copy> {
+  // This tells the same words apart in different scenes, so that seeing one doesn't skip the other.
   id: Text,
   speaker: Text = "",
   parts: List<Part<Style, Cue>>,

@@ -3,6 +3,7 @@
 import ./characters
 import ./linger { Linger }
 import ./passage { Part, Passage, Percent, Wait }
+import ./seen
 import ./wrap { Measured, Slot, TextBox }
 
 // A character to draw. Its left edge is at x, and the page's first line is 0.
@@ -23,6 +24,7 @@ pub type Script<Style: Owned + Copy, Cue: Owned + Copy> {
   pub readonly id: Text,
   pub readonly speaker: Text,
   pub readonly choices: List<Text>,
+  internal readonly seen_key: Text,
   internal readonly steps: List<Step<Style, Cue>>,
 }
 
@@ -43,11 +45,13 @@ pub fn Script.new(
 ) -> Script<Style, Cue> fails BadWidth {
   (text, owners) = measure(passage.parts, box.width, width_of)
   steps = to_steps(passage.parts, text, owners, wrap.wrap(text, box))
-  Script { id: passage.id, speaker: passage.speaker, choices: passage.choices, steps }
+  seen_key =
+    seen.key(passage.id, passage.speaker, passage.parts.map(part => part.added_text()).join(""))
+  Script { id: passage.id, speaker: passage.speaker, choices: passage.choices, seen_key, steps }
 }
 
 internal fn Script.empty() -> Script<Style, Cue> {
-  Script { id: "", speaker: "", choices: [], steps: [] }
+  Script { id: "", speaker: "", choices: [], seen_key: "", steps: [] }
 }
 
 // Returns each page as it looks when it's finished. There's always at least one.

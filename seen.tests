@@ -1,0 +1,20 @@
+test "reading less of a passage doesn't forget the rest" {
+  var seen = Seen.new()
+  seen.record("a", 9)
+  seen.record("a", 2)
+  expect seen.count("a") == 9 and seen.count("b") == 0
+}
+
+test "the parts of a key can't run into each other" {
+  expect Set.of([key("ab", "", ""), key("a", "b", ""), key("a", "", "b"), key("", "a", "b")]).size
+    == 4
+}
+
+// Players' saves hold these, so neither the key nor the format may change.
+test "the saved form stays the same" {
+  var seen = Seen.new()
+  seen.record(key("gate", "Ida", "Hello"), 5)
+  expect json.encode(seen) == `{"characters":{"61006e0a3459a614b75bab35e230c0ba":5}}`
+  expect json.decode<Seen>(json.encode(seen)) == seen
+  expect bytes.try_decode<Seen>(bytes.encode(seen)) == seen
+}
