@@ -52,6 +52,7 @@ pub type Reader<Style: Owned + Copy, Cue: Owned + Copy> {
   pub pace: Pace,
   // Whether finished pages turn by themselves. To wait for a voice, turn it off until that ends.
   pub auto_advance: Bool = false,
+  pub readonly is_fast_forwarding: Bool = false,
   pub readonly phase: Phase = :idle,
   // What to draw. It only grows, until the page is turned.
   pub readonly visible: List<Glyph<Style>> = [],
@@ -64,6 +65,8 @@ pub type Reader<Style: Owned + Copy, Cue: Owned + Copy> {
   characters_shown: Size = 0,
   // What had been seen before this passage began. The passage is only added when it ends.
   seen_before: Seen,
+  // How many of the script's steps fast-forward may take.
+  seen_steps: Size = 0,
   // The time since the last step, or since the page was finished.
   waited: Duration = 0s,
   due: List<Cue> = [],
@@ -78,6 +81,7 @@ pub fn Reader.new(pace: Pace = Pace {}, take seen: Seen = Seen.new()) -> Reader<
 // Begins a passage. Nothing appears until the next tick or press.
 pub fn Reader.start(edit self, take script: Script<Style, Cue>) fails Busy {
   if @phase is not :idle { fail Busy {} }
+  @seen_steps = script.seen_steps(@seen_before.count(script.seen_key))
   @script = script
   @picked = none
   @enter(:typing)
@@ -90,12 +94,10 @@ pub fn Reader.tick(edit self, elapsed: Duration) {
 
   @waited += elapsed
   match @phase {
-    :typing => @type_what_is_due()
+    :typing => if @is_fast_forwarding { @skip_what_is_seen() } else { @type_what_is_due() }
     :before_choices if @is_button_down => @waited = 0s
     :before_choices => if @waited >= @pace.choice_guard { @enter(:choosing) }
-    :page_finished => if @auto_advance and @waited >= @pace.reading_time(@visible.size) {
-      @turn_page()
-    }
+    :page_finished => if @is_time_to_turn() { @turn_page() }
     :idle | :choosing => {}
   }
 }
@@ -141,6 +143,22 @@ pub fn Reader.choices(self) -> [Text] {
 
 pub fn Reader.can_pick(self) -> Bool { @phase is :choosing }
 
+// Fast-forward turns itself off at unseen text and at choices, and can't be turned on there. So you
+// can call this once, for a switch, or on every frame, for a button that's held.
+pub fn Reader.set_fast_forward(edit self, is_on: Bool) {
+  @is_fast_forwarding = is_on and @can_fast_forward()
+}
+
+// Whether fast-forward could be turned on now. Between passages it can, and waits for the next.
+pub fn Reader.can_fast_forward(self) -> Bool {
+  match @phase {
+    :idle => true
+    :typing => @next_step < @seen_steps or @seen_steps == @script.steps.size
+    :page_finished => @next_step <= @seen_steps
+    :before_choices | :choosing => false
+  }
+}
+
 // Ends the passage now, as when a scene is skipped or the time to choose runs out. Its other cues
 // all fall due. The rest of its text isn't shown, and no choice is picked.
 pub fn Reader.close(edit self) {
@@ -177,6 +195,7 @@ pub fn plain_text<Style: Owned + Copy>(glyphs: [Glyph<Style>]) -> Text { script.
 fn Reader.enter(edit self, phase: Phase) {
   @phase = phase
   @waited = 0s
+  @set_fast_forward(@is_fast_forwarding)
 }
 
 fn Reader.is_at_page_end(self) -> Bool {
@@ -192,6 +211,16 @@ fn Reader.type_what_is_due(edit self) {
   }
 
   @finish_page()
+}
+
+fn Reader.skip_what_is_seen(edit self) {
+  while @next_step < @seen_steps and not @is_at_page_end() { @take_step() }
+  if @is_at_page_end() { @finish_page() } else { @enter(:typing) }
+}
+
+fn Reader.is_time_to_turn(self) -> Bool {
+  (@is_fast_forwarding and @waited >= @pace.fast_forward_per_page)
+    or (@auto_advance and @waited >= @pace.reading_time(@visible.size))
 }
 
 fn Reader.finish_page(edit self) {
@@ -227,7 +256,7 @@ fn Reader.turn_page(edit self) {
 fn Reader.end_passage(edit self) {
   @seen_before.record(@script.seen_key, @characters_shown)
   @script = Script.empty()
-  (@next_step, @characters_shown) = (0, 0)
+  (@next_step, @characters_shown, @seen_steps) = (0, 0, 0)
   @enter(:idle)
 }
 

@@ -18,6 +18,8 @@ pub data Pace {
   // With automatic advance, a finished page stays for the first, and the second for each glyph.
   auto_per_page: Wait = 1s,
   auto_per_glyph: Wait = 30ms,
+  // How long each page stays while fast-forwarding.
+  fast_forward_per_page: Wait = 50ms,
 }
 
 internal fn Pace.reading_time(self, glyphs: Size) -> Duration {

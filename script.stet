@@ -65,6 +65,20 @@ pub fn Script.pages(self) -> List<List<Glyph<Style>>> {
   pages + [page]
 }
 
+// Returns how many steps have been seen, if that many characters have. A pause or a cue just before
+// the first new character belongs to the new text.
+internal fn Script.seen_steps(self, seen_characters: Size) -> Size {
+  var count = 0, end = 0
+  for at, step in @steps {
+    if step is not :character(_) { continue }
+    if count == seen_characters { return end }
+    count += 1
+    end = at + 1
+  }
+
+  @steps.size
+}
+
 // Returns the glyphs of one page as plain text, with a line break between their lines.
 pub fn plain_text<Style: Owned + Copy>(glyphs: [Glyph<Style>]) -> Text {
   var text = "", line = 0

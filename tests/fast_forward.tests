@@ -1,0 +1,119 @@
+import dialogue { Passage, Reader, Seen }
+import json
+import ./helpers { Look, backlog_texts, in_box, read_to_end, shown }
+
+fn story() -> Passage<Look, Int> {
+  Passage {
+    id: "story",
+    parts: [:cue(1), :text("first page "), :pause(9s), :cue(2), :text("second one third"), :cue(3)],
+  }
+}
+
+// Returns an idle reader in a new game, whose player has seen what this one's has.
+fn reloaded(reader: Reader<Look, Int>) -> Reader<Look, Int> {
+  Reader<Look, Int>.new(seen: json.decode<Seen>(json.encode(reader.seen())))
+}
+
+fn having_read(passage: Passage<Look, Int>) -> Reader<Look, Int> {
+  var reader = Reader<Look, Int>.new()
+  reader.start(in_box(passage))
+  read_to_end(edit reader)
+  reloaded(reader)
+}
+
+fn fast_forward(edit reader: Reader<Look, Int>) {
+  reader.set_fast_forward(true)
+  while reader.is_fast_forwarding and reader.phase is not :idle { reader.tick(1h) }
+}
+
+test "seen text goes by a page at a time, with all of its cues" {
+  var reader = having_read(story())
+  reader.start(in_box(story()))
+  reader.set_fast_forward(true)
+  for page in ["first page", "second one", "third"] {
+    reader.tick(1ms)
+    reader.tick(49ms)
+    expect shown(reader) == page
+    reader.tick(1ms)
+  }
+
+  expect reader.phase is :idle and reader.take_cues() == [1, 2, 3]
+  expect backlog_texts(reader) == ["first page", "second one", "third"]
+}
+
+test "it goes on into a seen passage, and stops at any that's different" {
+  var reader = having_read(story())
+  reader.set_fast_forward(true)
+  reader.start(in_box(story()))
+  expect reader.is_fast_forwarding
+  reader.close()
+  reader.start(in_box(match each(0..3) {
+    0 => Passage { ..story(), id: "other" }
+    1 => Passage { ..story(), speaker: "Ida" }
+    else => Passage { ..story(), parts: [:text("first page second two third")] }
+  }))
+
+  expect not reader.is_fast_forwarding and not reader.can_fast_forward()
+}
+
+test "a new style, cue or speed doesn't make the words unseen" {
+  var reader = having_read(story())
+  reader.start(in_box(Passage {
+    ..story(),
+    parts: [:speed(50), :styled(:bold, "first page second one third")],
+  }))
+
+  fast_forward(edit reader)
+  expect reader.phase is :idle
+}
+
+test "it stops at the very character, even in a box of another size" {
+  var reader = Reader<Look, Int>.new()
+  reader.start(in_box(story()))
+  reader.tick(120ms)
+  reader = reloaded(reader)
+  reader.start(in_box(story(), 40))
+  fast_forward(edit reader)
+  expect shown(reader) == "firs" and reader.phase is :typing
+  reader.tick(30ms)
+  expect shown(reader) == "first"
+}
+
+test "it leaves the pause and the cue that lead in to an unseen page" {
+  var reader = Reader<Look, Int>.new()
+  reader.start(in_box(story()))
+  _ = reader.press()
+  reader = reloaded(reader)
+  reader.start(in_box(story()))
+  fast_forward(edit reader)
+  reader.tick(8s)
+  expect backlog_texts(reader) == ["first page"]
+    and shown(reader) == ""
+    and reader.take_cues() == [1]
+}
+
+test "holding it over new text neither hurries that nor turns the page" {
+  var reader = Reader<Look, Int>.new()
+  reader.start(in_box(story()))
+  for frame in 1..=100 {
+    reader.set_fast_forward(true)
+    reader.tick(30ms)
+    expect shown(reader) == "first page".first_bytes(frame)
+  }
+}
+
+test "the text of a closed passage is still unseen" {
+  var reader = Reader<Look, Int>.new()
+  reader.start(in_box(story()))
+  reader.close()
+  reader.start(in_box(story()))
+  expect not reader.can_fast_forward()
+}
+
+test "it stops at choices, even ones that have been seen" {
+  asking = Passage { ..story(), choices: ["Yes"] }
+  var reader = having_read(asking)
+  reader.start(in_box(asking))
+  fast_forward(edit reader)
+  expect shown(reader) == "third" and reader.phase is :before_choices
+}
