@@ -7,7 +7,7 @@ pub module
 
 import ./pace
 import ./passage
-import ./script
+import ./script { cues_in }
 import ./seen
 import ./wrap
 
@@ -49,9 +49,8 @@ Busy is Shown {
 
 // One text box. Keep it for the whole game, and give it one passage after another.
 pub type Reader<Style: Owned + Copy, Cue: Owned + Copy> {
-  pub pace: Pace,
-  // Whether finished pages turn by themselves. To wait for a voice, turn it off until that ends.
-  pub auto_advance: Bool = false,
+  pub readonly pace: Pace,
+  pub readonly auto_advance: Bool = false,
   pub readonly is_fast_forwarding: Bool = false,
   pub readonly phase: Phase = :idle,
   // What to draw. It only grows, until the page is turned.
@@ -72,14 +71,30 @@ pub type Reader<Style: Owned + Copy, Cue: Owned + Copy> {
   due: List<Cue> = [],
   is_button_down: Bool = false,
 }
+  claim every pub method {
+    if (old self).is_valid() { @is_valid() }
+  }
+
+  // No cue is lost, repeated or moved. Only `start` adds any, and only `take_cues` removes any.
+  claim every pub method except [start, take_cues] {
+    if (old self).is_valid() { identical(@cues_to_come(), (old self).cues_to_come()) }
+  }
 
 // To carry on from a saved game, pass what `seen` returned.
 pub fn Reader.new(pace: Pace = Pace {}, take seen: Seen = Seen.new()) -> Reader<Style, Cue> {
+  claim result.is_valid() and result.phase is :idle and result.cues_to_come().size == 0
+
   Reader { pace, script: Script.empty(), seen_before: seen }
 }
 
 // Begins a passage. Nothing appears until the next tick or press.
 pub fn Reader.start(edit self, take script: Script<Style, Cue>) fails Busy {
+  claim fails == (old @phase is not :idle)
+  claim if fails { identical(self, old self) }
+  claim if succeeds and (old self).is_valid() {
+    identical(@cues_to_come(), (old self).cues_to_come() + cues_in((old script).steps))
+  }
+
   if @phase is not :idle { fail Busy {} }
   @seen_steps = script.seen_steps(@seen_before.count(script.seen_key))
   @script = script
@@ -143,6 +158,11 @@ pub fn Reader.choices(self) -> [Text] {
 
 pub fn Reader.can_pick(self) -> Bool { @phase is :choosing }
 
+pub fn Reader.set_pace(edit self, pace: Pace) { @pace = pace }
+
+// Whether finished pages turn by themselves. To wait for a voice, turn it off until that ends.
+pub fn Reader.set_auto_advance(edit self, is_on: Bool) { @auto_advance = is_on }
+
 // Fast-forward turns itself off at unseen text and at choices, and can't be turned on there. So you
 // can call this once, for a switch, or on every frame, for a button that's held.
 pub fn Reader.set_fast_forward(edit self, is_on: Bool) {
@@ -172,7 +192,16 @@ pub fn Reader.close(edit self) {
 }
 
 // Returns the cues that have fallen due since the last call, in order.
-pub fn Reader.take_cues(edit self) -> List<Cue> { replace(edit @due, []) }
+pub fn Reader.take_cues(edit self) -> List<Cue> {
+  claim if (old self).is_valid() {
+    identical(result + @cues_to_come(), (old self).cues_to_come())
+  }
+
+  // Once a passage has ended, none of its cues is held back.
+  claim if (old self).is_valid() and @phase is :idle { @cues_to_come().size == 0 }
+
+  replace(edit @due, [])
+}
 
 // Returns all that the player has been shown, up to this moment, for saving.
 pub fn Reader.seen(self) -> Seen {
@@ -266,3 +295,17 @@ fn Reader.move_page_to_backlog(edit self) {
   glyphs = replace(edit @visible, [])
   @backlog.push(PastPage { id: @script.id, speaker: @script.speaker, glyphs, choice })
 }
+
+// The claims above are written in terms of these definitions, which are never compiled.
+
+// This holds of a new reader, and after each call.
+internal spec fn Reader.is_valid(self) -> Bool {
+  @next_step <= @script.steps.size
+    and @seen_steps <= @script.steps.size
+    and (if @phase is :idle { @script.steps.size == 0 })
+    and (if @phase is not :typing { @is_at_page_end() })
+    and (if @phase is :before_choices | :choosing { @next_step == @script.steps.size })
+}
+
+// The cues that the caller hasn't been given yet, whether or not they're due.
+internal spec fn Reader.cues_to_come(self) -> [Cue] { @due + cues_in(@script.steps[@next_step..]) }

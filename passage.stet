@@ -35,3 +35,7 @@ pub fn Part.added_text(self) -> Str {
 pub fn Part.style(self) -> Style? {
   if self is :styled(style, _) { style } else { none }
 }
+
+pub spec fn cues_of<Style: Owned + Copy, Cue: Owned + Copy>(parts: [Part<Style, Cue>]) -> [Cue] {
+  parts.filter_map(part => if part is :cue(cue) { some(cue) } else { none })
+}

@@ -2,7 +2,7 @@
 
 import ./characters
 import ./linger { Linger }
-import ./passage { Part, Passage, Percent, Wait }
+import ./passage { Part, Passage, Percent, Wait, cues_of }
 import ./seen
 import ./wrap { Measured, Slot, TextBox }
 
@@ -43,6 +43,8 @@ pub fn Script.new(
   box: TextBox,
   width_of: fn(Str, Style?) -> Int,
 ) -> Script<Style, Cue> fails BadWidth {
+  claim if succeeds { identical(cues_in(result.steps), cues_of(passage.parts)) }
+
   (text, owners) = measure(passage.parts, box.width, width_of)
   steps = to_steps(passage.parts, text, owners, wrap.wrap(text, box))
   seen_key =
@@ -129,9 +131,13 @@ fn to_steps<Style: Owned + Copy, Cue: Owned + Copy>(
   owners: [Size],
   slots: [Slot],
 ) -> List<Step<Style, Cue>> {
+  claim identical(cues_in(result), cues_of(parts))
+
   lingers = linger.find(text, slots)
   var steps = List<Step<Style, Cue>>(), speed: Percent = 100, next = 0
   for index, part in parts {
+    invariant identical(cues_in(steps), cues_of(parts[..index]))
+
     match part {
       :speed(percent) => speed = percent
       :pause(wait) => steps.push(:pause(wait))
@@ -153,4 +159,8 @@ fn to_steps<Style: Owned + Copy, Cue: Owned + Copy>(
   }
 
   steps
+}
+
+pub spec fn cues_in<Style: Owned + Copy, Cue: Owned + Copy>(steps: [Step<Style, Cue>]) -> [Cue] {
+  steps.filter_map(step => if step is :cue(cue) { some(cue) } else { none })
 }

@@ -2,7 +2,7 @@ import ./helpers { reading, shown }
 
 test "a page turns by itself, and a longer one stays longer" {
   var reader = reading([:text("first page end")])
-  reader.auto_advance = true
+  reader.set_auto_advance(true)
   for (page, stay) in [("first page", 1300ms), ("end", 1090ms)] {
     reader.tick(1s)
     reader.tick(stay - 1ms)
@@ -16,7 +16,7 @@ test "a page turns by itself, and a longer one stays longer" {
 
 test "a game that was suspended doesn't miss a page" {
   var reader = reading([:text("first page end")])
-  reader.auto_advance = true
+  reader.set_auto_advance(true)
   for page in ["first page", "", "end"] {
     reader.tick(24h)
     expect shown(reader) == page
@@ -27,14 +27,14 @@ test "a page waits while automatic advance is off" {
   var reader = reading([:text("Hello")])
   for _ in 0..3 { reader.tick(1h) }
   expect shown(reader) == "Hello"
-  reader.auto_advance = true
+  reader.set_auto_advance(true)
   reader.tick(16ms)
   expect reader.phase is :idle
 }
 
 test "automatic advance waits at choices" {
   var reader = reading([:text("Tea?")], ["Yes"])
-  reader.auto_advance = true
+  reader.set_auto_advance(true)
   for _ in 0..9 { reader.tick(1h) }
   expect reader.can_pick() and reader.picked is none
 }

@@ -1,4 +1,4 @@
-import dialogue { Passage, Reader }
+import dialogue { Pace, Passage, Reader }
 import ./helpers { Look, in_box, reading, shown }
 
 fn asking() -> Reader<Look, Int> { reading([:text("Tea?")], ["Yes", "No"]) }
@@ -45,7 +45,7 @@ test "a long frame can't both finish the page and open the choices" {
 
 test "with no guard, the choices still wait for another frame" {
   var reader = asking()
-  reader.pace.choice_guard = 0s
+  reader.set_pace(Pace { choice_guard: 0s })
   expect reader.press(0) is :finished_page and reader.press(0) is :ignored
   reader.tick(16ms)
   expect reader.press(0) == :picked(0)

@@ -1,4 +1,4 @@
-import dialogue { Busy, Passage }
+import dialogue { Busy, Pace, Passage }
 import ./helpers { backlog_texts, in_box, reading, shown }
 
 test "characters appear one at a time, and time that's left over isn't lost" {
@@ -16,7 +16,7 @@ test "characters appear one at a time, and time that's left over isn't lost" {
 
 test "a speed is a share of the player's own" {
   var reader = reading([:speed(50), :text("a"), :speed(200), :text("bcd")])
-  reader.pace.per_character = 100ms
+  reader.set_pace(Pace { per_character: 100ms })
   reader.tick(199ms)
   expect shown(reader) == ""
   reader.tick(101ms)
@@ -92,7 +92,7 @@ test "typing lingers after punctuation, though not before a cue that's on it" {
 
 test "with no time for a character, a page appears at once" {
   var reader = reading([:text("Oh, no. Go")])
-  reader.pace.per_character = 0s
+  reader.set_pace(Pace { per_character: 0s })
   reader.tick(0s)
   expect shown(reader) == "Oh, no. Go"
 }

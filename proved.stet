@@ -1,0 +1,50 @@
+// Laws about several calls. This file is only here for its proofs, and users can't import it.
+
+import ./dialogue { Pace, Passage, Reader, Script, TextBox, Wait }
+import ./passage { cues_of }
+
+// All that a game can do while a passage is being shown.
+pub type Call =
+  | tick(Wait)
+  | press(Int?)
+  | set_button(Bool, Int?)
+  | set_fast_forward(Bool)
+  | set_auto_advance(Bool)
+  | set_pace(Pace)
+  | trim_backlog(Size)
+  | take_cues
+  | close
+
+// However a passage is played, the cues so far are the first ones that were written, and once it
+// has ended they're all of them. The reader may have any history.
+pub fn cues_heard(
+  edit reader: Reader<Int, Int>,
+  passage: Passage<Int, Int>,
+  box: TextBox,
+  calls: [Call],
+) -> List<Int> {
+  proved require reader.is_valid() and reader.cues_to_come().size == 0
+
+  claim if succeeds { result + reader.cues_to_come() == cues_of(passage.parts) }
+  claim if succeeds and reader.phase is :idle { result == cues_of(passage.parts) }
+
+  reader.start(Script.new(passage, box, (text, _) => text.size))
+  var heard = List<Int>()
+  for call in calls {
+    invariant reader.is_valid() and heard + reader.cues_to_come() == cues_of(passage.parts)
+
+    match call {
+      :tick(elapsed) => reader.tick(elapsed)
+      :press(highlighted) => _ = reader.press(highlighted)
+      :set_button(is_down, highlighted) => _ = reader.set_button(is_down, highlighted)
+      :set_fast_forward(is_on) => reader.set_fast_forward(is_on)
+      :set_auto_advance(is_on) => reader.set_auto_advance(is_on)
+      :set_pace(pace) => reader.set_pace(pace)
+      :trim_backlog(keep) => reader.trim_backlog(keep)
+      :take_cues => heard.append(reader.take_cues())
+      :close => reader.close()
+    }
+  }
+
+  heard + reader.take_cues()
+}
