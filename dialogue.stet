@@ -7,7 +7,7 @@ pub module
 
 import ./pace
 import ./passage
-import ./script { cues_in }
+import ./script { cues_in, glyphs_in }
 import ./seen
 import ./wrap
 
@@ -80,6 +80,20 @@ pub type Reader<Style: Owned + Copy, Cue: Owned + Copy> {
     if (old self).is_valid() { identical(@cues_to_come(), (old self).cues_to_come()) }
   }
 
+  // Each glyph goes from the script to the box to the backlog, with the line and the x that it was
+  // given in advance.
+  claim every pub method except [start, close, trim_backlog] {
+    if (old self).is_valid() { identical(@all_glyphs(), (old self).all_glyphs()) }
+  }
+
+  // What's in the box stays as it is, unless the page was already finished and has now been turned.
+  claim every pub method except [close] {
+    if (old self).is_valid() {
+      identical(@visible.first_items(old @visible.size), old @visible)
+        or (@visible.is_empty() and old @phase is :page_finished | :choosing)
+    }
+  }
+
 // To carry on from a saved game, pass what `seen` returned.
 pub fn Reader.new(pace: Pace = Pace {}, take seen: Seen = Seen.new()) -> Reader<Style, Cue> {
   claim result.is_valid() and result.phase is :idle and result.cues_to_come().size == 0
@@ -93,6 +107,7 @@ pub fn Reader.start(edit self, take script: Script<Style, Cue>) fails Busy {
   claim if fails { identical(self, old self) }
   claim if succeeds and (old self).is_valid() {
     identical(@cues_to_come(), (old self).cues_to_come() + cues_in((old script).steps))
+      and identical(@all_glyphs(), (old self).all_glyphs() + glyphs_in((old script).steps))
   }
 
   if @phase is not :idle { fail Busy {} }
@@ -302,10 +317,16 @@ fn Reader.move_page_to_backlog(edit self) {
 internal spec fn Reader.is_valid(self) -> Bool {
   @next_step <= @script.steps.size
     and @seen_steps <= @script.steps.size
-    and (if @phase is :idle { @script.steps.size == 0 })
-    and (if @phase is not :typing { @is_at_page_end() })
+    and (if @phase is :idle { @script.steps.size == 0 and @visible.is_empty() })
+    and (if @phase is not :typing and @next_step < @script.steps.size {
+      @script.steps[@next_step] is :page_end
+    })
     and (if @phase is :before_choices | :choosing { @next_step == @script.steps.size })
 }
 
 // The cues that the caller hasn't been given yet, whether or not they're due.
 internal spec fn Reader.cues_to_come(self) -> [Cue] { @due + cues_in(@script.steps[@next_step..]) }
+
+spec fn Reader.all_glyphs(self) -> [Glyph<Style>] {
+  @backlog.flat_map(page => page.glyphs) + @visible + glyphs_in(@script.steps[@next_step..])
+}

@@ -4,7 +4,7 @@ import ./characters
 import ./linger { Linger }
 import ./passage { Part, Passage, Percent, Wait, cues_of }
 import ./seen
-import ./wrap { Measured, Slot, TextBox }
+import ./wrap { Measured, TextBox }
 
 // A character to draw. Its left edge is at x, and the page's first line is 0.
 pub data Glyph<Style: Owned + Copy> { text: Text, style: Style?, x: Size, line: Size, width: Size }
@@ -44,9 +44,12 @@ pub fn Script.new(
   width_of: fn(Str, Style?) -> Int,
 ) -> Script<Style, Cue> fails BadWidth {
   claim if succeeds { identical(cues_in(result.steps), cues_of(passage.parts)) }
+  claim if succeeds {
+    every step in result.steps { stays_inside(step, box) }
+  }
 
   (text, owners) = measure(passage.parts, box.width, width_of)
-  steps = to_steps(passage.parts, text, owners, wrap.wrap(text, box))
+  steps = to_steps(passage.parts, text, owners, box)
   seen_key =
     seen.key(passage.id, passage.speaker, passage.parts.map(part => part.added_text()).join(""))
   Script { id: passage.id, speaker: passage.speaker, choices: passage.choices, seen_key, steps }
@@ -129,10 +132,12 @@ fn to_steps<Style: Owned + Copy, Cue: Owned + Copy>(
   parts: [Part<Style, Cue>],
   text: [Measured],
   owners: [Size],
-  slots: [Slot],
+  box: TextBox,
 ) -> List<Step<Style, Cue>> {
   claim identical(cues_in(result), cues_of(parts))
+  claim every step in result { stays_inside(step, box) }
 
+  slots = wrap.wrap(text, box)
   lingers = linger.find(text, slots)
   var steps = List<Step<Style, Cue>>(), speed: Percent = 100, next = 0
   for index, part in parts {
@@ -163,4 +168,19 @@ fn to_steps<Style: Owned + Copy, Cue: Owned + Copy>(
 
 pub spec fn cues_in<Style: Owned + Copy, Cue: Owned + Copy>(steps: [Step<Style, Cue>]) -> [Cue] {
   steps.filter_map(step => if step is :cue(cue) { some(cue) } else { none })
+}
+
+pub spec fn glyphs_in<Style: Owned + Copy, Cue: Owned + Copy>(
+  steps: [Step<Style, Cue>],
+) -> [Glyph<Style>] {
+  steps.filter_map(step => if step is :character(typed) { typed.glyph } else { none })
+}
+
+spec fn stays_inside<Style: Owned + Copy, Cue: Owned + Copy>(
+  step: Step<Style, Cue>,
+  box: TextBox,
+) -> Bool {
+  if step is :character(typed) and typed.glyph is some(glyph) {
+    glyph.x + glyph.width <= box.width and glyph.line < box.lines
+  }
 }
