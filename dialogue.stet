@@ -94,6 +94,12 @@ pub type Reader<Style: Owned + Copy, Cue: Owned + Copy> {
     }
   }
 
+  // Only a press picks a choice, and only time opens them.
+  claim every pub method except [press, set_button, start] { @picked == old @picked }
+  claim every pub method except [tick] {
+    if @can_pick() { (old self).can_pick() }
+  }
+
 // To carry on from a saved game, pass what `seen` returned.
 pub fn Reader.new(pace: Pace = Pace {}, take seen: Seen = Seen.new()) -> Reader<Style, Cue> {
   claim result.is_valid() and result.phase is :idle and result.cues_to_come().size == 0
@@ -122,6 +128,13 @@ pub fn Reader.start(edit self, take script: Script<Style, Cue>) fails Busy {
 pub fn Reader.tick(edit self, elapsed: Duration) {
   require elapsed >= 0s
 
+  // Choices open once the page has been finished, and the button left alone, for long enough.
+  claim @can_pick()
+    == ((old self).can_pick()
+      or (old @phase is :before_choices
+        and not @is_button_down
+        and old @waited + elapsed >= @pace.choice_guard))
+
   @waited += elapsed
   match @phase {
     :typing => if @is_fast_forwarding { @skip_what_is_seen() } else { @type_what_is_due() }
@@ -136,6 +149,21 @@ pub fn Reader.tick(edit self, elapsed: Duration) {
 // or under the pointer, if any is. There's no other way to pick one, so a press can't be used
 // twice.
 pub fn Reader.press(edit self, highlighted: Int? = none) -> Press {
+  claim (result is :finished_page) == (old @phase is :typing)
+  claim if result is :finished_page { @phase is :page_finished | :before_choices and @waited == 0s }
+  claim (result is :advanced) == (old @phase is :page_finished and old @waited >= @pace.press_guard)
+  claim (result is :picked(_))
+    == ((old self).can_pick()
+      and highlighted is some(choice)
+      and 0 <= choice < (old self).choices().size)
+  claim if result is :picked(choice) {
+    highlighted == choice and @picked == choice
+  } else {
+    @picked == old @picked
+  }
+
+  claim if result is :ignored { identical(self, Reader { ..old self, waited: @waited }) }
+
   match @phase {
     :typing => {
       @finish_page()
@@ -162,6 +190,10 @@ pub fn Reader.press(edit self, highlighted: Int? = none) -> Press {
 // Use this in place of `press` for a button that you poll, or that repeats while it's held. It only
 // counts as a press when it goes down, and choices don't open until it has been let go.
 pub fn Reader.set_button(edit self, is_down: Bool, highlighted: Int? = none) -> Press {
+  claim if old @is_button_down or not is_down { result is :ignored }
+  claim if result is :picked(_) { (old self).can_pick() } else { @picked == old @picked }
+  claim @is_button_down == is_down
+
   was_down = replace(edit @is_button_down, is_down)
   if is_down and not was_down { @press(highlighted) } else { :ignored }
 }

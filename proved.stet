@@ -48,3 +48,18 @@ pub fn cues_heard(
 
   heard + reader.take_cues()
 }
+
+// A press that began before the choices opened never picks one, however long it is held.
+pub fn hold_button(edit reader: Reader<Int, Int>, frames: [Wait], highlighted: Int) {
+  claim if not (old reader).can_pick() { reader.picked == old reader.picked }
+
+  _ = reader.set_button(true, highlighted)
+  for elapsed in frames {
+    reader.tick(elapsed)
+    _ = reader.set_button(true, highlighted)
+  }
+
+  // A game's own menu may report a click when the button comes up.
+  _ = reader.set_button(false, highlighted)
+  _ = reader.press(highlighted)
+}
