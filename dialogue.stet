@@ -7,7 +7,7 @@ pub module
 
 import ./pace
 import ./passage
-import ./script { cues_in, glyphs_in }
+import ./script { characters_in, cues_in, glyphs_in }
 import ./seen
 import ./wrap
 
@@ -100,6 +100,15 @@ pub type Reader<Style: Owned + Copy, Cue: Owned + Copy> {
     if @can_pick() { (old self).can_pick() }
   }
 
+  // Nothing becomes seen but the characters that have been shown of the passage in the box.
+  claim every pub method {
+    every key: Text {
+      @seen_before.count(key) == (old @seen_before).count(key)
+        or (key == old @script.seen_key
+          and @seen_before.count(key) == old @characters_shown > (old @seen_before).count(key))
+    }
+  }
+
 // To carry on from a saved game, pass what `seen` returned.
 pub fn Reader.new(pace: Pace = Pace {}, take seen: Seen = Seen.new()) -> Reader<Style, Cue> {
   claim result.is_valid() and result.phase is :idle and result.cues_to_come().size == 0
@@ -134,6 +143,11 @@ pub fn Reader.tick(edit self, elapsed: Duration) {
       or (old @phase is :before_choices
         and not @is_button_down
         and old @waited + elapsed >= @pace.choice_guard))
+
+  // Fast-forward neither shows a character that's unseen, nor turns a page that has one.
+  claim if (old self).is_valid() and old @is_fast_forwarding {
+    max(old @characters_shown, @characters_shown) <= (old @seen_before).count(old @script.seen_key)
+  }
 
   @waited += elapsed
   match @phase {
@@ -252,6 +266,11 @@ pub fn Reader.take_cues(edit self) -> List<Cue> {
 
 // Returns all that the player has been shown, up to this moment, for saving.
 pub fn Reader.seen(self) -> Seen {
+  claim every key: Text {
+    result.count(key)
+      == max(@seen_before.count(key), if key == @script.seen_key { @characters_shown } else { 0 })
+  }
+
   var all = copy @seen_before
   all.record(@script.seen_key, @characters_shown)
   all
@@ -354,6 +373,9 @@ internal spec fn Reader.is_valid(self) -> Bool {
       @script.steps[@next_step] is :page_end
     })
     and (if @phase is :before_choices | :choosing { @next_step == @script.steps.size })
+    and @characters_shown == characters_in(@script.steps[..@next_step])
+    and characters_in(@script.steps[..@seen_steps]) <= @seen_before.count(@script.seen_key)
+    and (if @is_fast_forwarding { @next_step <= @seen_steps })
 }
 
 // The cues that the caller hasn't been given yet, whether or not they're due.

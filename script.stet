@@ -73,8 +73,14 @@ pub fn Script.pages(self) -> List<List<Glyph<Style>>> {
 // Returns how many steps have been seen, if that many characters have. A pause or a cue just before
 // the first new character belongs to the new text.
 internal fn Script.seen_steps(self, seen_characters: Size) -> Size {
+  claim result <= @steps.size
+  claim characters_in(@steps[..result]) == min(seen_characters, characters_in(@steps))
+
   var count = 0, end = 0
   for at, step in @steps {
+    invariant 0 <= end <= at and count <= seen_characters
+    invariant count == characters_in(@steps[..at]) and count == characters_in(@steps[..end])
+
     if step is not :character(_) { continue }
     if count == seen_characters { return end }
     count += 1
@@ -174,6 +180,12 @@ pub spec fn glyphs_in<Style: Owned + Copy, Cue: Owned + Copy>(
   steps: [Step<Style, Cue>],
 ) -> [Glyph<Style>] {
   steps.filter_map(step => if step is :character(typed) { typed.glyph } else { none })
+}
+
+pub spec fn characters_in<Style: Owned + Copy, Cue: Owned + Copy>(
+  steps: [Step<Style, Cue>],
+) -> Int {
+  steps.count(step => step is :character(_))
 }
 
 spec fn stays_inside<Style: Owned + Copy, Cue: Owned + Copy>(
