@@ -1,0 +1,190 @@
+// Plays generated passages in generated ways, and checks the rules from the player's side.
+
+import dialogue { Glyph, Pace, Part, Passage, Reader, Script }
+import ./helpers { Look, in_box }
+
+type Short = Int where 1 <= it <= 7
+type Width = Int where 2 <= it <= 12
+type Lines = Int where 1 <= it <= 3
+
+type Piece =
+  | word(Short)
+  | letter
+  | bold
+  | wide
+  | stop
+  | hyphen
+  | space
+  | newline
+  | page
+  | cue
+  | pause
+  | slow
+
+// A cue's value is the number of letters before it, so a test can tell when it should fire.
+data Story { passage: Passage<Look, Int>, letters: Text, cues: List<Int> }
+
+fn story_of(pieces: [Piece], has_choices: Bool = false) -> Story {
+  var parts = List<Part<Look, Int>>(), letters = "", cues = List<Int>()
+  for piece in pieces {
+    part: Part<Look, Int> = match piece {
+      :word(size) => :text("{"abcdefg"[..size]} ")
+      :letter => :text("x")
+      :bold => :styled(:bold, "B")
+      :wide => :text("雨")
+      :stop => :text(".")
+      :hyphen => :text("-")
+      :space => :text(" ")
+      :newline => :text("\n")
+      :page => :page_break
+      :cue => :cue(letters.char_count())
+      :pause => :pause(100ms)
+      :slow => :speed(40)
+    }
+
+    if part is :text(text) | :styled(_, text) { letters += text.trim() }
+    if part is :cue(cue) { cues.push(cue) }
+    parts.push(part)
+  }
+
+  choices: List<Text> = if has_choices { ["Yes", "No"] } else { [] }
+  Story { passage: Passage { id: "story", parts, choices }, letters, cues }
+}
+
+fn letters_of(glyphs: [Glyph<Look>]) -> Text { glyphs.map(glyph => glyph.text.trim()).join("") }
+
+fn letters_so_far(reader: Reader<Look, Int>) -> Text {
+  letters_of(reader.backlog.flat_map(page => page.glyphs) + reader.visible)
+}
+
+test "pages have every letter in order, side by side, and none is empty" (
+  pieces: List<Piece>,
+  width: Width,
+  lines: Lines,
+) {
+  story = story_of(pieces)
+  pages = in_box(story.passage, width, lines).pages()
+  expect pages.map(page => letters_of(page)).join("") == story.letters
+  for page in pages {
+    expect story.letters.is_empty() or not letters_of(page).is_empty()
+    var x = 0, line = 0
+    for glyph in page {
+      expect glyph.line >= line and glyph.x == if glyph.line == line { x } else { 0 }
+      (x, line) = (glyph.x + glyph.width, glyph.line)
+      expect x <= width and line < lines
+    }
+  }
+}
+
+test "a word that fits the box is on one line" (words: List<(Short, Short)>, width: Width) {
+  // Each word changes style, and has a cue, partway through.
+  var parts = List<Part<Look, Int>>(), fitting = List<Text>()
+  for number, (front, back) in words {
+    (start, end) = ("w{number}".pad_end(front, 'a'), "z".repeat(back / 2) + ",")
+    parts.append([:text(start), :cue(0), :styled(:bold, end), :text(" ")])
+    if start.size + end.size <= width { fitting.push(start + end) }
+  }
+
+  pages = in_box(Passage { id: "words", parts }, width, 2).pages()
+  drawn = pages.map(page => dialogue.plain_text(page)).join("\n")
+  for word in fitting { expect drawn.contains(word) }
+}
+
+test "the frame rate doesn't change what's typed by when" (pieces: List<Piece>, frames: List<u8>) {
+  var smooth = Reader<Look, Int>.new(), jerky = Reader<Look, Int>.new()
+  script = in_box(story_of(pieces).passage, 12, 3)
+  smooth.start(script)
+  jerky.start(script)
+  for frame in frames {
+    for _ in 0..=frame { smooth.tick(1ms) }
+    jerky.tick((Int(frame) + 1) * 1ms)
+    expect smooth.visible == jerky.visible and smooth.take_cues() == jerky.take_cues()
+  }
+}
+
+type Action = frame | wait | press | button(Bool) | fast_forward(Bool) | auto(Bool) | instant
+data Showing { width: Width, lines: Lines, actions: List<Action> }
+
+fn act(edit reader: Reader<Look, Int>, action: Action) {
+  match action {
+    :frame => reader.tick(45ms)
+    :wait => reader.tick(2s)
+    :press => _ = reader.press(0)
+    :button(is_down) => _ = reader.set_button(is_down, 1)
+    :fast_forward(is_on) => reader.set_fast_forward(is_on)
+    :auto(is_on) => reader.set_auto_advance(is_on)
+    :instant => reader.set_pace(Pace { per_character: 0s })
+  }
+}
+
+// Checks that the box has the start of a page that was planned, and that the cues are on time.
+fn expect_on_track(
+  reader: Reader<Look, Int>,
+  story: Story,
+  script: Script<Look, Int>,
+  heard: [Int],
+) {
+  letters = letters_so_far(reader)
+  expect story.letters.starts_with(letters)
+  expect heard == story.cues.first_items(heard.size)
+  expect heard.all(cue => cue <= letters.char_count())
+  expect story.cues[heard.size..].all(cue => cue >= letters.char_count())
+  if reader.phase is :idle { return }
+  page = script.pages()[reader.backlog.size]
+  expect reader.visible
+    == if reader.phase is :typing { page.first_items(reader.visible.size) } else { page[..] }
+}
+
+test "the rules hold however a passage is played and replayed" (
+  pieces: List<Piece>,
+  has_choices: Bool,
+  showings: List<Showing>,
+) {
+  story = story_of(pieces, has_choices)
+  var reader = Reader<Look, Int>.new(), furthest = 0
+  for showing in showings {
+    script = in_box(story.passage, showing.width, showing.lines)
+    reader.trim_backlog(0)
+    reader.start(script)
+    var heard = List<Int>()
+    for action in showing.actions {
+      before = copy reader
+      act(edit reader, action)
+      heard.append(reader.take_cues())
+      expect_on_track(reader, story, script, heard)
+      if reader.picked != before.picked {
+        expect before.can_pick() and action is :press | :button(true)
+      }
+
+      if before.phase is :idle {
+        expect letters_so_far(reader) == letters_so_far(before)
+      } else if before.is_fast_forwarding and action is :frame | :wait {
+        expect letters_so_far(reader).size <= furthest
+      }
+    }
+
+    furthest = max(furthest, letters_so_far(reader).size)
+    reader.close()
+    expect heard + reader.take_cues() == story.cues
+
+    // Fast-forward gets exactly as far as the player ever has.
+    var again = Reader<Look, Int>.new(seen: reader.seen())
+    again.start(in_box(story.passage, 7, 2))
+    again.set_fast_forward(true)
+    while again.is_fast_forwarding and again.phase is not :idle { again.tick(1s) }
+    expect letters_so_far(again).size == furthest
+  }
+}
+
+test "any text can be laid out, and only white space is left out" (
+  texts: List<Text>,
+  lines: Lines,
+) {
+  script = in_box(Passage { id: "any", parts: texts.map(text => :text(text)) }, 9, lines)
+  drawn = script.pages().map(page => dialogue.plain_text(page)).join("")
+  expect without_spaces(drawn) == without_spaces(texts.join(""))
+}
+
+fn without_spaces(text: Str) -> List<Char> {
+  text.char_list().filter(char => not char.is_space() and char != '\u{200b}')
+}
