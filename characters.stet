@@ -1,7 +1,6 @@
 // Splits text into the characters that a reader sees, and finds where a line may break.
 
 import unicode
-import extra/ucd/breaks
 
 pub type Kind = letter | space | line_break | page_break
 
@@ -13,30 +12,65 @@ pub type Break = allowed | last_resort | avoided
 pub data Character { text: Text, offset: Size, kind: Kind, break_before: Break }
 
 pub fn split(text: Str) -> List<Character> {
-  opportunities = break_opportunities(text)
-  var characters = List<Character>(), offset = 0, follows_space = false
+  var characters = List<Character>(), offset = 0, last_letter: Char? = none, follows_space = false
   for grapheme in unicode.graphemes(text) {
+    (first, _) = grapheme.decode_char(0) else panic("a grapheme isn't empty")
     kind = kind_of(grapheme)
-    otherwise: Break = if follows_space { :last_resort } else { :avoided }
-    break_before = opportunities.get(offset) else otherwise
+    break_before: Break = if kind is :letter and last_letter is some(last) {
+      if follows_space { break_at_space(last, first) } else { break_between(last, first) }
+    } else {
+      :avoided
+    }
+
     characters.push(Character { text: grapheme, offset, kind, break_before })
     offset += grapheme.size
     follows_space = kind is :space
+    if kind is :letter { last_letter = first }
   }
 
   characters
 }
 
-fn break_opportunities(text: Str) -> Map<Int, Break> {
-  var opportunities = Map<Int, Break>()
-  for segment in breaks.wrap_segments(text) {
-    end = segment.offset + segment.text.size + segment.trailing_space.size
-    is_inside_word = segment.trailing_space.is_empty()
-      and ["-", "\u{2010}", "\u{ad}"].any(hyphen => segment.text.ends_with(hyphen))
-    opportunities[end] = if is_inside_word { :last_resort } else { :allowed }
+// French puts a space between a word and some of its punctuation.
+fn break_at_space(before: Char, after: Char) -> Break {
+  if before is '«' | '‹' or after is '!' | '?' | ':' | ';' | '»' | '›' {
+    :last_resort
+  } else {
+    :allowed
+  }
+}
+
+fn break_between(before: Char, after: Char) -> Break {
+  if cannot_end_line(before) or cannot_start_line(after) { return :avoided }
+  if before == '—' or is_written_without_spaces(before) or is_written_without_spaces(after) {
+    return :allowed
   }
 
-  opportunities
+  if before is '-' | '\u{2010}' | '–' | '/' { :last_resort } else { :avoided }
+}
+
+// A straight quote may be opening or closing, so it stays with both of its neighbors.
+fn cannot_end_line(char: Char) -> Bool {
+  is_glue(char)
+    or char is '"' | '\''
+    or unicode.category(char) is :open_punctuation | :initial_punctuation
+}
+
+// Japanese doesn't start a line with a small kana, or with a mark that lengthens or repeats a
+// sound.
+fn cannot_start_line(char: Char) -> Bool {
+  is_glue(char)
+    or unicode.category(char) is :close_punctuation | :final_punctuation | :other_punctuation
+      | :dash_punctuation
+    or "ぁぃぅぇぉっゃゅょゎァィゥェォッャュョヮヵヶーゝゞヽヾ々～".chars.any(each => each == char)
+}
+
+// The no-break spaces and the word joiner.
+fn is_glue(char: Char) -> Bool { char is '\u{a0}' | '\u{2007}' | '\u{202f}' | '\u{2060}' }
+
+// Chinese, Japanese and emoji are wide. So is Korean, but that has spaces between its words.
+fn is_written_without_spaces(char: Char) -> Bool {
+  unicode.char_width(char) == 2 and unicode.script(char) is not :hangul
 }
 
 fn kind_of(grapheme: Str) -> Kind {

@@ -35,3 +35,15 @@ test "Japanese breaks between characters, but not before a full stop" {
 test "the characters add up to the text" (text: Text) {
   expect split(text).map(character => character.text).join("") == text
 }
+
+test "Japanese brackets, small kana and long marks stay with their neighbors" {
+  expect marked("彼は「ちょっとー！」とOK") == "彼|は|「ちょっ|とー！」|と|OK"
+  expect marked("say \"雨\"") == "say |\"雨\""
+}
+
+test "a Korean word is kept whole" { expect marked("비가 온다") == "비가 |온다" }
+
+test "a line may break after a dash, unless a quote closes there" {
+  expect marked("So—no——\"") == "So—|no——\""
+  expect marked("« Oui »") == "« ~Oui ~»"
+}

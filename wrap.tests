@@ -31,6 +31,7 @@ test "a word that's wider than the box is split, at a hyphen if it has one" {
   expect wrapped("oh aaaaaaah no", 5, 9) == "oh|aaaaa|aah|no"
   expect wrapped("out-of-the-way", 8, 9) == "out-of-|the-way"
   expect wrapped("( hello )", 5, 9) == "(|hello|)"
+  expect wrapped("« hello »", 5, 9) == "«|hello|»"
 }
 
 test "spaces are kept, except at the end of a line" {
