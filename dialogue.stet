@@ -137,6 +137,8 @@ pub fn Reader.start(edit self, take script: Script<Style, Cue>) fails Busy {
 pub fn Reader.tick(edit self, elapsed: Duration) {
   require elapsed >= 0s
 
+  claim terminates
+
   // Choices open once the page has been finished, and the button left alone, for long enough.
   claim @can_pick()
     == ((old self).can_pick()
@@ -163,6 +165,7 @@ pub fn Reader.tick(edit self, elapsed: Duration) {
 // or under the pointer, if any is. There's no other way to pick one, so a press can't be used
 // twice.
 pub fn Reader.press(edit self, highlighted: Int? = none) -> Press {
+  claim terminates
   claim (result is :finished_page) == (old @phase is :typing)
   claim if result is :finished_page { @phase is :page_finished | :before_choices and @waited == 0s }
   claim (result is :advanced) == (old @phase is :page_finished and old @waited >= @pace.press_guard)
