@@ -1,7 +1,7 @@
 # Notes
 
 ## Open questions about the spec
-- **What is a word?** Here it's what Unicode's line breaking keeps together, and a hyphenated word is one word. A word that's wider than the box can't stay on one line, so it's split, and the split is fixed before any of it appears.
+- **What is a word?** Here it's what lies between spaces or after a long dash, with its punctuation, so a hyphenated word is one word. Chinese and Japanese may break between characters. A word that's wider than the box can't stay on one line, so it's split, and the split is fixed before any of it appears.
 - **When has text been seen?** Here it's once it has been in the box in an earlier showing of the same passage, with the same speaker and the same words. Text that has only just appeared doesn't count, or a held fast-forward button would turn a new page the moment that it was typed.
 - **When is a press ignored?** Here it's for a moment after a page is finished, and until the choices open. Each early press makes the choices wait again, so hammering the button never picks one.
 
@@ -11,3 +11,18 @@
 3. One press never both finishes a page and picks a choice, and nothing but my press picks one.
 4. Fast-forward stops at text that I haven't seen.
 5. No text is lost: all of it fits in the box, and a page is never turned before it has been shown in full.
+
+## Other rules
+- A press is ignored for 150 ms after a page is finished, and choices open after 400 ms with no press. A press at open choices is ignored unless it names one of them.
+- Time that's left over in a tick is dropped when a page is finished or turned, or fast-forward stops. So a long frame never hides a page.
+- A space or a line break at the end of a line has no glyph, and takes no time.
+- Typing lingers once after a run of punctuation that ends a word, so not in "3.14". It doesn't linger at the end of a page.
+- A word that's wider than the box starts a new line, and is split after a hyphen or a slash if it has one.
+- Blank lines are dropped where text runs on to a new page.
+- A page break with no text before or after it makes no page, and the cues beside it fire on the nearest page. A form feed in the text is a page break.
+- A passage with no text has one empty page, which waits to be turned like any other.
+- Between two pages, a cue or a pause that's before the space or break is on the first, and one after it is on the second.
+- A passage is unseen again if its id, speaker or words change, but not if its styles, speeds, pauses, cues, choices or box do.
+- Fast-forward shows each page for 50 ms, and skips pauses, except those just before unseen text. It stays on between passages, and a press doesn't turn it off.
+- Text that `close` left out isn't seen, and isn't in the backlog.
+- A page enters the backlog when it leaves the box. An empty one is kept only if a choice was picked on it.
