@@ -247,8 +247,12 @@ pub fn Reader.can_fast_forward(self) -> Bool {
 // all fall due. The rest of its text isn't shown, and no choice is picked.
 pub fn Reader.close(edit self) {
   if @phase is :idle { return }
-  for step in @script.steps[@next_step..] {
-    if step is :cue(cue) { @due.push(cue) }
+  for at in @next_step..@script.steps.size {
+    invariant if (old self).is_valid() {
+      identical(@due, old @due + cues_in(@script.steps[@next_step..at]))
+    }
+
+    if @script.steps[at] is :cue(cue) { @due.push(cue) }
   }
 
   @move_page_to_backlog()
