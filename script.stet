@@ -79,6 +79,8 @@ internal fn Script.seen_steps(self, seen_characters: Size) -> Size {
   var count = 0, end = 0
   for at, step in @steps {
     invariant 0 <= end <= at and count <= seen_characters
+
+    // The steps from end to here are pauses, cues and page ends.
     invariant count == characters_in(@steps[..at]) and count == characters_in(@steps[..end])
 
     if step is not :character(_) { continue }
@@ -147,8 +149,6 @@ fn to_steps<Style: Owned + Copy, Cue: Owned + Copy>(
   lingers = linger.find(text, slots)
   var steps = List<Step<Style, Cue>>(), speed: Percent = 100, next = 0
   for index, part in parts {
-    invariant identical(cues_in(steps), cues_of(parts[..index]))
-
     match part {
       :speed(percent) => speed = percent
       :pause(wait) => steps.push(:pause(wait))

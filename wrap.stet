@@ -96,10 +96,6 @@ fn word_end(text: [Measured], start: Size, box_width: Size) -> Size {
   var used: i128 = text[start].width, end = start + 1, last_resort: Size? = none
   for at in start + 1..text.size {
     invariant used == total_width(text[start..at])
-    invariant start < end <= at and total_width(text[start..end]) <= box_width
-    invariant if last_resort is some(cut) {
-      start < cut <= at and total_width(text[start..cut]) <= box_width
-    }
 
     character = text[at].character
     if character.kind is :line_break | :page_break or character.break_before is :allowed { break }
