@@ -58,6 +58,11 @@ fn Game.handle_input(edit self) {
     @react()
   }
 
+  if ui.is_pressed(:char('s'), help: "skip scene") {
+    @reader.close()
+    @react()
+  }
+
   if ui.is_pressed(:up) and @highlighted > 0 { @highlighted -= 1 }
   if ui.is_pressed(:down) and @highlighted + 1 < @reader.choices().size { @highlighted += 1 }
   if ui.is_pressed(:char('a'), help: "auto") { @reader.set_auto_advance(not @reader.auto_advance) }

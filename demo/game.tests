@@ -21,3 +21,9 @@ test "the story can be played, and then skipped as far as a branch that's new" {
   screen = player.play("\x1b[B f", 1)
   expect screen.contains("The lift?") and not screen.contains("bucket")
 }
+
+test "the lamp goes out even if that scene is skipped" {
+  var player = Player { game: Game.new(), session: ui.Session.new((80, 24)) }
+  expect player.play("s", 1).contains("Nobody comes") and player.game.is_lamp_lit
+  expect player.play("s", 1).contains("The lift?") and not player.game.is_lamp_lit
+}
