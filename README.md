@@ -108,13 +108,13 @@ A passage keeps the box that it was wrapped for, so a new size applies from the 
 
 ## What's proved
 
-These hold for every passage and every order of calls that return. The proofs are checked with Int as the type of styles and cues. Placing the glyphs is proved for any widths, and `Script.new`, which measures them first, for one sample `width_of`.
+These hold for every passage and every order of calls that return. The proofs are checked with Int, or the demo's types, as the styles and cues. Placing the glyphs is proved for any widths, and `Script.new`, which measures them first, for one sample `width_of`.
 
 - The cues that you take are the passage's cues, once each and in order, whether it's read, skipped, fast-forwarded or closed. When it has ended, none is held back.
 - A glyph that's in the box doesn't move or change until its page leaves, and only `close` removes a page that isn't finished. Apart from `close` and `trim_backlog`, nothing loses or repeats a glyph on its way from the script to the backlog.
 - Every glyph is inside the box.
 - Only a press picks a choice, and only if the choices were already open. They open on a later `tick` than the call that finished the page, and not while a button given to `set_button` is down. So a press that finishes a page picks nothing.
-- Fast-forward shows no character beyond those recorded as seen for the passage, and turns no page that has one. That record only grows by characters that were shown.
+- Fast-forward shows no character beyond those recorded as seen for the passage, and turns no page that has one. That record starts empty, or as you loaded it, and only grows by characters that were shown.
 - A tick or a press never loops forever, even if every delay is 0.
 
 ## What's only tested

@@ -112,6 +112,7 @@ pub type Reader<Style: Owned + Copy, Cue: Owned + Copy> {
 // To carry on from a saved game, pass what `seen` returned.
 pub fn Reader.new(pace: Pace = Pace {}, take seen: Seen = Seen.new()) -> Reader<Style, Cue> {
   claim result.is_valid() and result.phase is :idle and result.cues_to_come().size == 0
+  claim identical(result.seen_before, old seen)
 
   Reader { pace, script: Script.empty(), seen_before: seen }
 }

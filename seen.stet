@@ -10,7 +10,11 @@ pub type Seen { characters: Map<Text, Size> = Map() }
 
 pub Seen is Json, Bytes
 
-pub fn Seen.new() -> Seen { Seen {} }
+pub fn Seen.new() -> Seen {
+  claim every passage: Text { result.count(passage) == 0 }
+
+  Seen {}
+}
 
 // The words are part of the key, so a passage that has been rewritten, or that has another name or
 // number filled in, is unseen. They're hashed so that a save doesn't have to hold the whole story.
