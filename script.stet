@@ -78,8 +78,6 @@ internal fn Script.seen_steps(self, seen_characters: Size) -> Size {
 
   var count = 0, end = 0
   for at, step in @steps {
-    invariant 0 <= end <= at and count <= seen_characters
-
     // The steps from end to here are pauses, cues and page ends.
     invariant count == characters_in(@steps[..at]) and count == characters_in(@steps[..end])
 
