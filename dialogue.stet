@@ -100,6 +100,11 @@ pub type Reader<Style: Owned + Copy, Cue: Owned + Copy> {
     if @can_pick() { (old self).can_pick() }
   }
 
+  // The player's settings, and a button that's held, last from one passage to the next.
+  claim every pub method except [set_pace] { @pace == old @pace }
+  claim every pub method except [set_auto_advance] { @auto_advance == old @auto_advance }
+  claim every pub method except [set_button] { @is_button_down == old @is_button_down }
+
   // Nothing becomes seen but the characters that have been shown of the passage in the box.
   claim every pub method {
     every key: Text {
@@ -113,6 +118,8 @@ pub type Reader<Style: Owned + Copy, Cue: Owned + Copy> {
 pub fn Reader.new(pace: Pace = Pace {}, take seen: Seen = Seen.new()) -> Reader<Style, Cue> {
   claim result.is_valid() and result.phase is :idle and result.cues_to_come().size == 0
   claim identical(result.seen_before, old seen)
+  claim result.pace == pace and not (result.auto_advance or result.is_fast_forwarding)
+  claim not result.is_button_down
 
   Reader { pace, script: Script.empty(), seen_before: seen }
 }
@@ -210,6 +217,10 @@ pub fn Reader.press(edit self, highlighted: Int? = none) -> Press {
 pub fn Reader.set_button(edit self, is_down: Bool, highlighted: Int? = none) -> Press {
   claim if old @is_button_down or not is_down { result is :ignored }
   claim if result is :picked(_) { (old self).can_pick() } else { @picked == old @picked }
+  claim if old @is_button_down or not is_down {
+    identical(self, Reader { ..old self, is_button_down: is_down })
+  }
+
   claim @is_button_down == is_down
 
   was_down = replace(edit @is_button_down, is_down)
@@ -223,10 +234,18 @@ pub fn Reader.choices(self) -> [Text] {
 
 pub fn Reader.can_pick(self) -> Bool { @phase is :choosing }
 
-pub fn Reader.set_pace(edit self, pace: Pace) { @pace = pace }
+pub fn Reader.set_pace(edit self, pace: Pace) {
+  claim identical(self, Reader { ..old self, pace })
+
+  @pace = pace
+}
 
 // Whether finished pages turn by themselves. To wait for a voice, turn it off until that ends.
-pub fn Reader.set_auto_advance(edit self, is_on: Bool) { @auto_advance = is_on }
+pub fn Reader.set_auto_advance(edit self, is_on: Bool) {
+  claim identical(self, Reader { ..old self, auto_advance: is_on })
+
+  @auto_advance = is_on
+}
 
 // Fast-forward turns itself off at unseen text and at choices, and can't be turned on there. So you
 // can call this once, for a switch, or on every frame, for a button that's held.

@@ -1,4 +1,5 @@
-import ./helpers { reading, shown }
+import dialogue { Passage }
+import ./helpers { in_box, reading, shown }
 
 test "a page turns by itself, and a longer one stays longer" {
   var reader = reading([:text("first page end")])
@@ -37,4 +38,13 @@ test "automatic advance waits at choices" {
   reader.set_auto_advance(true)
   for _ in 0..9 { reader.tick(1h) }
   expect reader.can_pick() and reader.picked is none
+}
+
+test "automatic advance stays on when a passage is closed" {
+  var reader = reading([:text("Hello")])
+  reader.set_auto_advance(true)
+  reader.close()
+  reader.start(in_box(Passage { id: "next", parts: [:text("Again")] }))
+  for _ in 0..2 { reader.tick(1h) }
+  expect reader.auto_advance and reader.phase is :idle
 }

@@ -66,6 +66,15 @@ test "a press that comes just as the page finishes doesn't turn it, even after a
   expect reader.press() is :advanced
 }
 
+test "a button that's held from the last passage does nothing to the next" {
+  var reader = reading([:text("Hello")])
+  for _ in 0..2 { reader.tick(1s) }
+  expect reader.set_button(true) is :advanced
+  reader.start(in_box(Passage { id: "next", parts: [:text("Again")] }))
+  expect reader.set_button(true) is :ignored and shown(reader) == ""
+  expect reader.set_button(false) is :ignored and reader.set_button(true) is :finished_page
+}
+
 test "a passage can't be started over another, and cues that weren't taken wait their turn" {
   var reader = reading([:text("a"), :cue(1)])
   next = in_box(Passage { id: "next", speaker: "Ida", parts: [:cue(2)] })
