@@ -94,6 +94,20 @@ pub type Reader<Style: Owned + Copy, Cue: Owned + Copy> {
     }
   }
 
+  // The backlog only grows by the page that has left the box, with its speaker and its choice.
+  claim every pub method except [trim_backlog] {
+    if (old self).is_valid() {
+      if @visible.is_empty()
+          and (old @visible.size > 0 or (@picked is not none and old @picked is none)) {
+        @backlog.size == old @backlog.size + 1
+          and identical(@backlog[..old @backlog.size], old @backlog)
+          and (old self).is_recorded_by(@backlog[old @backlog.size], @picked)
+      } else {
+        identical(@backlog, old @backlog)
+      }
+    }
+  }
+
   // Only a press picks a choice, and only time opens them.
   claim every pub method except [press, set_button, start] { @picked == old @picked }
   claim every pub method except [tick] {
@@ -128,6 +142,10 @@ pub fn Reader.new(pace: Pace = Pace {}, take seen: Seen = Seen.new()) -> Reader<
 pub fn Reader.start(edit self, take script: Script<Style, Cue>) fails Busy {
   claim fails == (old @phase is not :idle)
   claim if fails { identical(self, old self) }
+  claim if succeeds {
+    identical(@script, old script) and @phase is :typing and @picked is none
+  }
+
   claim if succeeds and (old self).is_valid() {
     identical(@cues_to_come(), (old self).cues_to_come() + cues_in((old script).steps))
       and identical(@all_glyphs(), (old self).all_glyphs() + glyphs_in((old script).steps))
@@ -266,6 +284,9 @@ pub fn Reader.can_fast_forward(self) -> Bool {
 // Ends the passage now, as when a scene is skipped or the time to choose runs out. Its other cues
 // all fall due. The rest of its text isn't shown, and no choice is picked.
 pub fn Reader.close(edit self) {
+  claim @phase is :idle
+  claim if (old self).is_valid() { @visible.is_empty() }
+
   if @phase is :idle { return }
   for at in @next_step..@script.steps.size {
     invariant if (old self).is_valid() {
@@ -305,6 +326,9 @@ pub fn Reader.seen(self) -> Seen {
 
 // Forgets all but the newest pages of the backlog, which otherwise keeps growing.
 pub fn Reader.trim_backlog(edit self, keep: Size) {
+  claim identical(@backlog, (old @backlog).last_items(keep))
+  claim identical(self, Reader { ..old self, backlog: @backlog })
+
   if @backlog.size > keep { @backlog.remove_range(0, @backlog.size - keep) }
 }
 
@@ -396,6 +420,7 @@ internal spec fn Reader.is_valid(self) -> Bool {
   @next_step <= @script.steps.size
     and @seen_steps <= @script.steps.size
     and (if @phase is :idle { @script.steps.size == 0 and @visible.is_empty() })
+    and (if @phase is not :idle { @picked is none })
     and (if @phase is not :typing and @next_step < @script.steps.size {
       @script.steps[@next_step] is :page_end
     })
@@ -410,4 +435,15 @@ internal spec fn Reader.cues_to_come(self) -> [Cue] { @due + cues_in(@script.ste
 
 spec fn Reader.all_glyphs(self) -> [Glyph<Style>] {
   @backlog.flat_map(page => page.glyphs) + @visible + glyphs_in(@script.steps[@next_step..])
+}
+
+// Whether a page of the backlog says what's in the box now, and that this choice was picked there.
+spec fn Reader.is_recorded_by(self, page: PastPage<Style>, picked: Size?) -> Bool {
+  page.id == @script.id
+    and page.speaker == @script.speaker
+    and identical(page.glyphs, @visible)
+    and match picked {
+      some(position) => position < @script.choices.size and page.choice == @script.choices[position]
+      none => page.choice is none
+    }
 }

@@ -43,6 +43,12 @@ pub fn Script.new(
   box: TextBox,
   width_of: fn(Str, Style?) -> Int,
 ) -> Script<Style, Cue> fails BadWidth {
+  claim if succeeds {
+    result.id == passage.id
+      and result.speaker == passage.speaker
+      and result.choices == passage.choices
+  }
+
   claim if succeeds { identical(cues_in(result.steps), cues_of(passage.parts)) }
   claim if succeeds {
     every step in result.steps { stays_inside(step, box) }

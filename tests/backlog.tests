@@ -28,6 +28,14 @@ test "it keeps speakers, styles and choices" {
   expect reader.backlog[2].glyphs.all(glyph => glyph.style is :bold)
 }
 
+test "it keeps the choice that was picked" {
+  var reader = reading([:text("Which way?")], ["North", "East", "West"])
+  (position, choice) = each((0, "North"), (1, "East"), (2, "West"))
+  for _ in 0..2 { reader.tick(1s) }
+  expect reader.press(position) == :picked(position)
+  expect reader.backlog.map(page => page.choice else "-") == [choice]
+}
+
 test "a page with no text is kept only for its choice" {
   var reader = reading([:cue(1)])
   read_to_end(edit reader)
