@@ -119,6 +119,13 @@ pub type Reader<Style: Owned + Copy, Cue: Owned + Copy> {
   claim every pub method except [set_auto_advance] { @auto_advance == old @auto_advance }
   claim every pub method except [set_button] { @is_button_down == old @is_button_down }
 
+  // Fast-forward stays on for as long as it could be turned on, whatever else the player does.
+  claim every pub method except [set_fast_forward] {
+    if (old self).is_valid() {
+      @is_fast_forwarding == (old @is_fast_forwarding and @can_fast_forward())
+    }
+  }
+
   // Nothing becomes seen but the characters that have been shown of the passage in the box.
   claim every pub method {
     every key: Text {
@@ -175,6 +182,12 @@ pub fn Reader.tick(edit self, elapsed: Duration) {
   // Fast-forward neither shows a character that's unseen, nor turns a page that has one.
   claim if (old self).is_valid() and old @is_fast_forwarding {
     max(old @characters_shown, @characters_shown) <= (old @seen_before).count(old @script.seen_key)
+  }
+
+  // It types all that it may of a page in one tick.
+  claim if (old self).is_valid() and old @is_fast_forwarding and old @phase is :typing {
+    @phase is :page_finished | :before_choices
+      or @characters_shown == @seen_before.count(@script.seen_key)
   }
 
   @waited += elapsed
@@ -268,11 +281,26 @@ pub fn Reader.set_auto_advance(edit self, is_on: Bool) {
 // Fast-forward turns itself off at unseen text and at choices, and can't be turned on there. So you
 // can call this once, for a switch, or on every frame, for a button that's held.
 pub fn Reader.set_fast_forward(edit self, is_on: Bool) {
+  claim identical(self, Reader { ..old self, is_fast_forwarding: is_on and @can_fast_forward() })
+
   @is_fast_forwarding = is_on and @can_fast_forward()
 }
 
 // Whether fast-forward could be turned on now. Between passages it can, and waits for the next.
 pub fn Reader.can_fast_forward(self) -> Bool {
+  spec seen_characters = @seen_before.count(@script.seen_key)
+
+  // Only unseen text and choices stop it.
+  claim if @is_valid() {
+    result == match @phase {
+      :idle => true
+      :typing =>
+        @characters_shown < seen_characters or characters_in(@script.steps) <= seen_characters
+      :page_finished => @characters_shown <= seen_characters
+      :before_choices | :choosing => false
+    }
+  }
+
   match @phase {
     :idle => true
     :typing => @next_step < @seen_steps or @seen_steps == @script.steps.size
@@ -418,7 +446,6 @@ fn Reader.move_page_to_backlog(edit self) {
 // This holds of a new reader, and after each call.
 internal spec fn Reader.is_valid(self) -> Bool {
   @next_step <= @script.steps.size
-    and @seen_steps <= @script.steps.size
     and (if @phase is :idle { @script.steps.size == 0 and @visible.is_empty() })
     and (if @phase is not :idle { @picked is none })
     and (if @phase is not :typing and @next_step < @script.steps.size {
@@ -426,8 +453,13 @@ internal spec fn Reader.is_valid(self) -> Bool {
     })
     and (if @phase is :before_choices | :choosing { @next_step == @script.steps.size })
     and @characters_shown == characters_in(@script.steps[..@next_step])
-    and characters_in(@script.steps[..@seen_steps]) <= @seen_before.count(@script.seen_key)
-    and (if @is_fast_forwarding { @next_step <= @seen_steps })
+    and @script.is_seen_up_to(@seen_steps, @seen_before.count(@script.seen_key))
+    and (if @is_fast_forwarding {
+      @next_step <= @seen_steps and @phase is :idle | :typing | :page_finished
+    })
+    and (if @is_fast_forwarding and @phase is :typing {
+      @next_step < @seen_steps or @seen_steps == @script.steps.size
+    })
 }
 
 // The cues that the caller hasn't been given yet, whether or not they're due.

@@ -27,6 +27,7 @@ pub type Script<Style: Owned + Copy, Cue: Owned + Copy> {
   internal readonly seen_key: Text,
   internal readonly steps: List<Step<Style, Cue>>,
 }
+  claim pages_end_after_characters(@steps)
 
 // A character's width was negative, or more than the box's, so no line could hold it.
 pub data BadWidth { character: Text, width: Int, box_width: Size }
@@ -79,13 +80,13 @@ pub fn Script.pages(self) -> List<List<Glyph<Style>>> {
 // Returns how many steps have been seen, if that many characters have. A pause or a cue just before
 // the first new character belongs to the new text.
 internal fn Script.seen_steps(self, seen_characters: Size) -> Size {
-  claim result <= @steps.size
-  claim characters_in(@steps[..result]) == min(seen_characters, characters_in(@steps))
+  claim @is_seen_up_to(result, seen_characters)
 
   var count = 0, end = 0
   for at, step in @steps {
     // The steps from end to here are pauses, cues and page ends.
     invariant count == characters_in(@steps[..at]) and count == characters_in(@steps[..end])
+    invariant end == 0 or @steps[end - 1] is :character(_)
 
     if step is not :character(_) { continue }
     if count == seen_characters { return end }
@@ -147,6 +148,7 @@ fn to_steps<Style: Owned + Copy, Cue: Owned + Copy>(
   box: TextBox,
 ) -> List<Step<Style, Cue>> {
   claim identical(cues_in(result), cues_of(parts))
+  claim pages_end_after_characters(result)
   claim every step in result { stays_inside(step, box) }
 
   slots = wrap.wrap(text, box)
@@ -199,4 +201,22 @@ spec fn stays_inside<Style: Owned + Copy, Cue: Owned + Copy>(
   if step is :character(typed) and typed.glyph is some(glyph) {
     glyph.x + glyph.width <= box.width and glyph.line < box.lines
   }
+}
+
+// So a page that has been seen has no cue or pause left over that would count as unseen.
+spec fn pages_end_after_characters<Style: Owned + Copy, Cue: Owned + Copy>(
+  steps: [Step<Style, Cue>],
+) -> Bool {
+  every at in 0..steps.size {
+    if steps[at] is :page_end { at > 0 and steps[at - 1] is :character(_) }
+  }
+}
+
+// Whether the steps up to end are just those that lead to the last of that many characters, or all
+// of the steps if there are no more characters.
+internal spec fn Script.is_seen_up_to(self, end: Size, seen_characters: Size) -> Bool {
+  if seen_characters >= characters_in(@steps) { return end == @steps.size }
+  end < @steps.size
+    and characters_in(@steps[..end]) == seen_characters
+    and (end == 0 or @steps[end - 1] is :character(_))
 }

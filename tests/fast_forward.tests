@@ -1,4 +1,4 @@
-import dialogue { Passage, Reader, Seen }
+import dialogue { Pace, Passage, Reader, Seen }
 import json
 import ./helpers { Look, backlog_texts, in_box, read_to_end, shown }
 
@@ -39,6 +39,29 @@ test "seen text goes by a page at a time, with all of its cues" {
 
   expect reader.phase is :idle and reader.take_cues() == [1, 2, 3]
   expect backlog_texts(reader) == ["first page", "second one", "third"]
+}
+
+test "a press that finishes or turns a seen page leaves it on" {
+  var reader = having_read(story())
+  reader.set_pace(Pace { press_guard: 0s })
+  reader.start(in_box(story()))
+  reader.set_fast_forward(true)
+  while reader.phase is not :idle {
+    expect reader.press() is :finished_page and reader.is_fast_forwarding
+    expect reader.press() is :advanced and reader.is_fast_forwarding
+  }
+}
+
+test "a press that shows unseen text stops it, so that the page waits to be read" {
+  var reader = Reader<Look, Int>.new()
+  reader.start(in_box(story()))
+  reader.tick(120ms)
+  reader.close()
+  reader.start(in_box(story()))
+  reader.set_fast_forward(true)
+  expect reader.is_fast_forwarding and reader.press() is :finished_page
+  reader.tick(1h)
+  expect shown(reader) == "first page" and not reader.is_fast_forwarding
 }
 
 test "it goes on into a seen passage, and stops at any that's different" {
