@@ -22,7 +22,7 @@
 - A page break with no text before or after it makes no page, and the cues beside it fire on the nearest page. A form feed in the text is a page break.
 - A passage with no text has one empty page, which waits to be turned like any other.
 - Between two pages, a cue or a pause that's before the space or break is on the first, and one after it is on the second.
-- A passage is unseen again if its id, speaker or words change, but not if its styles, speeds, pauses, cues, choices or box do.
+- A passage is unseen again if its id, speaker or words change, but not if its styles, speeds, pauses, cues, choices or box do. Its spaces, line breaks and page breaks count as part of its words.
 - Fast-forward shows each page for 50 ms, and skips pauses, except those just before unseen text. It stays on between passages, and a press doesn't turn it off, unless that press leads to unseen text or choices.
 - Text that `close` left out isn't seen, and isn't in the backlog.
 - A page enters the backlog when it leaves the box. An empty one is kept only if a choice was picked on it.

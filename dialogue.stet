@@ -135,6 +135,13 @@ pub type Reader<Style: Owned + Copy, Cue: Owned + Copy> {
     }
   }
 
+  // And when a passage ends, all that was shown of it does.
+  claim every pub method {
+    if old @phase is not :idle and @phase is :idle {
+      @seen_before.count(old @script.seen_key) >= old @characters_shown
+    }
+  }
+
 // To carry on from a saved game, pass what `seen` returned.
 pub fn Reader.new(pace: Pace = Pace {}, take seen: Seen = Seen.new()) -> Reader<Style, Cue> {
   claim result.is_valid() and result.phase is :idle and result.cues_to_come().size == 0

@@ -23,6 +23,9 @@ pub data Passage<Style: Owned + Copy, Cue: Owned + Copy> {
   choices: List<Text> = [],
 }
 
+// All of a passage's text, without its styles.
+internal fn Passage.words(self) -> Text { @parts.map(part => part.added_text()).join("") }
+
 // The text that a part adds. A page break is a form feed, so that it also ends a word.
 pub fn Part.added_text(self) -> Str {
   match self {

@@ -50,6 +50,11 @@ pub fn Script.new(
       and result.choices == passage.choices
   }
 
+  // Nothing else is in the key, so new styles, cues or choices leave a passage seen.
+  claim if succeeds {
+    result.seen_key == seen.key(passage.id, passage.speaker, passage.words())
+  }
+
   claim if succeeds { identical(cues_in(result.steps), cues_of(passage.parts)) }
   claim if succeeds {
     every step in result.steps { stays_inside(step, box) }
@@ -57,8 +62,7 @@ pub fn Script.new(
 
   (text, owners) = measure(passage.parts, box.width, width_of)
   steps = to_steps(passage.parts, text, owners, box)
-  seen_key =
-    seen.key(passage.id, passage.speaker, passage.parts.map(part => part.added_text()).join(""))
+  seen_key = seen.key(passage.id, passage.speaker, passage.words())
   Script { id: passage.id, speaker: passage.speaker, choices: passage.choices, seen_key, steps }
 }
 

@@ -1,4 +1,4 @@
-import dialogue { Pace, Passage, Reader, Seen }
+import dialogue { Pace, Part, Passage, Reader, Seen }
 import json
 import ./helpers { Look, backlog_texts, in_box, read_to_end, shown }
 
@@ -88,6 +88,27 @@ test "a new style, cue or speed doesn't make the words unseen" {
 
   fast_forward(edit reader)
   expect reader.phase is :idle
+}
+
+test "new choices don't make the words unseen" {
+  var reader = having_read(Passage { ..story(), choices: ["Yes", "No"] })
+  choices: List<Text> = each([], ["No", "Yes"], ["Yes", "No", "Perhaps"])
+  reader.start(in_box(Passage { ..story(), choices }))
+  fast_forward(edit reader)
+  expect reader.phase == if choices.is_empty() { :idle } else { :before_choices }
+}
+
+test "a word that changes in any kind of part makes the passage unseen" {
+  var reader = having_read(Passage { id: "story", parts: [:text("Pay "), :styled(:bold, "10")] })
+  parts: List<Part<Look, Int>> = each(
+    [:text("Owe "), :styled(:bold, "10")],
+    [:text("Pay "), :styled(:bold, "90")],
+    [:text("pay "), :styled(:bold, "10")],
+    [:text("Pay "), :styled(:bold, "10"), :text("0")],
+    [:text("Pay "), :page_break, :styled(:bold, "10")],
+  )
+  reader.start(in_box(Passage { id: "story", parts }))
+  expect not reader.can_fast_forward()
 }
 
 test "it stops at the very character, even in a box of another size" {
