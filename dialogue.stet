@@ -186,6 +186,21 @@ pub fn Reader.tick(edit self, elapsed: Duration) {
         and not @is_button_down
         and old @waited + elapsed >= @pace.choice_guard))
 
+  // Time turns a finished page just when the player has asked for that, and at the player's pace.
+  claim if old @phase is :page_finished {
+    (@phase is :typing | :idle)
+      == ((old @is_fast_forwarding and old @waited + elapsed >= @pace.fast_forward_per_page)
+        or (@auto_advance
+          and old @waited + elapsed
+            >= @pace.auto_per_page + @pace.auto_per_glyph * old @visible.size))
+  }
+
+  // The wait starts afresh with each phase, so a long frame never hides a page.
+  claim if @phase != old @phase { @waited == 0s }
+  claim if @phase is :page_finished and old @phase is :page_finished {
+    @waited == old @waited + elapsed
+  }
+
   // Fast-forward neither shows a character that's unseen, nor turns a page that has one.
   claim if (old self).is_valid() and old @is_fast_forwarding {
     max(old @characters_shown, @characters_shown) <= (old @seen_before).count(old @script.seen_key)

@@ -1,4 +1,4 @@
-import dialogue { Passage }
+import dialogue { Pace, Passage }
 import ./helpers { in_box, reading, shown }
 
 test "a page turns by itself, and a longer one stays longer" {
@@ -12,6 +12,17 @@ test "a page turns by itself, and a longer one stays longer" {
     expect shown(reader) == ""
   }
 
+  expect reader.phase is :idle
+}
+
+test "the pace says how long a page stays" {
+  var reader = reading([:text("Hello")])
+  reader.set_pace(Pace { auto_per_page: 4s, auto_per_glyph: 7ms })
+  reader.set_auto_advance(true)
+  _ = reader.press()
+  reader.tick(4034ms)
+  expect shown(reader) == "Hello"
+  reader.tick(1ms)
   expect reader.phase is :idle
 }
 

@@ -41,6 +41,19 @@ test "seen text goes by a page at a time, with all of its cues" {
   expect backlog_texts(reader) == ["first page", "second one", "third"]
 }
 
+test "the pace says how long each page stays" {
+  var reader = having_read(story())
+  stay = each(5ms, 700ms)
+  reader.set_pace(Pace { fast_forward_per_page: stay })
+  reader.start(in_box(story()))
+  reader.set_fast_forward(true)
+  reader.tick(0s)
+  reader.tick(stay - 1ms)
+  expect shown(reader) == "first page"
+  reader.tick(1ms)
+  expect shown(reader) == ""
+}
+
 test "a press that finishes or turns a seen page leaves it on" {
   var reader = having_read(story())
   reader.set_pace(Pace { press_guard: 0s })

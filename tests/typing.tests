@@ -99,6 +99,32 @@ test "typing lingers after punctuation, though not before a cue that's on it" {
   expect reader.phase is :page_finished
 }
 
+test "lingering follows the pace and the speed" {
+  var reader = reading([:speed(50), :text("A. B"), :speed(200), :text(", C")])
+  reader.set_pace(Pace { per_character: 100ms, sentence_linger: 7, clause_linger: 2 })
+  reader.tick(400ms)
+  for (wait, before, after) in [
+    (1600ms, "A.", "A. "),
+    (200ms, "A. ", "A. B"),
+    (50ms, "A. B", "A. B,"),
+    (150ms, "A. B,", "A. B, "),
+  ] {
+    reader.tick(wait - 1ms)
+    expect shown(reader) == before
+    reader.tick(1ms)
+    expect shown(reader) == after
+  }
+}
+
+test "a pause follows neither the pace nor the speed" {
+  var reader = reading([:speed(each(25, 400)), :pause(1s), :cue(1)])
+  reader.set_pace(Pace { per_character: 0s })
+  reader.tick(999ms)
+  expect reader.take_cues() == []
+  reader.tick(1ms)
+  expect reader.take_cues() == [1]
+}
+
 test "with no time for a character, a page appears at once" {
   var reader = reading([:text("Oh, no. Go")])
   reader.set_pace(Pace { per_character: 0s })
