@@ -12,8 +12,20 @@ pub type Break = allowed | last_resort | avoided
 pub data Character { text: Text, offset: Size, kind: Kind, break_before: Break }
 
 pub fn split(text: Str) -> List<Character> {
+  claim result.flat_map(character => character.text.bytes) == text.bytes
+  claim every character in result { character.offset < text.size }
+  claim every i in 1..result.size { result[i - 1].offset < result[i].offset }
+  claim every character in result {
+    (character.kind is not :letter) == is_white_space(character.text)
+  }
+
   var characters = List<Character>(), offset = 0, last_letter: Char? = none, follows_space = false
   for grapheme in unicode.graphemes(text) {
+    invariant offset <= text.size and _rest.rest.bytes == text.bytes[offset..]
+    invariant characters.flat_map(character => character.text.bytes) == text.bytes[..offset]
+    invariant offset + _rest.rest.size == text.size
+    invariant every character in characters { character.offset < offset }
+
     (first, _) = grapheme.decode_char(0) else panic("a grapheme isn't empty")
     kind = kind_of(grapheme)
     break_before: Break = if kind is :letter and last_letter is some(last) {
@@ -28,6 +40,8 @@ pub fn split(text: Str) -> List<Character> {
     if kind is :letter { last_letter = first }
   }
 
+  // A proof can't see this, since it depends on the iterator's private state.
+  if offset != text.size { panic("the graphemes reach the end of the text") }
   characters
 }
 
@@ -74,6 +88,8 @@ fn is_written_without_spaces(char: Char) -> Bool {
 }
 
 fn kind_of(grapheme: Str) -> Kind {
+  claim (result is not :letter) == is_white_space(grapheme)
+
   if grapheme == "\r\n" { return :line_break }
   [only] = grapheme.char_list() else return :letter
   match only {
@@ -83,4 +99,11 @@ fn kind_of(grapheme: Str) -> Kind {
     ' ' | '\t' | '\u{2000}'..='\u{2006}' | '\u{2008}'..='\u{200b}' | '\u{3000}' => :space
     else => :letter
   }
+}
+
+// The only characters that may go without a glyph. Claims call all the others letters.
+pub spec fn is_white_space(character: Str) -> Bool {
+  character is " " | "\t" | "\n" | "\r" | "\r\n" | "\u{b}" | "\u{c}" | "\u{85}" | "\u{2000}"
+    | "\u{2001}" | "\u{2002}" | "\u{2003}" | "\u{2004}" | "\u{2005}" | "\u{2006}" | "\u{2008}"
+    | "\u{2009}" | "\u{200a}" | "\u{200b}" | "\u{2028}" | "\u{2029}" | "\u{3000}"
 }
