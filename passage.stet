@@ -24,7 +24,14 @@ pub data Passage<Style: Owned + Copy, Cue: Owned + Copy> {
 }
 
 // All of a passage's text, without its styles.
-internal fn Passage.words(self) -> Text { @parts.map(part => part.added_text()).join("") }
+internal fn Passage.words(self) -> Text {
+  claim result.bytes == @parts.flat_map(part => written_in(part))
+  claim result.size == @parts.sum(part => part.added_text().size)
+
+  var words = ""
+  for part in @parts { words.add(part.added_text()) }
+  words
+}
 
 // The text that a part adds. A page break is a form feed, so that it also ends a word.
 pub fn Part.added_text(self) -> Str {
@@ -41,4 +48,9 @@ pub fn Part.style(self) -> Style? {
 
 pub spec fn cues_of<Style: Owned + Copy, Cue: Owned + Copy>(parts: [Part<Style, Cue>]) -> [Cue] {
   parts.filter_map(part => if part is :cue(cue) { some(cue) } else { none })
+}
+
+spec fn written_in<Style: Owned + Copy, Cue: Owned + Copy>(part: Part<Style, Cue>) -> [u8] {
+  if part is :text(text) | :styled(_, text) { return text.bytes }
+  if part is :page_break { "\u{c}".bytes } else { [] }
 }

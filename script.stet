@@ -1,6 +1,6 @@
 // Lays a passage out in advance, as a list of steps that only have to be played in order.
 
-import ./characters
+import ./characters { Character, is_white_space }
 import ./linger { Linger }
 import ./passage { Part, Passage, Percent, Wait, cues_of }
 import ./seen
@@ -56,13 +56,20 @@ pub fn Script.new(
   }
 
   claim if succeeds { identical(cues_in(result.steps), cues_of(passage.parts)) }
+
+  // Each letter of the passage gets a glyph, once and in order.
+  claim if succeeds {
+    letters_drawn(glyphs_in(result.steps)) == letters_in(characters.split(passage.words()))
+  }
+
   claim if succeeds {
     every step in result.steps { stays_inside(step, box) }
   }
 
-  (text, owners) = measure(passage.parts, box.width, width_of)
+  words = passage.words()
+  (text, owners) = measure(passage.parts, characters.split(words), box.width, width_of)
   steps = to_steps(passage.parts, text, owners, box)
-  seen_key = seen.key(passage.id, passage.speaker, passage.words())
+  seen_key = seen.key(passage.id, passage.speaker, words)
   Script { id: passage.id, speaker: passage.speaker, choices: passage.choices, seen_key, steps }
 }
 
@@ -72,8 +79,13 @@ internal fn Script.empty() -> Script<Style, Cue> {
 
 // Returns each page as it looks when it's finished. There's always at least one.
 pub fn Script.pages(self) -> List<List<Glyph<Style>>> {
+  claim identical(result.flat_map(page => page), glyphs_in(@steps))
+  claim result.size == @steps.count(step => step is :page_end) + 1
+
   var pages = List<List<Glyph<Style>>>(), page = List<Glyph<Style>>()
-  for step in @steps {
+  for at, step in @steps {
+    invariant identical(pages.flat_map(each => each) + page, glyphs_in(@steps[..at]))
+
     if step is :character(typed) and typed.glyph is some(glyph) { page.push(glyph) }
     if step is :page_end { pages.push(replace(edit page, [])) }
   }
@@ -113,21 +125,54 @@ pub fn plain_text<Style: Owned + Copy>(glyphs: [Glyph<Style>]) -> Text {
   text
 }
 
-// Returns the characters, and for each one the index of the part that it begins in. The parts are
-// joined first, since a word may run across several.
+// Returns the characters with their widths, and for each one the index of the part that it begins
+// in. They come from the parts' joined text, since one may run across several parts.
 fn measure<Style: Owned + Copy, Cue: Owned + Copy>(
   parts: [Part<Style, Cue>],
+  take split: List<Character>,
   box_width: Size,
   width_of: fn(Str, Style?) -> Int,
 ) -> (List<Measured>, List<Size>) {
-  var joined = "", part_ends = List<Size>()
-  for part in parts {
-    joined.add(part.added_text())
-    part_ends.push(joined.size)
+  proved require every character in split {
+    character.offset < parts.sum(part => part.added_text().size)
+  }
+
+  proved require every i in 1..split.size { split[i - 1].offset < split[i].offset }
+
+  claim if succeeds { result.0.map(each => each.character) == old split }
+  claim if succeeds {
+    result.1.size == result.0.size and are_owners(result.1, parts)
+  }
+
+  claim if succeeds {
+    every each in result.0 { each.width <= box_width }
+  }
+
+  var size = 0, part_ends = List<Size>()
+  for at, part in parts {
+    invariant size == parts[..at].sum(each => each.added_text().size) and part_ends.size == at
+    invariant size == if at == 0 { 0 } else { part_ends[at - 1] }
+    invariant every i in 0..at {
+      part_ends[i] == parts[i].added_text().size + if i == 0 { 0 } else { part_ends[i - 1] }
+    }
+
+    invariant every i in 0..at { part_ends[i] <= size }
+    invariant every i in 0..at {
+      every j in 0..i { part_ends[j] <= part_ends[i] }
+    }
+
+    size += part.added_text().size
+    part_ends.push(size)
   }
 
   var text = List<Measured>(), owners = List<Size>()
-  for character in take characters.split(joined) {
+  for at, character in take split {
+    invariant text.map(each => each.character) == (old split)[..at] and owners.size == at
+    invariant are_owners(owners, parts)
+    invariant if at > 0 and owners[at - 1] > 0 {
+      part_ends[owners[at - 1] - 1] <= (old split)[at - 1].offset
+    }
+
     owner = part_ends.partition_point(end => end <= character.offset)
     width = match character.kind {
       :letter | :space => width_of(character.text, parts[owner].style())
@@ -151,7 +196,13 @@ fn to_steps<Style: Owned + Copy, Cue: Owned + Copy>(
   owners: [Size],
   box: TextBox,
 ) -> List<Step<Style, Cue>> {
+  proved require owners.size == text.size and are_owners(owners, parts)
+  proved require every each in text {
+    (each.character.kind is not :letter) == is_white_space(each.character.text)
+  }
+
   claim identical(cues_in(result), cues_of(parts))
+  claim letters_drawn(glyphs_in(result)) == letters_in(text.map(each => each.character))
   claim pages_end_after_characters(result)
   claim every step in result { stays_inside(step, box) }
 
@@ -159,11 +210,19 @@ fn to_steps<Style: Owned + Copy, Cue: Owned + Copy>(
   lingers = linger.find(text, slots)
   var steps = List<Step<Style, Cue>>(), speed: Percent = 100, next = 0
   for index, part in parts {
+    invariant 0 <= next <= text.size and (next == text.size or owners[next] >= index)
+    invariant letters_drawn(glyphs_in(steps))
+      == letters_in(text[..next].map(each => each.character))
+
     match part {
       :speed(percent) => speed = percent
       :pause(wait) => steps.push(:pause(wait))
       :cue(cue) => steps.push(:cue(cue))
       :text(_) | :styled(_, _) | :page_break => while next < text.size and owners[next] == index {
+        invariant 0 <= next <= text.size and (next == text.size or owners[next] >= index)
+        invariant letters_drawn(glyphs_in(steps))
+          == letters_in(text[..next].map(each => each.character))
+
         glyph = slots[next].place.map(place => Glyph {
           text: text[next].character.text,
           style: part.style(),
@@ -223,4 +282,22 @@ internal spec fn Script.is_seen_up_to(self, end: Size, seen_characters: Size) ->
   end < @steps.size
     and characters_in(@steps[..end]) == seen_characters
     and (end == 0 or @steps[end - 1] is :character(_))
+}
+
+pub spec fn letters_in(text: [Character]) -> [Text] {
+  text.filter_map(each => if is_white_space(each.text) { none } else { some(each.text) })
+}
+
+pub spec fn letters_drawn<Style: Owned + Copy>(glyphs: [Glyph<Style>]) -> [Text] {
+  glyphs.filter_map(glyph => if is_white_space(glyph.text) { none } else { some(glyph.text) })
+}
+
+// Whether these are the indexes of parts that have text, in order.
+spec fn are_owners<Style: Owned + Copy, Cue: Owned + Copy>(
+  owners: [Size],
+  parts: [Part<Style, Cue>],
+) -> Bool {
+  (every owner in owners {
+    owner < parts.size and parts[owner] is :text(_) | :styled(_, _) | :page_break
+  }) and every i in 1..owners.size { owners[i - 1] <= owners[i] }
 }
