@@ -487,7 +487,7 @@ internal spec fn Reader.is_valid(self) -> Bool {
 // The cues that the caller hasn't been given yet, whether or not they're due.
 internal spec fn Reader.cues_to_come(self) -> [Cue] { @due + cues_in(@script.steps[@next_step..]) }
 
-spec fn Reader.all_glyphs(self) -> [Glyph<Style>] {
+internal spec fn Reader.all_glyphs(self) -> [Glyph<Style>] {
   @backlog.flat_map(page => page.glyphs) + @visible + glyphs_in(@script.steps[@next_step..])
 }
 

@@ -1,7 +1,9 @@
 // Laws about several calls. This file is only here for its proofs, and users can't import it.
 
-import ./dialogue { Pace, Passage, Reader, Script, TextBox, Wait }
+import ./characters
+import ./dialogue { Glyph, Pace, Passage, Reader, Script, TextBox, Wait }
 import ./passage { cues_of }
+import ./script { glyphs_in, letters_drawn, letters_in }
 
 // All that a game can do while a passage is being shown.
 pub type Call =
@@ -14,6 +16,23 @@ pub type Call =
   | trim_backlog(Size)
   | take_cues
   | close
+
+// Returns the cues that the call took.
+fn make_call(edit reader: Reader<Int, Int>, call: Call) -> List<Int> {
+  match call {
+    :tick(elapsed) => reader.tick(elapsed)
+    :press(highlighted) => _ = reader.press(highlighted)
+    :set_button(is_down, highlighted) => _ = reader.set_button(is_down, highlighted)
+    :set_fast_forward(is_on) => reader.set_fast_forward(is_on)
+    :set_auto_advance(is_on) => reader.set_auto_advance(is_on)
+    :set_pace(pace) => reader.set_pace(pace)
+    :trim_backlog(keep) => reader.trim_backlog(keep)
+    :take_cues => return reader.take_cues()
+    :close => reader.close()
+  }
+
+  []
+}
 
 // However a passage is played, the cues so far are the first ones that were written, and once it
 // has ended they're all of them. The reader may have any history.
@@ -33,20 +52,41 @@ pub fn cues_heard(
   for call in calls {
     invariant reader.is_valid() and heard + reader.cues_to_come() == cues_of(passage.parts)
 
-    match call {
-      :tick(elapsed) => reader.tick(elapsed)
-      :press(highlighted) => _ = reader.press(highlighted)
-      :set_button(is_down, highlighted) => _ = reader.set_button(is_down, highlighted)
-      :set_fast_forward(is_on) => reader.set_fast_forward(is_on)
-      :set_auto_advance(is_on) => reader.set_auto_advance(is_on)
-      :set_pace(pace) => reader.set_pace(pace)
-      :trim_backlog(keep) => reader.trim_backlog(keep)
-      :take_cues => heard.append(reader.take_cues())
-      :close => reader.close()
-    }
+    heard.append(make_call(edit reader, call))
   }
 
   heard + reader.take_cues()
+}
+
+// However a passage is played to its end, the backlog then has each of its letters, once and in
+// order, just as the preview that this returns has them.
+pub fn read_through(
+  edit reader: Reader<Int, Int>,
+  passage: Passage<Int, Int>,
+  box: TextBox,
+  calls: [Call],
+) -> List<List<Glyph<Int>>> {
+  proved require reader.is_valid() and reader.backlog.is_empty()
+  proved require every call in calls { call is not (:close | :trim_backlog(_)) }
+
+  claim if succeeds and reader.phase is :idle {
+    letters_drawn(glyphs_read(reader)) == letters_in(characters.split(passage.words()))
+      and glyphs_read(reader) == result.flat_map(page => page)
+  }
+
+  script = Script.new(passage, box, (text, _) => text.size)
+  reader.start(script)
+  for call in calls {
+    invariant reader.is_valid() and reader.all_glyphs() == glyphs_in(script.steps)
+
+    _ = make_call(edit reader, call)
+  }
+
+  script.pages()
+}
+
+spec fn glyphs_read(reader: Reader<Int, Int>) -> [Glyph<Int>] {
+  reader.backlog.flat_map(page => page.glyphs)
 }
 
 // A press that began before the choices opened never picks one, however long it is held.
