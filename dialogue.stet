@@ -5,6 +5,9 @@
 
 pub module
 
+// A panic would lose the cues that were to come, so the package's indexes and sums are proved.
+must only panic explicitly
+
 import ./pace
 import ./passage
 import ./script { characters_in, cues_in, glyphs_in }
@@ -71,6 +74,9 @@ pub type Reader<Style: Owned + Copy, Cue: Owned + Copy> {
   due: List<Cue> = [],
   is_button_down: Bool = false,
 }
+  // This holds even between the steps of a method, which is_valid doesn't.
+  claim @characters_shown <= @next_step <= @script.steps.size
+
   claim every pub method {
     if (old self).is_valid() { @is_valid() }
   }
@@ -168,6 +174,7 @@ pub fn Reader.start(edit self, take script: Script<Style, Cue>) fails Busy {
   if @phase is not :idle { fail Busy {} }
   @seen_steps = script.seen_steps(@seen_before.count(script.seen_key))
   @script = script
+  (@next_step, @characters_shown) = (0, 0)
   @picked = none
   @enter(:typing)
 }
@@ -178,6 +185,7 @@ pub fn Reader.tick(edit self, elapsed: Duration) {
   require elapsed >= 0s
 
   claim terminates
+  claim never panics
 
   // Choices open once the page has been finished, and the button left alone, for long enough.
   claim @can_pick()
@@ -227,6 +235,7 @@ pub fn Reader.tick(edit self, elapsed: Duration) {
 // twice.
 pub fn Reader.press(edit self, highlighted: Int? = none) -> Press {
   claim terminates
+  claim never panics
   claim (result is :finished_page) == (old @phase is :typing)
   claim if result is :finished_page { @phase is :page_finished | :before_choices and @waited == 0s }
   claim (result is :advanced) == (old @phase is :page_finished and old @waited >= @pace.press_guard)
@@ -258,7 +267,7 @@ pub fn Reader.press(edit self, highlighted: Int? = none) -> Press {
     }
     :choosing if highlighted is some(choice) and 0 <= choice < @script.choices.size => {
       @picked = choice
-      @turn_page()
+      @turn_page(copy @script.choices[choice])
       :picked(choice)
     }
     :idle | :page_finished | :choosing => :ignored
@@ -427,6 +436,8 @@ fn Reader.finish_page(edit self) {
 
 // Text that's read and text that's skipped both come through here, so they fire the same cues.
 fn Reader.take_step(edit self) {
+  proved require @next_step < @script.steps.size
+
   match @script.steps[@next_step] {
     :character(typed) => {
       if typed.glyph is some(glyph) { @visible.push(glyph) }
@@ -439,8 +450,8 @@ fn Reader.take_step(edit self) {
   @next_step += 1
 }
 
-fn Reader.turn_page(edit self) {
-  @move_page_to_backlog()
+fn Reader.turn_page(edit self, take choice: Text? = none) {
+  @move_page_to_backlog(choice)
   if @next_step < @script.steps.size {
     @next_step += 1
     @enter(:typing)
@@ -456,9 +467,8 @@ fn Reader.end_passage(edit self) {
   @enter(:idle)
 }
 
-fn Reader.move_page_to_backlog(edit self) {
-  if @visible.is_empty() and @picked is none { return }
-  choice = @picked.map(position => copy @script.choices[position])
+fn Reader.move_page_to_backlog(edit self, take choice: Text? = none) {
+  if @visible.is_empty() and choice is none { return }
   glyphs = replace(edit @visible, [])
   @backlog.push(PastPage { id: @script.id, speaker: @script.speaker, glyphs, choice })
 }
@@ -467,8 +477,7 @@ fn Reader.move_page_to_backlog(edit self) {
 
 // This holds of a new reader, and after each call.
 internal spec fn Reader.is_valid(self) -> Bool {
-  @next_step <= @script.steps.size
-    and (if @phase is :idle { @script.steps.size == 0 and @visible.is_empty() })
+  (if @phase is :idle { @script.steps.size == 0 and @visible.is_empty() })
     and (if @phase is not :idle { @picked is none })
     and (if @phase is not :typing and @next_step < @script.steps.size {
       @script.steps[@next_step] is :page_end

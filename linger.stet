@@ -11,6 +11,8 @@ pub type Linger = clause | sentence
 // A linger needs a glyph on each side of it, on the same page. One after a page's last glyph would
 // swallow a press, by "finishing" a page that already looked finished.
 pub fn find(text: [Measured], slots: [Slot]) -> List<Linger?> {
+  require slots.size == text.size
+
   var lingers = List<Linger?>.filled(text.size, none)
   var owed: Linger? = none, unconfirmed: (Size, Linger)? = none
   for at, each in text {

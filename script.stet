@@ -148,7 +148,7 @@ fn measure<Style: Owned + Copy, Cue: Owned + Copy>(
     every each in result.0 { each.width <= box_width }
   }
 
-  var size = 0, part_ends = List<Size>()
+  var size: i128 = 0, part_ends = List<i128>()
   for at, part in parts {
     invariant size == parts[..at].sum(each => each.added_text().size) and part_ends.size == at
     invariant size == if at == 0 { 0 } else { part_ends[at - 1] }
@@ -174,8 +174,9 @@ fn measure<Style: Owned + Copy, Cue: Owned + Copy>(
     }
 
     owner = part_ends.partition_point(end => end <= character.offset)
+    part = parts.get(owner) else panic("each character begins in one of the parts")
     width = match character.kind {
-      :letter | :space => width_of(character.text, parts[owner].style())
+      :letter | :space => width_of(character.text, part.style())
       :line_break | :page_break => 0
     }
 
@@ -196,6 +197,7 @@ fn to_steps<Style: Owned + Copy, Cue: Owned + Copy>(
   owners: [Size],
   box: TextBox,
 ) -> List<Step<Style, Cue>> {
+  proved require every each in text { each.width <= box.width }
   proved require owners.size == text.size and are_owners(owners, parts)
   proved require every each in text {
     (each.character.kind is not :letter) == is_white_space(each.character.text)

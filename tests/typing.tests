@@ -142,3 +142,18 @@ test "closing a passage fires the rest of its cues once, and shows no more of it
   expect reader.take_cues() == [2, 3] and reader.phase is :idle and reader.picked is none
   expect shown(reader) == "" and backlog_texts(reader) == ["He"]
 }
+
+test "the longest times and the most extreme speeds don't overflow" {
+  forever_and_a_day = Duration.from_ms(Int.max_value())
+  var reader =
+    reading([:speed(each(1, Int.max_value())), :text("A. B"), :pause(forever_and_a_day), :cue(1)])
+  reader.set_pace(Pace {
+    per_character: forever_and_a_day,
+    sentence_linger: 1 << 48,
+    auto_per_glyph: forever_and_a_day,
+  })
+
+  reader.set_auto_advance(true)
+  for _ in 0..9 { reader.tick(forever_and_a_day) }
+  expect backlog_texts(reader) == ["A. B"] and reader.take_cues() == [1]
+}
