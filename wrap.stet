@@ -50,8 +50,8 @@ pub fn wrap(text: [Measured], box: TextBox) -> List<Slot> {
         at += 1
       }
       :letter => {
-        end = word_end(text, at, box.width)
-        if not fits(text[done..end], box.width - x) {
+        (end, is_split) = word_end(text, at, box.width)
+        if (is_split and x > 0) or not fits(text[done..end], box.width - x) {
           if x > 0 { (x, line) = (0, line + 1) }
           done = at
         }
@@ -87,11 +87,11 @@ pub fn wrap(text: [Measured], box: TextBox) -> List<Slot> {
 }
 
 // Returns where the word that begins at start ends, without the spaces after it. Of a word that's
-// wider than the box, this takes as much as fits on one line.
-fn word_end(text: [Measured], start: Size, box_width: Size) -> Size {
+// wider than the box, this takes as much as fits on one line, and says that it was split.
+fn word_end(text: [Measured], start: Size, box_width: Size) -> (Size, Bool) {
   require start < text.size and text[start].width <= box_width
 
-  claim start < result <= text.size and total_width(text[start..result]) <= box_width
+  claim start < result.0 <= text.size and total_width(text[start..result.0]) <= box_width
 
   var used: i128 = text[start].width, end = start + 1, last_resort: Size? = none
   for at in start + 1..text.size {
@@ -102,12 +102,12 @@ fn word_end(text: [Measured], start: Size, box_width: Size) -> Size {
     if character.break_before is :last_resort { last_resort = end }
     used += text[at].width
     if character.kind is :letter {
-      if used > box_width { return last_resort else end }
+      if used > box_width { return (last_resort else end, true) }
       end = at + 1
     }
   }
 
-  end
+  (end, false)
 }
 
 fn fits(text: [Measured], room: Size) -> Bool {

@@ -34,6 +34,11 @@ test "a word that's wider than the box is split, at a hyphen if it has one" {
   expect wrapped("« hello »", 5, 9) == "«|hello|»"
 }
 
+test "a word that's wider than the box starts a new line, even if its first piece would fit" {
+  expect wrapped("a b-cdefghijk", 5, 9) == "a|b-|cdefg|hijk"
+  expect wrapped("to a/bcdefg", 6, 9) == "to|a/|bcdefg"
+}
+
 test "spaces are kept, except at the end of a line" {
   expect wrapped("  a  b   \nc    d ", 5, 9) == "  a|b|c|d"
   expect wrapped("    abc", 5, 9) == "abc"
