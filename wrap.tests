@@ -81,3 +81,96 @@ test "words wrap as they do the plain way" (sizes: List<WordSize>, width: Width,
   words = sizes.map(size => "w".repeat(size))
   expect wrapped(words.join(" "), width, lines) == plainly_wrapped(words, width, lines)
 }
+
+// What follows is a second model, of all the rules in NOTES.md. It cuts the text into pages, lines
+// and words, where the code goes a character at a time. A Korean letter is two cells wide.
+
+fn cells(text: Str) -> Int { unicode.display_width(text) }
+
+// Cuts a word that's wider than the box into one piece for each line.
+fn pieces_of(word: Str, width: Size) -> List<Text> {
+  var pieces = List<Text>(), rest = word.char_list().map(char => "{char}")
+  while cells(rest.join("")) > width {
+    var longest = 0, hyphenated: Int? = none
+    for size in 1..rest.size {
+      if cells(rest[..size].join("")) > width { break }
+      longest = size
+      if rest[size - 1] == "-" and rest[size] != "-" { hyphenated = size }
+    }
+
+    size = hyphenated else longest
+    pieces.push(rest[..size].join(""))
+    rest.remove_range(0, size)
+  }
+
+  pieces + [rest.join("")]
+}
+
+fn rows_of(paragraph: Str, width: Size) -> List<Text> {
+  var rows: List<Text> = [""], gap = ""
+  for word in paragraph.split(' ') {
+    if word.is_empty() {
+      gap += " "
+      continue
+    }
+
+    pieces = pieces_of(word, width)
+    row = rows.pop() else panic("there's always a row")
+    if cells(row + gap + pieces[0]) <= width and (row.is_empty() or pieces.size == 1) {
+      rows.push(row + gap + pieces[0])
+    } else {
+      if not row.is_empty() { rows.push(row) }
+      rows.push(pieces[0])
+    }
+
+    rows.extend(pieces[1..])
+    gap = " "
+  }
+
+  rows
+}
+
+fn modeled(text: Str, width: Size, lines: Size) -> Text {
+  var pages = List<Text>()
+  for section in text.split('\u{c}') {
+    var rows = List<Text>()
+    for paragraph in section.split('\n') { rows.append(rows_of(paragraph, width)) }
+    while rows.any(row => not row.is_empty()) {
+      var page = copy rows.first_items(lines)
+      rows.remove_range(0, page.size)
+      while page.last() is some("") { _ = page.pop() }
+      if not page.is_empty() { pages.push(page.join("|")) }
+      while rows.first() is some("") { _ = rows.remove(0) }
+    }
+  }
+
+  pages.join("#")
+}
+
+table Key | text: Str {
+  letter  | "a"
+  word    | "word"
+  wide    | "가"
+  hyphen  | "-"
+  space   | " "
+  newline | "\n"
+  page    | "\u{c}"
+}
+
+type Narrow = Int where 2 <= it <= 12
+
+test "any text wraps as the model says" (keys: List<Key>, width: Narrow, lines: Lines) {
+  text = keys.map(key => key.text).join("")
+  expect wrapped(text, width, lines) == modeled(text, width, lines)
+}
+
+test "every text of up to six characters wraps as the model says" {
+  (width, lines) = each((2, 2), (3, 1), (4, 2))
+  var texts: List<Text> = [""]
+  for _ in 0..6 {
+    texts = texts.flat_map(text => ["a", "-", " ", "\n", "\u{c}"].map(next => text + next))
+    for text in texts {
+      expect wrapped(text, width, lines) == modeled(text, width, lines)
+    }
+  }
+}
