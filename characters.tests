@@ -47,3 +47,32 @@ test "a line may break after a dash, unless a quote closes there" {
   expect marked("So—no——\"") == "So—|no——\""
   expect marked("« Oui »") == "« ~Oui ~»"
 }
+
+test "each kind of space and line break is known" {
+  for char in " \t\u{2000}\u{2006}\u{2008}\u{200b}\u{3000}".chars {
+    expect kind_of("{char}") is :space
+  }
+
+  for char in "\n\r\u{b}\u{85}\u{2028}\u{2029}".chars { expect kind_of("{char}") is :line_break }
+}
+
+test "a zero-width space lets Thai break" { expect marked("ฝน\u{200b}ตก") == "ฝน\u{200b}|ตก" }
+
+test "a no-break space or a word joiner holds even Japanese together" {
+  for glue in "\u{a0}\u{2007}\u{202f}\u{2060}".chars { expect marked("雨{glue}傘") == "雨{glue}傘" }
+}
+
+test "French punctuation stays with its word, across a space" {
+  for mark in "!?:;»›".chars { expect marked("a {mark}") == "a ~{mark}" }
+  for mark in "«‹".chars { expect marked("{mark} a") == "{mark} ~a" }
+}
+
+test "a word may be split after each kind of hyphen, or a slash" {
+  for mark in "-\u{2010}–/".chars { expect marked("a{mark}b") == "a{mark}~b" }
+}
+
+test "quotes stay with the Japanese between them" {
+  for (open, close) in [("“", "”"), ("'", "'"), ("(", ")")] {
+    expect marked("{open}雨傘{close}") == "{open}雨|傘{close}"
+  }
+}

@@ -34,3 +34,9 @@ test "it lingers at the end of a line, but not of a page" {
   expect marked("One.\n\u{c}Two") == "One.\n\u{c}Two"
   expect marked("雨。傘", 2, 1) == "雨。傘"
 }
+
+test "it lingers on each mark that ends a sentence or a clause" {
+  for mark in ".!?…‼⁉。．！？؟۔।॥".chars { expect marked("a{mark} b") == "a{mark}<s> b" }
+  for mark in ",;:—、，；：،؛".chars { expect marked("a{mark} b") == "a{mark}<c> b" }
+  for mark in "-)\"%".chars { expect marked("a{mark} b") == "a{mark} b" }
+}
