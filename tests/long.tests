@@ -1,0 +1,33 @@
+// Generated passages are short, so these are the only tests that would meet a hidden limit, or work
+// that grows faster than the text.
+
+import dialogue { Part, Passage, Reader }
+import ./helpers { Look, backlog_texts, in_box, read_to_end }
+
+test "a very long passage keeps all of its letters and cues, and can then be skipped" {
+  set_time_limit(120s)
+  count = 70_000
+  text = each("to, ", "a", "a-", "雨")
+  parts = List<Part<Look, Int>>.filled_by(2 * count, at => if at % 2 == 0 {
+    :text(text)
+  } else {
+    :cue(at / 2)
+  })
+
+  script = in_box(Passage { id: "long", parts }, 40)
+  var reader = Reader<Look, Int>.new()
+  for is_replay in [false, true] {
+    reader.trim_backlog(0)
+    reader.start(script)
+    reader.set_fast_forward(true)
+    expect reader.is_fast_forwarding == is_replay
+    if is_replay {
+      while reader.is_fast_forwarding and reader.phase is not :idle { reader.tick(1s) }
+    } else {
+      read_to_end(edit reader)
+    }
+
+    expect backlog_texts(reader).join("").replace(" ", "") == text.trim().repeat(count)
+    expect reader.take_cues() == List.filled_by(count, at => at)
+  }
+}
