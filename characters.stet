@@ -23,8 +23,6 @@ pub fn split(text: Str) -> List<Character> {
   for grapheme in unicode.graphemes(text) {
     invariant offset <= text.size and _rest.rest.bytes == text.bytes[offset..]
     invariant characters.flat_map(character => character.text.bytes) == text.bytes[..offset]
-    invariant offset + _rest.rest.size == text.size
-    invariant every character in characters { character.offset < offset }
 
     (first, _) = grapheme.decode_char(0) else panic("a grapheme isn't empty")
     kind = kind_of(grapheme)

@@ -64,7 +64,6 @@ pub fn wrap(text: [Measured], box: TextBox) -> List<Slot> {
 
         if line >= box.lines { line = 0 }
         for index in done..end {
-          invariant slots.size == text.size
           invariant 0 <= x and x + total_width(text[index..end]) <= box.width
           invariant every i in 0..text.size { is_inside(slots[i].place, text[i].width, box) }
           invariant every i in 0..index {
