@@ -89,6 +89,16 @@ spec fn glyphs_read(reader: Reader<Int, Int>) -> [Glyph<Int>] {
   reader.backlog.flat_map(page => page.glyphs)
 }
 
+// No passage is refused if its characters fit the box. Without this, a Script.new that always
+// failed would keep the laws above.
+pub fn in_cells(passage: Passage<Int, Int>, box: TextBox) -> Script<Int, Int> {
+  proved require box.width >= 1
+
+  claim succeeds
+
+  Script.new(passage, box, (_, _) => 1)
+}
+
 // A press that began before the choices opened never picks one, however long it is held.
 pub fn hold_button(edit reader: Reader<Int, Int>, frames: [Wait], highlighted: Int) {
   claim if not (old reader).can_pick() { reader.picked == old reader.picked }

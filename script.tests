@@ -69,6 +69,10 @@ test "a page break with no text on one side makes no page, and its cues are kept
 
 test "a passage with no text has one empty page" { expect page_texts(laid_out([], 9, 2)) == [""] }
 
+test "a character may have no width, or all of the box's" {
+  expect page_texts(laid_out([:text("雨\u{2060}")], 2, 1)) == ["雨\u{2060}"]
+}
+
 test "a character that no line could hold is refused" {
   expect laid_out([:text("a雨")], 1, 1) fails BadWidth { character: "雨", width: 2, box_width: 1 }
   passage = Passage<Look, Int> { id: "test", parts: [:text("a")] }
