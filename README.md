@@ -108,20 +108,41 @@ A passage keeps the box that it was wrapped for, so a new size applies from the 
 
 ## What's proved
 
-These hold for every passage and every order of calls that return. The proofs are checked with Int, or the demo's types, as the styles and cues. Placing the glyphs is proved for any widths, and `Script.new`, which measures them first, for one sample `width_of`.
+These hold for every passage and every order of calls that return. The proofs are checked with Int, or the demo's types, as the styles and cues. Placing the glyphs is proved for any widths, and `Script.new`, which measures them first, for two sample `width_of` functions.
 
+**Cues**
 - The cues that you take are the passage's cues, once each and in order, whether it's read, skipped, fast-forwarded or closed. When it has ended, none is held back.
-- A glyph that's in the box doesn't move or change until its page leaves, and only `close` removes a page that isn't finished. Apart from `close` and `trim_backlog`, nothing loses or repeats a glyph on its way from the script to the backlog.
-- Every glyph is inside the box.
+
+**Text**
+- Each character of the passage that isn't white space gets a glyph, once and in order, and every glyph is inside the box. The characters add up to the text that you wrote. With a width of 1 for each, no passage is refused by a box that's at least that wide.
+- A glyph that's in the box doesn't move or change until its page leaves, and only `close` removes a page that isn't finished.
+- A passage that's played to its end, without `close` or `trim_backlog`, leaves all of those glyphs in the backlog, as `script.pages()` has them.
+- The backlog only grows by the page that has left the box, with its id, its speaker and the choice that was picked. `trim_backlog` keeps the newest pages.
+
+**Presses**
 - Only a press picks a choice, and only if the choices were already open. They open on a later `tick` than the call that finished the page, and not while a button given to `set_button` is down. So a press that finishes a page picks nothing.
-- Fast-forward shows no character beyond those recorded as seen for the passage, and turns no page that has one. That record starts empty, or as you loaded it, and only grows by characters that were shown.
-- A tick or a press never loops forever, even if every delay is 0.
+- A button that's held is one press, even from one passage to the next.
+- Only `set_pace` changes the pace, and only `set_auto_advance` turns automatic advance on or off.
+- A `tick` turns a finished page just when automatic advance or fast-forward is on, and the page has stayed for the time that the pace gives.
+
+**Fast-forward**
+- It shows no character beyond those recorded as seen for the passage, and turns no page that has one. Nothing but such a character, choices or your own call turns it off, and one `tick` shows all that it may of a page.
+- The record starts empty, or as you loaded it, and grows by just the characters that were shown. A passage's place in it depends on nothing but its id, speaker and words.
+
+**Crashes**
+- A press, or a tick that isn't negative, never panics and never loops forever, even if every delay is 0.
+- No index in the package is out of range, and no sum overflows, apart from what's checked at run time.
 
 ## What's only tested
 
-- Where lines and pages break, that a word that fits is kept on one line, and that every letter of the passage gets a glyph.
-- All timing: speeds, pauses, lingering, automatic advance, and that each cue falls due at its place in the text.
-- That fast-forward gets all the way to the first unseen character, and stops at choices.
-- Telling one passage from another, which goes by a hash of its id, speaker and words, and saving what has been seen.
+Wrapping is compared with a plain model, and so are long games with generated passages, paces and calls.
 
-A negative time, pause or box size, a box with no lines, or a speed below 1 is the caller's mistake, and is caught by the compiler or by a panic at run time. Some of the package's own indexes and sums are also checked at run time.
+- Where lines and pages break, that a word that fits is kept on one line, and that glyphs don't overlap. So it's proved that a word doesn't move, but only tested that it was put in the right place.
+- Where one character ends and the next begins, which spaces get a glyph, and each glyph's style and width.
+- The timing of the typing: speeds, pauses, lingering, and that each cue falls due at its place in the text.
+- That `set_button` does what `press` does when the button goes down, and that choices come with the last page.
+- That a different id, speaker or words make a passage unseen, which goes by a hash of them, and saving what has been seen.
+
+## What's checked at run time
+
+A negative time, pause or box size, a box with no lines, or a speed below 1 is the caller's mistake, and is caught by the compiler or by a panic. `Script.new` also checks, on every call, that the Unicode library's characters aren't empty and reach the end of the text, and that each one begins in a part.
