@@ -130,8 +130,8 @@ These hold for every passage and every order of calls that return. The proofs ar
 - The record starts empty, or as you loaded it, and grows by just the characters that were shown. A passage's place in it depends on nothing but its id, speaker and words.
 
 **Crashes**
-- A press, or a tick that isn't negative, never panics and never loops forever, even if every delay is 0.
-- No index in the package is out of range, and no sum overflows, apart from what's checked at run time.
+- `start`, `close`, `press` and a `tick` that isn't negative never panic.
+- A tick or a press never loops forever, even if every delay is 0.
 
 ## What's only tested
 
@@ -145,4 +145,4 @@ Wrapping is compared with a plain model, and so are long games with generated pa
 
 ## What's checked at run time
 
-A negative time, pause or box size, a box with no lines, or a speed below 1 is the caller's mistake, and is caught by the compiler or by a panic. `Script.new` also checks, on every call, that the Unicode library's characters aren't empty and reach the end of the text, and that each one begins in a part.
+A negative time, pause or box size, a box with no lines, or a speed below 1 is the caller's mistake, and is caught by the compiler or by a panic. On every call, `Script.new` checks that the Unicode library's characters aren't empty and reach the end of the text, and it checks some of its own indexes and sums.

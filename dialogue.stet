@@ -5,12 +5,9 @@
 
 pub module
 
-// A panic would lose the cues that were to come, so the package's indexes and sums are proved.
-must only panic explicitly
-
 import ./pace
 import ./passage
-import ./script { characters_in, cues_in, glyphs_in }
+import ./script { characters_in, cues_in, glyphs_in, pages_end_after_characters }
 import ./seen
 import ./wrap
 
@@ -73,13 +70,13 @@ pub type Reader<Style: Owned + Copy, Cue: Owned + Copy> {
   waited: Duration = 0s,
   due: List<Cue> = [],
   is_button_down: Bool = false,
-}
-  // This holds even between the steps of a method, which is_valid doesn't.
-  claim @characters_shown <= @next_step <= @script.steps.size
-
+} where characters_shown <= next_step <= script.steps.size
   claim every pub method {
     if (old self).is_valid() { @is_valid() }
   }
+
+  // A passage stays as it was given until it ends.
+  claim every pub method except [start] { @phase is :idle or identical(@script, old @script) }
 
   // No cue is lost, repeated or moved. Only `start` adds any, and only `take_cues` removes any.
   claim every pub method except [start, take_cues] {
@@ -160,6 +157,7 @@ pub fn Reader.new(pace: Pace = Pace {}, take seen: Seen = Seen.new()) -> Reader<
 
 // Begins a passage. Nothing appears until the next tick or press.
 pub fn Reader.start(edit self, take script: Script<Style, Cue>) fails Busy {
+  claim never panics
   claim fails == (old @phase is not :idle)
   claim if fails { identical(self, old self) }
   claim if succeeds {
@@ -173,8 +171,8 @@ pub fn Reader.start(edit self, take script: Script<Style, Cue>) fails Busy {
 
   if @phase is not :idle { fail Busy {} }
   @seen_steps = script.seen_steps(@seen_before.count(script.seen_key))
+  (@characters_shown, @next_step) = (0, 0)
   @script = script
-  (@next_step, @characters_shown) = (0, 0)
   @picked = none
   @enter(:typing)
 }
@@ -185,6 +183,7 @@ pub fn Reader.tick(edit self, elapsed: Duration) {
   require elapsed >= 0s
 
   claim terminates
+
   claim never panics
 
   // Choices open once the page has been finished, and the button left alone, for long enough.
@@ -321,8 +320,8 @@ pub fn Reader.set_fast_forward(edit self, is_on: Bool) {
 pub fn Reader.can_fast_forward(self) -> Bool {
   spec seen_characters = @seen_before.count(@script.seen_key)
 
-  // Only unseen text and choices stop it.
-  claim if @is_valid() {
+  // Only unseen text and choices stop it. Script.new claims the second condition.
+  claim if @is_valid() and pages_end_after_characters(@script.steps) {
     result == match @phase {
       :idle => true
       :typing =>
@@ -343,6 +342,7 @@ pub fn Reader.can_fast_forward(self) -> Bool {
 // Ends the passage now, as when a scene is skipped or the time to choose runs out. Its other cues
 // all fall due. The rest of its text isn't shown, and no choice is picked.
 pub fn Reader.close(edit self) {
+  claim never panics
   claim @phase is :idle
   claim if (old self).is_valid() { @visible.is_empty() }
 
@@ -409,6 +409,9 @@ fn Reader.is_at_page_end(self) -> Bool {
 
 fn Reader.type_what_is_due(edit self) {
   while not @is_at_page_end() {
+    // This loop and the two below only take steps. Saying so keeps the proofs quick.
+    invariant @has_typed_since(old self)
+
     delay = @pace.delay(@script.steps[@next_step])
     if @waited < delay { return }
     @waited -= delay
@@ -419,7 +422,13 @@ fn Reader.type_what_is_due(edit self) {
 }
 
 fn Reader.skip_what_is_seen(edit self) {
-  while @next_step < @seen_steps and not @is_at_page_end() { @take_step() }
+  while @next_step < @seen_steps and not @is_at_page_end() {
+    // It stops at the last step that was seen.
+    invariant @has_typed_since(old self) and @next_step <= max(old @next_step, @seen_steps)
+
+    @take_step()
+  }
+
   if @is_at_page_end() { @finish_page() } else { @enter(:typing) }
 }
 
@@ -429,14 +438,20 @@ fn Reader.is_time_to_turn(self) -> Bool {
 }
 
 fn Reader.finish_page(edit self) {
-  while not @is_at_page_end() { @take_step() }
+  while not @is_at_page_end() {
+    // The rest of the page is typed, and none of it is jumped over.
+    invariant @has_typed_since(old self)
+
+    @take_step()
+  }
+
   has_choices = @next_step == @script.steps.size and not @script.choices.is_empty()
   @enter(if has_choices { :before_choices } else { :page_finished })
 }
 
 // Text that's read and text that's skipped both come through here, so they fire the same cues.
 fn Reader.take_step(edit self) {
-  proved require @next_step < @script.steps.size
+  require @next_step < @script.steps.size
 
   match @script.steps[@next_step] {
     :character(typed) => {
@@ -462,8 +477,8 @@ fn Reader.turn_page(edit self, take choice: Text? = none) {
 
 fn Reader.end_passage(edit self) {
   @seen_before.record(@script.seen_key, @characters_shown)
+  (@characters_shown, @next_step, @seen_steps) = (0, 0, 0)
   @script = Script.empty()
-  (@next_step, @characters_shown, @seen_steps) = (0, 0, 0)
   @enter(:idle)
 }
 
@@ -474,6 +489,10 @@ fn Reader.move_page_to_backlog(edit self, take choice: Text? = none) {
 }
 
 // The claims above are written in terms of these definitions, which are never compiled.
+//
+// The package has no `must` line, `proved require` or claim on a type's every value. Each user
+// would have to prove those again for their own styles and cues, which is slow, and can fail a
+// release.
 
 // This holds of a new reader, and after each call.
 internal spec fn Reader.is_valid(self) -> Bool {
@@ -491,6 +510,15 @@ internal spec fn Reader.is_valid(self) -> Bool {
     and (if @is_fast_forwarding and @phase is :typing {
       @next_step < @seen_steps or @seen_steps == @script.steps.size
     })
+}
+
+// Whether the box, the cues and the count have gained just what's in the steps taken since then.
+spec fn Reader.has_typed_since(self, before: Reader<Style, Cue>) -> Bool {
+  if @next_step < before.next_step { return false }
+  taken = @script.steps[before.next_step..@next_step]
+  @characters_shown == before.characters_shown + characters_in(taken)
+    and identical(@visible, before.visible + glyphs_in(taken))
+    and identical(@due, before.due + cues_in(taken))
 }
 
 // The cues that the caller hasn't been given yet, whether or not they're due.

@@ -27,7 +27,6 @@ pub type Script<Style: Owned + Copy, Cue: Owned + Copy> {
   internal readonly seen_key: Text,
   internal readonly steps: List<Step<Style, Cue>>,
 }
-  claim pages_end_after_characters(@steps)
 
 // A character's width was negative, or more than the box's, so no line could hold it.
 pub data BadWidth { character: Text, width: Int, box_width: Size }
@@ -56,6 +55,7 @@ pub fn Script.new(
   }
 
   claim if succeeds { identical(cues_in(result.steps), cues_of(passage.parts)) }
+  claim if succeeds { pages_end_after_characters(result.steps) }
 
   // Each letter of the passage gets a glyph, once and in order.
   claim if succeeds {
@@ -133,23 +133,20 @@ fn measure<Style: Owned + Copy, Cue: Owned + Copy>(
   box_width: Size,
   width_of: fn(Str, Style?) -> Int,
 ) -> (List<Measured>, List<Size>) {
-  proved require every character in split {
+  spec is_of_parts = (every character in old split {
     character.offset < parts.sum(part => part.added_text().size)
-  }
-
-  proved require every i in 1..split.size { split[i - 1].offset < split[i].offset }
-
-  claim if succeeds { result.0.map(each => each.character) == old split }
-  claim if succeeds {
-    result.1.size == result.0.size and are_owners(result.1, parts)
-  }
+  }) and every i in 1..(old split).size { (old split)[i - 1].offset < (old split)[i].offset }
 
   claim if succeeds {
-    every each in result.0 { each.width <= box_width }
+    result.0.map(each => each.character) == old split and result.1.size == result.0.size
   }
 
-  var size: i128 = 0, part_ends = List<i128>()
+  claim if succeeds and is_of_parts { are_owners(result.1, parts) }
+
+  var size = 0, part_ends = List<Size>()
   for at, part in parts {
+    invariant size == parts[..at].sum(each => each.added_text().size) and part_ends.size == at
+    invariant every i in 0..at { part_ends[i] <= size }
     invariant size == if at == 0 { 0 } else { part_ends[at - 1] }
     invariant every i in 0..at {
       part_ends[i] == parts[i].added_text().size + if i == 0 { 0 } else { part_ends[i - 1] }
@@ -165,14 +162,15 @@ fn measure<Style: Owned + Copy, Cue: Owned + Copy>(
 
   var text = List<Measured>(), owners = List<Size>()
   for at, character in take split {
+    invariant text.map(each => each.character) == (old split)[..at] and owners.size == at
+    invariant if is_of_parts { are_owners(owners, parts) }
     invariant if at > 0 and owners[at - 1] > 0 {
       part_ends[owners[at - 1] - 1] <= (old split)[at - 1].offset
     }
 
     owner = part_ends.partition_point(end => end <= character.offset)
-    part = parts.get(owner) else panic("each character begins in one of the parts")
     width = match character.kind {
-      :letter | :space => width_of(character.text, part.style())
+      :letter | :space => width_of(character.text, parts[owner].style())
       :line_break | :page_break => 0
     }
 
@@ -193,14 +191,15 @@ fn to_steps<Style: Owned + Copy, Cue: Owned + Copy>(
   owners: [Size],
   box: TextBox,
 ) -> List<Step<Style, Cue>> {
-  proved require every each in text { each.width <= box.width }
-  proved require owners.size == text.size and are_owners(owners, parts)
-  proved require every each in text {
+  spec is_measured = owners.size == text.size and are_owners(owners, parts) and every each in text {
     (each.character.kind is not :letter) == is_white_space(each.character.text)
   }
 
   claim identical(cues_in(result), cues_of(parts))
-  claim letters_drawn(glyphs_in(result)) == letters_in(text.map(each => each.character))
+  claim if is_measured {
+    letters_drawn(glyphs_in(result)) == letters_in(text.map(each => each.character))
+  }
+
   claim pages_end_after_characters(result)
   claim every step in result { stays_inside(step, box) }
 
@@ -208,18 +207,23 @@ fn to_steps<Style: Owned + Copy, Cue: Owned + Copy>(
   lingers = linger.find(text, slots)
   var steps = List<Step<Style, Cue>>(), speed: Percent = 100, next = 0
   for index, part in parts {
-    invariant 0 <= next <= text.size and (next == text.size or owners[next] >= index)
-    invariant letters_drawn(glyphs_in(steps))
-      == letters_in(text[..next].map(each => each.character))
+    invariant 0 <= next <= text.size
+    invariant if is_measured {
+      (next == text.size or owners[next] >= index)
+        and letters_drawn(glyphs_in(steps)) == letters_in(text[..next].map(each => each.character))
+    }
 
     match part {
       :speed(percent) => speed = percent
       :pause(wait) => steps.push(:pause(wait))
       :cue(cue) => steps.push(:cue(cue))
       :text(_) | :styled(_, _) | :page_break => while next < text.size and owners[next] == index {
-        invariant 0 <= next <= text.size and (next == text.size or owners[next] >= index)
-        invariant letters_drawn(glyphs_in(steps))
-          == letters_in(text[..next].map(each => each.character))
+        invariant 0 <= next <= text.size
+        invariant if is_measured {
+          (next == text.size or owners[next] >= index)
+            and letters_drawn(glyphs_in(steps))
+              == letters_in(text[..next].map(each => each.character))
+        }
 
         glyph = slots[next].place.map(place => Glyph {
           text: text[next].character.text,
@@ -265,7 +269,7 @@ spec fn stays_inside<Style: Owned + Copy, Cue: Owned + Copy>(
 }
 
 // So a page that has been seen has no cue or pause left over that would count as unseen.
-spec fn pages_end_after_characters<Style: Owned + Copy, Cue: Owned + Copy>(
+pub spec fn pages_end_after_characters<Style: Owned + Copy, Cue: Owned + Copy>(
   steps: [Step<Style, Cue>],
 ) -> Bool {
   every at in 0..steps.size {

@@ -15,8 +15,9 @@ pub data Slot { place: Place? = none, ends_page: Bool = false }
 
 // Returns a slot for each character. Every page has a letter, unless the text has none at all.
 pub fn wrap(text: [Measured], box: TextBox) -> List<Slot> {
-  proved require every each in text { each.width <= box.width }
+  require every each in text { each.width <= box.width }
 
+  claim never panics
   claim result.size == text.size
   claim every i in 0..text.size { is_inside(result[i].place, text[i].width, box) }
   claim every i in 0..text.size {
