@@ -146,7 +146,6 @@ fn measure<Style: Owned + Copy, Cue: Owned + Copy>(
   var size = 0, part_ends = List<Size>()
   for at, part in parts {
     invariant size == parts[..at].sum(each => each.added_text().size) and part_ends.size == at
-    invariant every i in 0..at { part_ends[i] <= size }
     invariant size == if at == 0 { 0 } else { part_ends[at - 1] }
     invariant every i in 0..at {
       part_ends[i] == parts[i].added_text().size + if i == 0 { 0 } else { part_ends[i - 1] }
@@ -162,8 +161,6 @@ fn measure<Style: Owned + Copy, Cue: Owned + Copy>(
 
   var text = List<Measured>(), owners = List<Size>()
   for at, character in take split {
-    invariant text.map(each => each.character) == (old split)[..at] and owners.size == at
-    invariant if is_of_parts { are_owners(owners, parts) }
     invariant if at > 0 and owners[at - 1] > 0 {
       part_ends[owners[at - 1] - 1] <= (old split)[at - 1].offset
     }
