@@ -108,7 +108,7 @@ A passage keeps the box that it was wrapped for, so a new size applies from the 
 
 ## What's proved
 
-These hold for every passage and every order of calls that return. The proofs are checked with Int, or the demo's types, as the styles and cues. Placing the glyphs is proved for any widths, and `Script.new`, which measures them first, for two sample `width_of` functions.
+These hold for every passage and every order of calls that return. The proofs are checked with Int, or the demo's types, as the styles and cues. Placing the glyphs is proved for any widths, and `Script.new`, which measures them first, for a few sample `width_of` functions.
 
 **Cues**
 - The cues that you take are the passage's cues, once each and in order, whether it's read, skipped, fast-forwarded or closed. When it has ended, none is held back.
