@@ -59,6 +59,15 @@ test "a Japanese full stop takes the character before it to the next line" {
   expect wrapped("今日は雨。傘", 8, 9) == "今日は|雨。傘"
 }
 
+test "a word that opens with a mark isn't tied to the word before it" {
+  expect wrapped("interrupted—\"Absolutely not\"", 14, 9) == "interrupted—|\"Absolutely|not\""
+  expect wrapped("preguntó—¿Cuándo?", 12, 9) == "preguntó—|¿Cuándo?"
+}
+
+test "German quotes don't tie a word to its neighbors" {
+  expect wrapped("Er schrieb »E-Mail« und ging", 14, 9) == "Er schrieb|»E-Mail« und|ging"
+}
+
 // The plain way to wrap words of one-cell letters.
 fn plainly_wrapped(words: [Text], width: Size, lines: Size) -> Text {
   var rows = List<Text>()
