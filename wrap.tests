@@ -68,6 +68,37 @@ test "German quotes don't tie a word to its neighbors" {
   expect wrapped("Er schrieb »E-Mail« und ging", 14, 9) == "Er schrieb|»E-Mail« und|ging"
 }
 
+// Returns each character that has one of Unicode's properties, such as Punctuation.
+fn all_with(property: Str) -> List<Text> {
+  ranges = unicode.property_ranges(property) else panic("Unicode has that property")
+  var all = List<Text>()
+  for range in ranges.chunks(2) {
+    for code in range[0]..=range[1] {
+      if Char.of(u32(code)) is some(char) { all.push("{char}") }
+    }
+  }
+
+  all
+}
+
+// Whether the line breaks at a gap between two words that each fit, and nowhere else.
+fn breaks_at(gap: Str) -> Bool {
+  [first, second] = wrapped("a some{gap}following", 13, 9).split('|').list() else return false
+  first.starts_with("a some") and second.ends_with("following")
+}
+
+test "a line breaks between two words, whatever marks they touch" {
+  runs: List<Text> = ["\"...", "...\"", "!«", "‹«", "»›", "»…", "¿¡", "**"]
+  marks = all_with("Punctuation") + runs
+  gaps = marks.flat_map(mark => [" {mark}", "{mark} "])
+  expect gaps.filter(gap => not breaks_at(gap)) == []
+
+  // Chinese and Japanese marks have rules of their own, and a second dash lengthens the first.
+  dashes = all_with("Dash_Punctuation")
+  openers = marks.filter(mark => cells(mark) == mark.char_count() and not dashes.has(mark))
+  expect openers.filter(mark => not breaks_at("—{mark}")) == []
+}
+
 // The plain way to wrap words of one-cell letters.
 fn plainly_wrapped(words: [Text], width: Size, lines: Size) -> Text {
   var rows = List<Text>()
