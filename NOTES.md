@@ -18,6 +18,7 @@
 - A space or a line break at the end of a line has no glyph, and takes no time.
 - Typing lingers once after a run of punctuation that ends a word, so not in "3.14". It doesn't linger at the end of a page. A linger follows the speed of the text after it, but a pause is the same at any speed.
 - A word that's wider than the box starts a new line, and is split after a hyphen or a slash if it has one.
+- A mark belongs to the word that it touches, so a line may break before the quote in `so—"no"` or `so »nein«`. One that French sets off by a space stays with its word. In Chinese or Japanese, a straight quote stays with both of its neighbors.
 - Blank lines are dropped where text runs on to a new page.
 - A page break with no text before or after it makes no page, and the cues beside it fire on the nearest page. A form feed in the text is a page break.
 - A passage with no text has one empty page, which waits to be turned like any other.

@@ -19,15 +19,20 @@ pub fn split(text: Str) -> List<Character> {
     (character.kind is not :letter) == is_white_space(character.text)
   }
 
-  var characters = List<Character>(), offset = 0, last_letter: Char? = none, follows_space = false
+  var characters = List<Character>(), offset = 0, follows_space = false
+  var last_letter: (Char, Size)? = none  // It's kept with the offset of its end.
   for grapheme in unicode.graphemes(text) {
     invariant offset <= text.size and _rest.rest.bytes == text.bytes[offset..]
     invariant characters.flat_map(character => character.text.bytes) == text.bytes[..offset]
 
     (first, _) = grapheme.decode_char(0) else panic("a grapheme isn't empty")
     kind = kind_of(grapheme)
-    break_before: Break = if kind is :letter and last_letter is some(last) {
-      if follows_space { break_at_space(last, first) } else { break_between(last, first) }
+    break_before: Break = if kind is :letter and last_letter is some((last, end)) {
+      if follows_space {
+        break_at_space(text[..end], text[offset..])
+      } else {
+        break_between(last, first, text[offset..])
+      }
     } else {
       :avoided
     }
@@ -35,7 +40,7 @@ pub fn split(text: Str) -> List<Character> {
     characters.push(Character { text: grapheme, offset, kind, break_before })
     offset += grapheme.size
     follows_space = kind is :space
-    if kind is :letter { last_letter = first }
+    if kind is :letter { last_letter = (first, offset) }
   }
 
   // A proof can't see this, since it depends on the iterator's private state.
@@ -43,16 +48,17 @@ pub fn split(text: Str) -> List<Character> {
   characters
 }
 
-// French puts a space between a word and some of its punctuation.
-fn break_at_space(before: Char, after: Char) -> Break {
-  if before is '«' | '‹' or after is '!' | '?' | ':' | ';' | '»' | '›' {
-    :last_resort
-  } else {
-    :allowed
-  }
+// French puts a space between a word and some of its punctuation. The same marks may touch a word
+// on their other side, as in the German »Ja«, and then they belong to that one.
+fn break_at_space(before: Str, after: Str) -> Break {
+  opens = ["«", "‹"].any(mark => before.ends_with(mark)) and not ends_with_word(before)
+  closes = ["!", "?", ":", ";", "»", "›"].any(mark => after.starts_with(mark))
+    and not starts_with_word(after)
+  if opens or closes { :last_resort } else { :allowed }
 }
 
-fn break_between(before: Char, after: Char) -> Break {
+fn break_between(before: Char, after: Char, text_after: Str) -> Break {
+  if before == '—' and starts_with_word(text_after) { return :allowed }
   if cannot_end_line(before) or cannot_start_line(after) { return :avoided }
   if before == '—' or is_written_without_spaces(before) or is_written_without_spaces(after) {
     return :allowed
@@ -61,7 +67,38 @@ fn break_between(before: Char, after: Char) -> Break {
   if before is '-' | '\u{2010}' | '–' | '/' { :last_resort } else { :avoided }
 }
 
-// A straight quote may be opening or closing, so it stays with both of its neighbors.
+// Whether a word comes next, perhaps after some marks, as in ¿Qué. Chinese and Japanese don't
+// count, since they also come straight after a closing mark.
+fn starts_with_word(text: Str) -> Bool {
+  (_, rest) = unicode.split_prefix_where(text, is_mark)
+  rest.decode_char(0) is some((char, _))
+    and is_word_char(char)
+    and not is_written_without_spaces(char)
+}
+
+// Whether the marks at the end of the text close a word. Those in the French l'« open the next.
+fn ends_with_word(text: Str) -> Bool {
+  (front, marks) = unicode.split_suffix_where(text, is_mark)
+  (_, word) = unicode.split_suffix_where(front, is_word_char)
+  not word.is_empty() and not marks.starts_with("'") and not marks.starts_with("’")
+}
+
+// Punctuation that could be at either end of a word. A line may break at a dash or a wide mark, so
+// a search for a word stops there.
+fn is_mark(char: Char) -> Bool {
+  unicode.is_punctuation_or_symbol(char)
+    and unicode.category(char) is not :dash_punctuation
+    and unicode.char_width(char) < 2
+}
+
+fn is_word_char(char: Char) -> Bool {
+  unicode.is_letter(char)
+    or unicode.is_digit(char)
+    or unicode.category(char) is :nonspacing_mark | :spacing_mark
+}
+
+// In Chinese or Japanese, a straight quote may be opening or closing, so it stays with both of its
+// neighbors.
 fn cannot_end_line(char: Char) -> Bool {
   is_glue(char)
     or char is '"' | '\''

@@ -48,6 +48,13 @@ test "a line may break after a dash, unless a quote closes there" {
   expect marked("« Oui »") == "« ~Oui ~»"
 }
 
+test "a mark belongs to the word that it touches" {
+  expect marked("So—\"no\"—'tis—\" he") == "So—|\"no\"—|'tis—\" |he"
+  expect marked("Er: »Ja!« Dann ›nein‹ und") == "Er: |»Ja!« |Dann |›nein‹ |und"
+  expect marked("l'« ami » (« Oui »), qu’« il") == "l'« ~ami ~» |(« ~Oui ~»), |qu’« ~il"
+  expect marked("我——\"他——。OK") == "我——\"他——。|OK"
+}
+
 test "each kind of space and line break is known" {
   for char in " \t\u{2000}\u{2006}\u{2008}\u{200b}\u{3000}".chars {
     expect kind_of("{char}") is :space

@@ -15,6 +15,7 @@ fn marked(text: Str, width: Size = 80, lines: Size = 2) -> Text {
 
 test "it lingers after clauses and sentences" {
   expect marked("Oh, you. Sit—now") == "Oh,<c> you.<s> Sit—<c>now"
+  expect marked("So—\"no\"") == "So—<c>\"no\""
   expect marked("雨、だ。傘") == "雨、<c>だ。<s>傘"
 }
 

@@ -4,6 +4,14 @@
 import dialogue { Part, Passage, Reader }
 import ./helpers { Look, backlog_texts, in_box, read_to_end }
 
+test "a long run of marks or spaces is laid out in one pass" {
+  set_time_limit(120s)
+  text = " ".repeat(50_000) + each("—\"", "« ", "a« ", " »", "\"").repeat(50_000)
+  pages = in_box(Passage { id: "marks", parts: [:text(text)] }, 40).pages()
+  drawn = pages.map(page => dialogue.plain_text(page)).join("")
+  expect drawn.replace(" ", "") == text.replace(" ", "")
+}
+
 test "a very long passage keeps all of its letters and cues, and can then be skipped" {
   set_time_limit(120s)
   count = 70_000
