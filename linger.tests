@@ -41,3 +41,8 @@ test "it lingers on each mark that ends a sentence or a clause" {
   for mark in ",;:—、，；：،؛".chars { expect marked("a{mark} b") == "a{mark}<c> b" }
   for mark in "-)\"%".chars { expect marked("a{mark} b") == "a{mark} b" }
 }
+
+test "it lingers on the rarer marks too" {
+  expect marked("何⁈だ――ﾊｲ｡ﾏﾀ､ﾈ") == "何⁈<s>だ――<c>ﾊｲ｡<s>ﾏﾀ､<c>ﾈ"
+  expect marked("Այո։ Ոչ") == "Այո։<s> Ոչ"
+}

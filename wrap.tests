@@ -68,6 +68,16 @@ test "German quotes don't tie a word to its neighbors" {
   expect wrapped("Er schrieb »E-Mail« und ging", 14, 9) == "Er schrieb|»E-Mail« und|ging"
 }
 
+test "a line breaks at the rarer spaces and long dashes, and at a space with a stray joiner" {
+  expect wrapped("hello\u{205f}world", 8, 9) == "hello|world"
+  expect wrapped("hello―world", 8, 9) == "hello―|world"
+  expect wrapped("hello \u{200c}world", 8, 9) == "hello| \u{200c}world"
+}
+
+test "half-width Japanese wraps as the rest does" {
+  expect wrapped("ｵｲ ｺﾝﾆﾁﾊ｡ﾏﾀﾈ", 5, 9) == "ｵｲ ｺﾝ|ﾆﾁﾊ｡ﾏ|ﾀﾈ"
+}
+
 // Returns each character that has one of Unicode's properties, such as Punctuation.
 fn all_with(property: Str) -> List<Text> {
   ranges = unicode.property_ranges(property) else panic("Unicode has that property")
