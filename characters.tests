@@ -1,3 +1,5 @@
+import ./unicode_tables { all_with }
+
 // Returns the text with | where a line may break, and ~ where it may as a last resort.
 fn marked(text: Str) -> Text {
   split(text)
@@ -81,5 +83,28 @@ test "a word may be split after each kind of hyphen, or a slash" {
 test "quotes stay with the Japanese between them" {
   for (open, close) in [("“", "”"), ("'", "'"), ("(", ")")] {
     expect marked("{open}雨傘{close}") == "{open}雨|傘{close}"
+  }
+}
+
+test "all white space parts two words, except the no-break spaces" {
+  letters = all_with("White_Space").filter(space => kind_of(space) is :letter)
+  expect letters == ["\u{a0}", "\u{2007}", "\u{202f}"]
+}
+
+test "a space parts two words, whatever combines with it" {
+  marks = all_with("Grapheme_Extend") + all_with("Spacing_Mark") + all_with("Emoji_Modifier")
+  expect (marks + ["\u{200d}"]).filter(mark => not marked("a {mark}b").contains("|")) == []
+}
+
+test "a line may break after each Chinese or Japanese letter" {
+  letters = all_with(each("Han", "Hiragana", "Katakana"))
+    .filter(letter => letter.chars.all(unicode.is_letter))
+  expect letters.filter(letter => marked("{letter}a") != "{letter}|a") == []
+}
+
+test "a half-width character breaks as its full-width form does" {
+  for code in 0xff61..=0xff9d {
+    half = "ｱ{Char.of(u32(code)) else panic("it's a character")}ｱ"
+    expect unicode.nfkc(marked(half)) == marked(unicode.nfkc(half))
   }
 }

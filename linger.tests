@@ -1,4 +1,5 @@
 import ./characters
+import ./unicode_tables { all_with }
 import ./wrap { TextBox }
 
 // Returns the text with <s> at each sentence's linger, and <c> at each clause's.
@@ -45,4 +46,11 @@ test "it lingers on each mark that ends a sentence or a clause" {
 test "it lingers on the rarer marks too" {
   expect marked("何⁈だ――ﾊｲ｡ﾏﾀ､ﾈ") == "何⁈<s>だ――<c>ﾊｲ｡<s>ﾏﾀ､<c>ﾈ"
   expect marked("Այո։ Ոչ") == "Այո։<s> Ոչ"
+}
+
+test "it lingers on each mark that Unicode says ends a sentence or a clause" {
+  sentence_ends = all_with("Sentence_Terminal")
+  expect all_with("Terminal_Punctuation").filter(mark => {
+    marked("a{mark} b") != "a{mark}{if sentence_ends.has(mark) { "<s>" } else { "<c>" }} b"
+  }) == []
 }

@@ -1,5 +1,6 @@
 import unicode
 import ./characters
+import ./unicode_tables { all_with }
 
 // Returns the pages, with | between lines and # between pages.
 fn wrapped(text: Str, width: Size, lines: Size) -> Text {
@@ -76,19 +77,6 @@ test "a line breaks at the rarer spaces and long dashes, and at a space with a s
 
 test "half-width Japanese wraps as the rest does" {
   expect wrapped("ｵｲ ｺﾝﾆﾁﾊ｡ﾏﾀﾈ", 5, 9) == "ｵｲ ｺﾝ|ﾆﾁﾊ｡ﾏ|ﾀﾈ"
-}
-
-// Returns each character that has one of Unicode's properties, such as Punctuation.
-fn all_with(property: Str) -> List<Text> {
-  ranges = unicode.property_ranges(property) else panic("Unicode has that property")
-  var all = List<Text>()
-  for range in ranges.chunks(2) {
-    for code in range[0]..=range[1] {
-      if Char.of(u32(code)) is some(char) { all.push("{char}") }
-    }
-  }
-
-  all
 }
 
 // Whether the line breaks at a gap between two words that each fit, and nowhere else.
