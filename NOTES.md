@@ -16,7 +16,7 @@
 - A press is ignored for 150 ms after a page is finished, and choices open after 400 ms with no press. A press at open choices is ignored unless it names one of them.
 - Time that's left over in a tick is dropped when a page is finished or turned, or fast-forward stops. So a long frame never hides a page.
 - A space or a line break at the end of a line has no glyph, and takes no time.
-- Typing lingers once after a run of punctuation that ends a word, so not in "3.14". It doesn't linger at the end of a page. A linger follows the speed of the text after it, but a pause is the same at any speed.
+- Typing lingers once after a run of punctuation that ends a word, so not in "3.14". The marks are those that Unicode says end a sentence or a clause, an ellipsis and the long dashes. It doesn't linger at the end of a page. A linger follows the speed of the text after it, but a pause is the same at any speed.
 - A word that's wider than the box starts a new line, and is split after a hyphen or a slash if it has one.
 - A mark belongs to the word that it touches, so a line may break before the quote in `so—"no"` or `so »nein«`. One that French sets off by a space stays with its word. In Chinese or Japanese, a straight quote stays with both of its neighbors.
 - Blank lines are dropped where text runs on to a new page.

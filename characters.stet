@@ -58,9 +58,11 @@ fn break_at_space(before: Str, after: Str) -> Break {
 }
 
 fn break_between(before: Char, after: Char, text_after: Str) -> Break {
-  if before == '—' and starts_with_word(text_after) { return :allowed }
+  // A space that has a combining mark is drawn, but it still parts two words.
+  if is_space(after) { return :allowed }
+  if is_long_dash(before) and starts_with_word(text_after) { return :allowed }
   if cannot_end_line(before) or cannot_start_line(after) { return :avoided }
-  if before == '—' or is_written_without_spaces(before) or is_written_without_spaces(after) {
+  if is_long_dash(before) or is_written_without_spaces(before) or is_written_without_spaces(after) {
     return :allowed
   }
 
@@ -83,12 +85,12 @@ fn ends_with_word(text: Str) -> Bool {
   not word.is_empty() and not marks.starts_with("'") and not marks.starts_with("’")
 }
 
-// Punctuation that could be at either end of a word. A line may break at a dash or a wide mark, so
-// a search for a word stops there.
+// Punctuation that could be at either end of a word. A line may break at a dash, or at a Chinese or
+// Japanese mark, so a search for a word stops there.
 fn is_mark(char: Char) -> Bool {
   unicode.is_punctuation_or_symbol(char)
     and unicode.category(char) is not :dash_punctuation
-    and unicode.char_width(char) < 2
+    and not is_written_without_spaces(char)
 }
 
 fn is_word_char(char: Char) -> Bool {
@@ -112,14 +114,24 @@ fn cannot_start_line(char: Char) -> Bool {
     or unicode.category(char) is :close_punctuation | :final_punctuation | :other_punctuation
       | :dash_punctuation
     or "ぁぃぅぇぉっゃゅょゎァィゥェォッャュョヮヵヶーゝゞヽヾ々～".chars.any(each => each == char)
+    or char is 'ｧ'..='ｰ'
 }
 
 // The no-break spaces and the word joiner.
 fn is_glue(char: Char) -> Bool { char is '\u{a0}' | '\u{2007}' | '\u{202f}' | '\u{2060}' }
 
-// Chinese, Japanese and emoji are wide. So is Korean, but that has spaces between its words.
+// The no-break spaces aren't here, since they're part of a word.
+fn is_space(char: Char) -> Bool {
+  char is ' ' | '\t' | '\u{1680}' | '\u{2000}'..='\u{2006}' | '\u{2008}'..='\u{200b}' | '\u{205f}'
+    | '\u{3000}'
+}
+
+pub fn is_long_dash(char: Char) -> Bool { char is '—' | '―' | '⸺' | '⸻' }
+
+// Chinese, Japanese and emoji are wide, apart from half-width Japanese. So is Korean, but that has
+// spaces between its words.
 fn is_written_without_spaces(char: Char) -> Bool {
-  unicode.char_width(char) == 2 and unicode.script(char) is not :hangul
+  (unicode.char_width(char) == 2 and unicode.script(char) is not :hangul) or char is '｡'..='ﾟ'
 }
 
 fn kind_of(grapheme: Str) -> Kind {
@@ -130,15 +142,14 @@ fn kind_of(grapheme: Str) -> Kind {
   match only {
     '\u{c}' => :page_break
     '\n' | '\r' | '\u{b}' | '\u{85}' | '\u{2028}' | '\u{2029}' => :line_break
-    // The no-break spaces aren't here, since they're part of a word.
-    ' ' | '\t' | '\u{2000}'..='\u{2006}' | '\u{2008}'..='\u{200b}' | '\u{3000}' => :space
-    else => :letter
+    else => if is_space(only) { :space } else { :letter }
   }
 }
 
 // The only characters that may go without a glyph. Claims call all the others letters.
 pub spec fn is_white_space(character: Str) -> Bool {
-  character is " " | "\t" | "\n" | "\r" | "\r\n" | "\u{b}" | "\u{c}" | "\u{85}" | "\u{2000}"
-    | "\u{2001}" | "\u{2002}" | "\u{2003}" | "\u{2004}" | "\u{2005}" | "\u{2006}" | "\u{2008}"
-    | "\u{2009}" | "\u{200a}" | "\u{200b}" | "\u{2028}" | "\u{2029}" | "\u{3000}"
+  character is " " | "\t" | "\n" | "\r" | "\r\n" | "\u{b}" | "\u{c}" | "\u{85}" | "\u{1680}"
+    | "\u{2000}" | "\u{2001}" | "\u{2002}" | "\u{2003}" | "\u{2004}" | "\u{2005}" | "\u{2006}"
+    | "\u{2008}" | "\u{2009}" | "\u{200a}" | "\u{200b}" | "\u{2028}" | "\u{2029}" | "\u{205f}"
+    | "\u{3000}"
 }

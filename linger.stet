@@ -1,9 +1,17 @@
 // Decides where typing lingers on punctuation.
 
 import unicode
+import ./characters { is_long_dash }
 import ./wrap { Measured, Slot }
 
 pub type Linger = clause | sentence
+
+// These list the first and last code point of each range. A sentence's end also ends a clause.
+const sentence_ends: List<Int> =
+  unicode.property_ranges("Sentence_Terminal") else panic("Unicode has that property")
+
+const clause_ends: List<Int> =
+  unicode.property_ranges("Terminal_Punctuation") else panic("Unicode has that property")
 
 // Returns the linger that comes before each character. One comes where a word with punctuation
 // ends, so "3.14" has none, and "Wait...!" has one, after any closing quote.
@@ -35,10 +43,11 @@ pub fn find(text: [Measured], slots: [Slot]) -> List<Linger?> {
 
 fn owed_after(character: Str, owed: Linger?) -> Linger? {
   (first, _) = try character.decode_char(0)
-  match first {
-    '.' | '!' | '?' | '…' | '‼' | '⁉' | '。' | '．' | '！' | '？' | '؟' | '۔' | '।' | '॥' =>
-      :sentence
-    ',' | ';' | ':' | '—' | '、' | '，' | '；' | '：' | '،' | '؛' => :clause
-    else => if unicode.is_punctuation_or_symbol(first) { owed } else { none }
-  }
+  if not unicode.is_punctuation_or_symbol(first) { return none }
+  if first == '…' or is_in(sentence_ends, first) { return :sentence }
+  if is_long_dash(first) or is_in(clause_ends, first) { :clause } else { owed }
+}
+
+fn is_in(ranges: [Int], char: Char) -> Bool {
+  ranges.chunks(2).any(range => range[0] <= Int(char) <= range[1])
 }
