@@ -27,3 +27,28 @@ test "the lamp goes out even if that scene is skipped" {
   expect player.play("s", 1).contains("Nobody comes") and player.game.is_lamp_lit
   expect player.play("s", 1).contains("The lift?") and not player.game.is_lamp_lit
 }
+
+// Lets some time go by in one frame, which handles the keys.
+fn Player.frame(edit self, elapsed: Duration, keys: Str = "") {
+  @session.advance(elapsed)
+  @session.send_keys(keys)
+  _ = @session.render((edit provider) => with ui.View = edit provider { @game.show() })
+}
+
+// Returns a player at the start of the last scene, which has one page and a choice.
+fn at_ending() -> Player {
+  var player = Player { game: Game.new(), session: ui.Session.new((80, 24)) }
+  player.game.reader.close()
+  player.game.begin(:ending)
+  player.frame(0s)
+  player
+}
+
+// A terminal doesn't say when a key comes up. One that's held is sent again after a delay.
+test "a key that's held to finish the page doesn't go on to pick a choice" {
+  var player = at_ending()
+  player.frame(20ms, " ")
+  for _ in 0..24 { player.frame(20ms) }
+  player.frame(20ms, " ")
+  expect player.game.scene is :ending
+}
