@@ -52,3 +52,14 @@ test "a key that's held to finish the page doesn't go on to pick a choice" {
   player.frame(20ms, " ")
   expect player.game.scene is :ending
 }
+
+test "no held key both finishes a page and picks a choice, however late it starts to repeat" {
+  var player = at_ending()
+  key = each(" ", "\r", "a", "f", "\x1b[A", "\x1b[B")
+  delay = each(200ms, 420ms, 660ms, 2s)
+  player.frame(20ms, key)
+  has_finished_page = player.game.reader.phase is not :typing
+  for _ in 0..delay.ms() / 20 { player.frame(20ms) }
+  for _ in 0..30 { player.frame(40ms, key) }
+  expect not has_finished_page or player.game.scene is :ending
+}
