@@ -64,7 +64,7 @@ are you?
 > picked(1)
 ```
 
-demo/ is a short story to play on the terminal. Build it with `stet build demo/main.stet -o tmp/demo`, and run `tmp/demo`.
+demo/ is a short story to play on the terminal. Build it with `stet build demo/main.stet -o tmp/demo`, and run `tmp/demo`. Space goes on, and Enter picks a choice.
 
 ## Passages
 
@@ -89,7 +89,7 @@ Lines break at spaces, after a long dash, and between Chinese or Japanese charac
 | `start(script)` | Begins a passage. It fails with `Busy` unless `phase` is `:idle`. |
 | `tick(elapsed)` | Lets time pass. It mustn't be negative. |
 | `press(highlighted)` | Returns `:finished_page`, `:advanced`, `:picked(position)` or `:ignored`. Leave the argument out if no choice is highlighted. |
-| `set_button(is_down, highlighted)` | The same, for a button that you poll or that repeats. Holding it is one press. |
+| `set_button(is_down, highlighted)` | The same, for a button that you poll or that repeats. Holding it is one press. If you aren't told when a key comes up, as on a terminal, pick choices with a key of their own. |
 | `take_cues()` | Returns the cues that have fallen due since you last asked. |
 | `close()` | Ends the passage now. The rest of its cues fall due, and no choice is picked. |
 | `set_fast_forward(is_on)` | Skips seen text, and turns itself off at unseen text or choices. `can_fast_forward()` says whether it would start. |

@@ -53,7 +53,14 @@ fn Game.handle_input(edit self) {
     @react()
   }
 
-  if ui.is_pressed(:char(' '), help: "next") or ui.is_pressed(:enter) {
+  // A terminal repeats a key that's held, and never says when it comes up. So a repeat can't be
+  // told from a new press, and the key that finishes a page mustn't be the one that picks.
+  if ui.is_pressed(:char(' '), help: "next") {
+    _ = @reader.press()
+    @react()
+  }
+
+  if not @reader.choices().is_empty() and ui.is_pressed(:enter, help: "pick") {
     _ = @reader.press(@highlighted)
     @react()
   }

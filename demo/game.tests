@@ -16,9 +16,9 @@ fn Player.play(edit self, keys: Str, seconds: Int) -> Text {
 test "the story can be played, and then skipped as far as a branch that's new" {
   var player = Player { game: Game.new(), session: ui.Session.new((80, 24)) }
   expect player.play("a", 40).contains("▶ Run for the stairs") and not player.game.is_lamp_lit
-  expect player.play(" ", 20).contains("▶ Begin again") and player.game.is_lamp_lit
-  expect player.play("a f", 2).contains("▶ Run for the stairs") and not player.game.is_lamp_lit
-  screen = player.play("\x1b[B f", 1)
+  expect player.play("\r", 20).contains("▶ Begin again") and player.game.is_lamp_lit
+  expect player.play("a\rf", 2).contains("▶ Run for the stairs") and not player.game.is_lamp_lit
+  screen = player.play("\x1b[B\rf", 1)
   expect screen.contains("The lift?") and not screen.contains("bucket")
 }
 
