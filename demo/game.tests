@@ -63,3 +63,11 @@ test "no held key both finishes a page and picks a choice, however late it start
   for _ in 0..30 { player.frame(40ms, key) }
   expect not has_finished_page or player.game.scene is :ending
 }
+
+test "hammering doesn't pick a choice when a frame stalls" {
+  var player = at_ending()
+  player.frame(20ms, " ")
+  player.frame(20ms, "\r")
+  player.frame(500ms, "\r")
+  expect player.game.scene is :ending
+}
