@@ -71,3 +71,14 @@ test "hammering doesn't pick a choice when a frame stalls" {
   player.frame(500ms, "\r")
   expect player.game.scene is :ending
 }
+
+test "hammering never picks a choice, wherever a frame stalls and for however long" {
+  var player = at_ending()
+  (stalled, stall) = (each(0..12), each(300ms, 400ms, 1h))
+  player.frame(20ms, " ")
+  for frame in 0..24 {
+    is_pressed = frame % 10 == 0 or frame == stalled
+    player.frame(if frame == stalled { stall } else { 20ms }, if is_pressed { "\r" } else { "" })
+    expect player.game.scene is :ending
+  }
+}
