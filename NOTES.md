@@ -3,7 +3,8 @@
 ## Open questions about the spec
 - **What is a word?** Here it's what lies between spaces or after a long dash, with its punctuation, so a hyphenated word is one word. Chinese and Japanese may break between characters. A word that's wider than the box can't stay on one line, so it's split, and the split is fixed before any of it appears.
 - **When has text been seen?** Here it's once it has been in the box in an earlier showing of the same passage, with the same speaker and the same words. Text that has only just appeared doesn't count, or a held fast-forward button would turn a new page the moment that it was typed.
-- **When is a press ignored?** Here it's for a moment after a page is finished, and until the choices open. Each early press makes the choices wait again, so hammering the button never picks one.
+- **When is a press ignored?** Here it's for a moment after a page is finished, and until the choices open. Each early press makes the choices wait again, so hammering the button doesn't pick one, as long as no frame stalls.
+- **Should the reader allow for a stalled frame itself?** Here it counts all the time that it's given, and README.md tells a game to limit a frame to 100 ms. If a game doesn't, one stall of 400 ms opens the choices, and a press that was made during it picks one. The reader could open them one tick later instead, but a game that only ticks just before each press could then never pick.
 
 ## Rules that must always hold
 1. Every cue fires exactly once and in order, whether I read the text or skip it.
@@ -14,7 +15,7 @@
 
 ## Other rules
 - A press is ignored for 150 ms after a page is finished, and choices open after 400 ms with no press. A press at open choices is ignored unless it names one of them.
-- Time that's left over in a tick is dropped when a page is finished or turned, or fast-forward stops. So a long frame never hides a page.
+- Time that's left over in a tick is dropped when a page is finished or turned, or fast-forward stops. So no one frame, however long, both finishes a page and turns it.
 - A space or a line break at the end of a line has no glyph, and takes no time.
 - Typing lingers once after a run of punctuation that ends a word, so not in "3.14". The marks are those that Unicode says end a sentence or a clause, an ellipsis and the long dashes. It doesn't linger at the end of a page. A linger follows the speed of the text after it, but a pause is the same at any speed.
 - A word that's wider than the box starts a new line, and is split after a hyphen or a slash if it has one.

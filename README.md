@@ -38,7 +38,8 @@ fn main() {
   while reader.phase is not :idle {
     // On each frame, pass in the time, and then any press. This player presses every 1.5
     // seconds, with the second choice highlighted.
-    reader.tick(20ms)
+    elapsed = 20ms
+    reader.tick(min(elapsed, 100ms))  // The player can't read while the game is stalled.
     frame += 1
     if frame % 75 == 0 {
       Console.print(dialogue.plain_text(reader.visible))  // A game draws these on every frame.
@@ -87,7 +88,7 @@ Lines break at spaces, after a long dash, and between Chinese or Japanese charac
 | Call | What it does |
 |-|-|
 | `start(script)` | Begins a passage. It fails with `Busy` unless `phase` is `:idle`. |
-| `tick(elapsed)` | Lets time pass. It mustn't be negative. |
+| `tick(elapsed)` | Lets time pass. It mustn't be negative. Limit it, as in `min(elapsed, 100ms)`, or a stall counts as time to read, and a press that was made during it may pick a choice. |
 | `press(highlighted)` | Returns `:finished_page`, `:advanced`, `:picked(position)` or `:ignored`. Leave the argument out if no choice is highlighted. |
 | `set_button(is_down, highlighted)` | The same, for a button that you poll or that repeats. Holding it is one press. If you aren't told when a key comes up, as on a terminal, pick choices with a key of their own. |
 | `take_cues()` | Returns the cues that have fallen due since you last asked. |

@@ -179,6 +179,9 @@ pub fn Reader.start(edit self, take script: Script<Style, Cue>) fails Busy {
 
 // Lets time pass. However long that is, it stops counting at the end of a page, so that the player
 // sees the page before anything else can happen to it.
+//
+// A page that was already finished counts all of it as time spent reading, with no press. So limit
+// a frame that stalled to about 100 ms, or a press that was made during it may pick a choice.
 pub fn Reader.tick(edit self, elapsed: Duration) {
   require elapsed >= 0s
 
@@ -202,7 +205,7 @@ pub fn Reader.tick(edit self, elapsed: Duration) {
             >= @pace.auto_per_page + @pace.auto_per_glyph * old @visible.size))
   }
 
-  // The wait starts afresh with each phase, so a long frame never hides a page.
+  // The wait starts afresh with each phase, so no one frame both finishes a page and turns it.
   claim if @phase != old @phase { @waited == 0s }
   claim if @phase is :page_finished and old @phase is :page_finished {
     @waited == old @waited + elapsed

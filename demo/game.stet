@@ -8,6 +8,9 @@ import ./story { Cue, Look, Scene }
 
 const box = TextBox { width: 46, lines: 3 }
 
+// The rest of a stall isn't counted, since the player couldn't read or be heard during it.
+const longest_frame = 100ms
+
 pub type Game {
   reader: Reader<Look, Cue>,
   scene: Scene = :door,
@@ -49,7 +52,7 @@ fn Game.begin(edit self, scene: Scene) {
 fn Game.handle_input(edit self) {
   if ui.every("frame", 16ms) {
     now = ui.elapsed()
-    @reader.tick(now - replace(edit @last_frame, now))
+    @reader.tick(min(now - replace(edit @last_frame, now), longest_frame))
     @react()
   }
 
