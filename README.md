@@ -112,7 +112,7 @@ A passage keeps the box that it was wrapped for, so a new size applies from the 
 These hold for every passage and every order of calls that return. The proofs are checked with Int, or the demo's types, as the styles and cues. Placing the glyphs is proved for any widths, and `Script.new`, which measures them first, for a few sample `width_of` functions.
 
 **Cues**
-- The cues that you take are the passage's cues, once each and in order, whether it's read, skipped, fast-forwarded or closed. When it has ended, none is held back.
+- The cues that you take are the passage's cues, once each and in order, whether it's read, skipped, fast-forwarded or closed. None that the typing has passed is held back.
 
 **Text**
 - Each character of the passage that isn't white space gets a glyph, once and in order, and every glyph is inside the box. The characters add up to the text that you wrote. With a width of 1 for each, no passage is refused by a box that's at least that wide.
@@ -122,7 +122,9 @@ These hold for every passage and every order of calls that return. The proofs ar
 
 **Presses**
 - Only a press picks a choice, and only if the choices were already open. They open on a later `tick` than the call that finished the page, and not while a button given to `set_button` is down. So a press that finishes a page picks nothing.
-- A button that's held is one press, even from one passage to the next.
+- Choices come with the last page, and nothing but a pick or `close` ends a passage that has any.
+- A press that says it advanced has emptied the box. One that's ignored changes nothing, except that choices that haven't opened wait again.
+- A button given to `set_button` is one `press` when it goes down, and none while it's held, even from one passage to the next.
 - Only `set_pace` changes the pace, and only `set_auto_advance` turns automatic advance on or off.
 - A `tick` turns a finished page just when automatic advance or fast-forward is on, and the page has stayed for the time that the pace gives.
 
@@ -141,7 +143,6 @@ Wrapping is compared with a plain model, and so are long games with generated pa
 - Where lines and pages break, that a word that fits is kept on one line, and that glyphs don't overlap. So it's proved that a word doesn't move, but only tested that it was put in the right place.
 - Where one character ends and the next begins, which spaces get a glyph, and each glyph's style and width.
 - The timing of the typing: speeds, pauses, lingering, and that each cue falls due at its place in the text.
-- That `set_button` does what `press` does when the button goes down, and that choices come with the last page.
 - That a different id, speaker or words make a passage unseen, which goes by a hash of them, and saving what has been seen.
 
 ## What's checked at run time

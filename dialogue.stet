@@ -117,6 +117,18 @@ pub type Reader<Style: Owned + Copy, Cue: Owned + Copy> {
     if @can_pick() { (old self).can_pick() }
   }
 
+  // Only time brings a wait nearer to its end, and only a press or a new phase begins it again.
+  claim every pub method except [tick, press, set_button, start, close] {
+    @phase == old @phase and @waited == old @waited
+  }
+
+  // A passage with choices waits at them, so nothing but a pick or `close` ends it.
+  claim every pub method except [close] {
+    if (old self).is_valid() and old @phase is not :idle and @phase is :idle {
+      (@picked is none) == old @script.choices.is_empty()
+    }
+  }
+
   // The player's settings, and a button that's held, last from one passage to the next.
   claim every pub method except [set_pace] { @pace == old @pace }
   claim every pub method except [set_auto_advance] { @auto_advance == old @auto_advance }
@@ -161,7 +173,7 @@ pub fn Reader.start(edit self, take script: Script<Style, Cue>) fails Busy {
   claim fails == (old @phase is not :idle)
   claim if fails { identical(self, old self) }
   claim if succeeds {
-    identical(@script, old script) and @phase is :typing and @picked is none
+    identical(@script, old script) and @phase is :typing and @picked is none and @waited == 0s
   }
 
   claim if succeeds and (old self).is_valid() {
@@ -207,8 +219,9 @@ pub fn Reader.tick(edit self, elapsed: Duration) {
 
   // The wait starts afresh with each phase, so no one frame both finishes a page and turns it.
   claim if @phase != old @phase { @waited == 0s }
-  claim if @phase is :page_finished and old @phase is :page_finished {
-    @waited == old @waited + elapsed
+  claim if @phase == old @phase and @phase is :page_finished | :before_choices {
+    @waited
+      == if @phase is :before_choices and @is_button_down { 0s } else { old @waited + elapsed }
   }
 
   // Fast-forward neither shows a character that's unseen, nor turns a page that has one.
@@ -251,7 +264,17 @@ pub fn Reader.press(edit self, highlighted: Int? = none) -> Press {
     @picked == old @picked
   }
 
-  claim if result is :ignored { identical(self, Reader { ..old self, waited: @waited }) }
+  claim if result is :advanced {
+    @phase is :typing | :idle and @visible.is_empty() and @waited == 0s
+  }
+
+  // One that's ignored changes nothing, except that the choices have to wait again.
+  claim if result is :ignored {
+    identical(self, Reader {
+      ..old self,
+      waited: if @phase is :before_choices { 0s } else { old @waited },
+    })
+  }
 
   match @phase {
     :typing => {
@@ -287,12 +310,23 @@ pub fn Reader.set_button(edit self, is_down: Bool, highlighted: Int? = none) -> 
 
   claim @is_button_down == is_down
 
+  // When it goes down, it's one press, on the same choice and with the same answer.
+  claim if is_down and not old @is_button_down {
+    Reader.press.calls.size == 1 and Reader.press(_, highlighted) returned result
+  }
+
   was_down = replace(edit @is_button_down, is_down)
   if is_down and not was_down { @press(highlighted) } else { :ignored }
 }
 
 // The choices to draw. There are none until the last page is finished.
 pub fn Reader.choices(self) -> [Text] {
+  spec is_last_page_finished = @phase is not (:idle | :typing) and @next_step == @script.steps.size
+
+  claim if @is_valid() {
+    result == if is_last_page_finished { @script.choices } else { [] }
+  }
+
   if @phase is :before_choices | :choosing { @script.choices } else { [] }
 }
 
@@ -367,6 +401,9 @@ pub fn Reader.take_cues(edit self) -> List<Cue> {
   claim if (old self).is_valid() {
     identical(result + @cues_to_come(), (old self).cues_to_come())
   }
+
+  // It gives all the cues that the typing has passed, and none that's further on.
+  claim identical(@cues_to_come(), cues_in(@script.steps[@next_step..]))
 
   // Once a passage has ended, none of its cues is held back.
   claim if (old self).is_valid() and @phase is :idle { @cues_to_come().size == 0 }
@@ -504,7 +541,10 @@ internal spec fn Reader.is_valid(self) -> Bool {
     and (if @phase is not :typing and @next_step < @script.steps.size {
       @script.steps[@next_step] is :page_end
     })
-    and (if @phase is :before_choices | :choosing { @next_step == @script.steps.size })
+    and (if @phase is :page_finished | :before_choices | :choosing {
+      (@phase is not :page_finished)
+        == (@next_step == @script.steps.size and not @script.choices.is_empty())
+    })
     and @characters_shown == characters_in(@script.steps[..@next_step])
     and @script.is_seen_up_to(@seen_steps, @seen_before.count(@script.seen_key))
     and (if @is_fast_forwarding {
