@@ -117,7 +117,8 @@ These hold for every passage and every order of calls that return. The proofs ar
 **Text**
 - Each character of the passage that isn't white space gets a glyph, once and in order, and every glyph is inside the box. The characters add up to the text that you wrote. With a width of 1 for each, no passage is refused by a box that's at least that wide.
 - A glyph that's in the box doesn't move or change until its page leaves, and only `close` removes a page that isn't finished.
-- A passage that's played to its end, without `close` or `trim_backlog`, leaves all of those glyphs in the backlog, as `script.pages()` has them.
+- A passage that's played to its end, without `close` or `trim_backlog`, leaves all of those glyphs in the backlog, in order.
+- The pages come one at a time and in order, and each is finished just as `script.pages()` has it.
 - The backlog only grows by the page that has left the box, with its id, its speaker and the choice that was picked. `trim_backlog` keeps the newest pages.
 
 **Presses**

@@ -7,7 +7,9 @@ pub module
 
 import ./pace
 import ./passage
-import ./script { characters_in, cues_in, glyphs_in, pages_end_after_characters }
+import ./script {
+  characters_in, cues_in, glyphs_in, last_page_in, pages_end_after_characters, turns_in,
+}
 import ./seen
 import ./wrap
 
@@ -89,6 +91,15 @@ pub type Reader<Style: Owned + Copy, Cue: Owned + Copy> {
     if (old self).is_valid() { identical(@all_glyphs(), (old self).all_glyphs()) }
   }
 
+  // The passage moves on by one page when a finished page is turned, and at no other time.
+  claim every pub method except [start] {
+    if (old self).is_valid() and @phase is not :idle {
+      @pages_turned()
+        == (old self).pages_turned()
+          + if old @phase is :page_finished and @phase is :typing { 1 } else { 0 }
+    }
+  }
+
   // What's in the box stays as it is, unless the page was already finished and has now been turned.
   claim every pub method except [close] {
     if (old self).is_valid() {
@@ -117,7 +128,7 @@ pub type Reader<Style: Owned + Copy, Cue: Owned + Copy> {
     if @can_pick() { (old self).can_pick() }
   }
 
-  // Only time brings a wait nearer to its end, and only a press or a new phase begins it again.
+  // The other calls neither move the passage on, nor shorten or lengthen a wait.
   claim every pub method except [tick, press, set_button, start, close] {
     @phase == old @phase and @waited == old @waited
   }
@@ -546,6 +557,7 @@ internal spec fn Reader.is_valid(self) -> Bool {
         == (@next_step == @script.steps.size and not @script.choices.is_empty())
     })
     and @characters_shown == characters_in(@script.steps[..@next_step])
+    and identical(@visible, last_page_in(@script.steps[..@next_step]))
     and @script.is_seen_up_to(@seen_steps, @seen_before.count(@script.seen_key))
     and (if @is_fast_forwarding {
       @next_step <= @seen_steps and @phase is :idle | :typing | :page_finished
@@ -562,7 +574,17 @@ spec fn Reader.has_typed_since(self, before: Reader<Style, Cue>) -> Bool {
   @characters_shown == before.characters_shown + characters_in(taken)
     and identical(@visible, before.visible + glyphs_in(taken))
     and identical(@due, before.due + cues_in(taken))
+    and @pages_turned() == before.pages_turned()
+    and (if identical(before.visible, last_page_in(@script.steps[..before.next_step])) {
+      identical(@visible, last_page_in(@script.steps[..@next_step]))
+    })
 }
+
+internal spec fn Reader.is_playing(self, script: Script<Style, Cue>) -> Bool {
+  identical(@script, script)
+}
+
+internal spec fn Reader.pages_turned(self) -> Int { turns_in(@script.steps[..@next_step]) }
 
 // The cues that the caller hasn't been given yet, whether or not they're due.
 internal spec fn Reader.cues_to_come(self) -> [Cue] { @due + cues_in(@script.steps[@next_step..]) }

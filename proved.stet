@@ -85,6 +85,31 @@ pub fn read_through(
   script.pages()
 }
 
+// However a passage is played, each page is finished just as the preview has it, and in its turn.
+pub fn shows_the_preview(
+  edit reader: Reader<Int, Int>,
+  script: Script<Int, Int>,
+  calls: [Call],
+) -> ProofOnly<Bool> {
+  proved require reader.is_valid()
+
+  claim if succeeds { result }
+
+  reader.start(script)
+  var turns = 0
+  for call in calls {
+    invariant reader.is_valid()
+      and (reader.phase is :idle or (reader.is_playing(script) and reader.pages_turned() == turns))
+
+    was_finished = reader.phase is :page_finished
+    _ = make_call(edit reader, call)
+    if was_finished and reader.phase is :typing { turns += 1 }
+  }
+
+  pages = script.pages()
+  proof_only(reader.phase is :idle | :typing or reader.visible == pages[turns])
+}
+
 spec fn glyphs_read(reader: Reader<Int, Int>) -> [Glyph<Int>] {
   reader.backlog.flat_map(page => page.glyphs)
 }

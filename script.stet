@@ -80,11 +80,23 @@ internal fn Script.empty() -> Script<Style, Cue> {
 // Returns each page as it looks when it's finished. There's always at least one.
 pub fn Script.pages(self) -> List<List<Glyph<Style>>> {
   claim identical(result.flat_map(page => page), glyphs_in(@steps))
-  claim result.size == @steps.count(step => step is :page_end) + 1
+  claim result.size == turns_in(@steps) + 1
+  claim every end in 0..=@steps.size {
+    if end == @steps.size or @steps[end] is :page_end {
+      identical(result[turns_in(@steps[..end])], last_page_in(@steps[..end]))
+    }
+  }
 
   var pages = List<List<Glyph<Style>>>(), page = List<Glyph<Style>>()
   for at, step in @steps {
     invariant identical(pages.flat_map(each => each) + page, glyphs_in(@steps[..at]))
+    invariant pages.size == turns_in(@steps[..at]) and identical(page, last_page_in(@steps[..at]))
+    invariant every end in 0..at {
+      if @steps[end] is :page_end {
+        turns_in(@steps[..end]) < pages.size
+          and identical(pages[turns_in(@steps[..end])], last_page_in(@steps[..end]))
+      }
+    }
 
     if step is :character(typed) and typed.glyph is some(glyph) { page.push(glyph) }
     if step is :page_end { pages.push(replace(edit page, [])) }
@@ -254,6 +266,18 @@ pub spec fn characters_in<Style: Owned + Copy, Cue: Owned + Copy>(
   steps: [Step<Style, Cue>],
 ) -> Int {
   steps.count(step => step is :character(_))
+}
+
+pub spec fn turns_in<Style: Owned + Copy, Cue: Owned + Copy>(steps: [Step<Style, Cue>]) -> Int {
+  steps.count(step => step is :page_end)
+}
+
+// The glyphs that come after the last page end.
+pub spec fn last_page_in<Style: Owned + Copy, Cue: Owned + Copy>(
+  steps: [Step<Style, Cue>],
+) -> [Glyph<Style>] {
+  last = steps.last() else return []
+  if last is :page_end { [] } else { last_page_in(steps[..steps.size - 1]) + glyphs_in([last]) }
 }
 
 spec fn stays_inside<Style: Owned + Copy, Cue: Owned + Copy>(
