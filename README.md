@@ -131,6 +131,7 @@ These hold for every passage and every order of calls that return. The proofs ar
 
 **Fast-forward**
 - It shows no character beyond those recorded as seen for the passage, and turns no page that has one. Nothing but such a character, choices or your own call turns it off, and one `tick` shows all that it may of a page.
+- Characters are counted alike in any box, whether or not they're drawn.
 - The record starts empty, or as you loaded it, and grows by just the characters that were shown. A passage's place in it depends on nothing but its id, speaker and words.
 
 **Crashes**

@@ -62,6 +62,10 @@ pub fn Script.new(
     letters_drawn(glyphs_in(result.steps)) == letters_in(characters.split(passage.words()))
   }
 
+  // Each character has one step, even if it isn't drawn. So a count of those that have been seen
+  // means the same text in any box.
+  claim if succeeds { types_out(result.steps, characters.split(passage.words())) }
+
   claim if succeeds {
     every step in result.steps { stays_inside(step, box) }
   }
@@ -209,6 +213,8 @@ fn to_steps<Style: Owned + Copy, Cue: Owned + Copy>(
     letters_drawn(glyphs_in(result)) == letters_in(text.map(each => each.character))
   }
 
+  claim if is_measured { types_out(result, text.map(each => each.character)) }
+
   claim pages_end_after_characters(result)
   claim every step in result { stays_inside(step, box) }
 
@@ -220,6 +226,7 @@ fn to_steps<Style: Owned + Copy, Cue: Owned + Copy>(
     invariant if is_measured {
       (next == text.size or owners[next] >= index)
         and letters_drawn(glyphs_in(steps)) == letters_in(text[..next].map(each => each.character))
+        and types_out(steps, text[..next].map(each => each.character))
     }
 
     match part {
@@ -232,6 +239,7 @@ fn to_steps<Style: Owned + Copy, Cue: Owned + Copy>(
           (next == text.size or owners[next] >= index)
             and letters_drawn(glyphs_in(steps))
               == letters_in(text[..next].map(each => each.character))
+            and types_out(steps, text[..next].map(each => each.character))
         }
 
         glyph = slots[next].place.map(place => Glyph {
@@ -266,6 +274,21 @@ pub spec fn characters_in<Style: Owned + Copy, Cue: Owned + Copy>(
   steps: [Step<Style, Cue>],
 ) -> Int {
   steps.count(step => step is :character(_))
+}
+
+// Whether the steps type just these characters, and leave none but white space undrawn.
+spec fn types_out<Style: Owned + Copy, Cue: Owned + Copy>(
+  steps: [Step<Style, Cue>],
+  text: [Character],
+) -> Bool {
+  typed = steps.filter_map(step => if step is :character(each) { some(each) } else { none })
+  characters_in(steps) == text.size and typed.size == text.size and every i in 0..text.size {
+    if typed[i].glyph is some(glyph) {
+      glyph.text == text[i].text
+    } else {
+      is_white_space(text[i].text)
+    }
+  }
 }
 
 pub spec fn turns_in<Style: Owned + Copy, Cue: Owned + Copy>(steps: [Step<Style, Cue>]) -> Int {
