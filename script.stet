@@ -4,7 +4,7 @@ import ./characters { Character, is_white_space }
 import ./linger { Linger }
 import ./passage { Part, Passage, Percent, Wait, cues_of }
 import ./seen
-import ./wrap { Measured, TextBox }
+import ./wrap { Measured, Slot, TextBox }
 
 // A character to draw. Its left edge is at x, and the page's first line is 0.
 pub data Glyph<Style: Owned + Copy> { text: Text, style: Style?, x: Size, line: Size, width: Size }
@@ -66,6 +66,7 @@ pub fn Script.new(
   // means the same text in any box.
   claim if succeeds { types_out(result.steps, characters.split(passage.words())) }
 
+  claim if succeeds { has_no_overlap(result.steps) }
   claim if succeeds {
     every step in result.steps { stays_inside(step, box) }
   }
@@ -215,6 +216,7 @@ fn to_steps<Style: Owned + Copy, Cue: Owned + Copy>(
 
   claim if is_measured { types_out(result, text.map(each => each.character)) }
 
+  claim has_no_overlap(result)
   claim pages_end_after_characters(result)
   claim every step in result { stays_inside(step, box) }
 
@@ -223,6 +225,7 @@ fn to_steps<Style: Owned + Copy, Cue: Owned + Copy>(
   var steps = List<Step<Style, Cue>>(), speed: Percent = 100, next = 0
   for index, part in parts {
     invariant 0 <= next <= text.size
+    invariant has_no_overlap(steps) and leaves_room(steps, slots, next)
     invariant if is_measured {
       (next == text.size or owners[next] >= index)
         and letters_drawn(glyphs_in(steps)) == letters_in(text[..next].map(each => each.character))
@@ -235,6 +238,7 @@ fn to_steps<Style: Owned + Copy, Cue: Owned + Copy>(
       :cue(cue) => steps.push(:cue(cue))
       :text(_) | :styled(_, _) | :page_break => while next < text.size and owners[next] == index {
         invariant 0 <= next <= text.size
+        invariant has_no_overlap(steps) and leaves_room(steps, slots, next)
         invariant if is_measured {
           (next == text.size or owners[next] >= index)
             and letters_drawn(glyphs_in(steps))
@@ -309,6 +313,45 @@ spec fn stays_inside<Style: Owned + Copy, Cue: Owned + Copy>(
 ) -> Bool {
   if step is :character(typed) and typed.glyph is some(glyph) {
     glyph.x + glyph.width <= box.width and glyph.line < box.lines
+  }
+}
+
+// Whether each glyph is to the right of those before it on its page, or on a later line.
+spec fn has_no_overlap<Style: Owned + Copy, Cue: Owned + Copy>(steps: [Step<Style, Cue>]) -> Bool {
+  every later in 0..steps.size {
+    if steps[later] is :character(typed) and typed.glyph is some(glyph) {
+      is_free(steps, later, glyph.x, glyph.line)
+    }
+  }
+}
+
+// Whether the places that are still to be filled on the last page come after all of its glyphs.
+spec fn leaves_room<Style: Owned + Copy, Cue: Owned + Copy>(
+  steps: [Step<Style, Cue>],
+  slots: [Slot],
+  next: Size,
+) -> Bool {
+  every later in next..slots.size {
+    if slots[later].place is some(place) {
+      is_free(steps, steps.size, place.x, place.line)
+        or any between in next..later { slots[between].ends_page }
+    }
+  }
+}
+
+// Whether a place comes after each glyph that's on the page once that many steps have been taken.
+spec fn is_free<Style: Owned + Copy, Cue: Owned + Copy>(
+  steps: [Step<Style, Cue>],
+  taken: Int,
+  x: Int,
+  line: Int,
+) -> Bool {
+  taken <= steps.size and every earlier in 0..taken {
+    if steps[earlier] is :character(typed) and typed.glyph is some(glyph) {
+      glyph.line < line
+        or (glyph.line == line and glyph.x + glyph.width <= x)
+        or any between in earlier..taken { steps[between] is :page_end }
+    }
   }
 }
 

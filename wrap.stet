@@ -24,10 +24,13 @@ pub fn wrap(text: [Measured], box: TextBox) -> List<Slot> {
     if text[i].character.kind is :letter { result[i].place is not none }
   }
 
+  claim is_in_reading_order(text, result)
+
   var slots = List.filled(text.size, Slot {}), x = 0, line = 0
   var has_drawn = false, page_break: Size? = none
   var done = 0  // The spaces from here on wait to see whether a word follows them on their line.
   var at = 0
+  spec var page_start = 0
   while at < text.size {
     decreases text.size - at
     invariant slots.size == text.size and 0 <= done <= at <= text.size and 0 <= x <= box.width
@@ -35,6 +38,18 @@ pub fn wrap(text: [Measured], box: TextBox) -> List<Slot> {
     invariant every i in 0..at {
       if text[i].character.kind is :letter { slots[i].place is not none }
     }
+
+    invariant 0 <= page_start <= done and is_in_reading_order(text, slots)
+    invariant page_start == 0 or slots[page_start - 1].ends_page
+    invariant every i in 0..text.size {
+      if slots[i].place is some(place) {
+        has_drawn
+          and i < (page_break else done)
+          and (i < page_start or page_break is not none or is_before(place, text[i].width, x, line))
+      }
+    }
+
+    invariant if page_break is some(last) { page_start <= last < done }
 
     match text[at].character.kind {
       :space => {
@@ -59,8 +74,10 @@ pub fn wrap(text: [Measured], box: TextBox) -> List<Slot> {
 
         if page_break.take() is some(last) {
           slots[last].ends_page = true
+          spec page_start = last + 1
         } else if line >= box.lines and has_drawn {
           slots[done - 1].ends_page = true
+          spec page_start = done
         }
 
         if line >= box.lines { line = 0 }
@@ -69,6 +86,14 @@ pub fn wrap(text: [Measured], box: TextBox) -> List<Slot> {
           invariant every i in 0..text.size { is_inside(slots[i].place, text[i].width, box) }
           invariant every i in 0..index {
             if text[i].character.kind is :letter { slots[i].place is not none }
+          }
+
+          invariant is_in_reading_order(text, slots)
+          invariant page_start == 0 or slots[page_start - 1].ends_page
+          invariant every i in 0..text.size {
+            if slots[i].place is some(place) {
+              i < index and (i < page_start or is_before(place, text[i].width, x, line))
+            }
           }
 
           slots[index].place = Place { x, line }
@@ -126,4 +151,21 @@ spec fn total_width(text: [Measured]) -> Int { text.sum(each => each.width) }
 
 pub spec fn is_inside(place: Place?, width: Size, box: TextBox) -> Bool {
   if place is some(at) { at.x + width <= box.width and at.line < box.lines } else { true }
+}
+
+// Whether each character that's drawn comes after those before it on its page, and is clear of
+// them.
+spec fn is_in_reading_order(text: [Measured], slots: [Slot]) -> Bool {
+  slots.size == text.size and every later in 0..text.size {
+    every earlier in 0..later {
+      if slots[earlier].place is some(first) and slots[later].place is some(second) {
+        is_before(first, text[earlier].width, second.x, second.line)
+          or any between in earlier..later { slots[between].ends_page }
+      }
+    }
+  }
+}
+
+spec fn is_before(place: Place, width: Size, x: Int, line: Int) -> Bool {
+  place.line < line or (place.line == line and place.x + width <= x)
 }
