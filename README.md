@@ -116,6 +116,7 @@ These hold for every passage and every order of calls that return. The proofs ar
 
 **Text**
 - Each character of the passage that isn't white space gets a glyph, once and in order, and every glyph is inside the box, to the right of or below those before it on its page. The characters add up to the text that you wrote. With a width of 1 for each, no passage is refused by a box that's at least that wide.
+- Wrapping puts a word that fits the box on one line of one page. Finding where words begin, and copying those places to the glyphs, are only tested.
 - A glyph that's in the box doesn't move or change until its page leaves, and only `close` removes a page that isn't finished.
 - A passage that's played to its end, without `close` or `trim_backlog`, leaves all of those glyphs in the backlog, in order.
 - The pages come one at a time and in order, and each is finished just as `script.pages()` has it.
@@ -142,7 +143,7 @@ These hold for every passage and every order of calls that return. The proofs ar
 
 Wrapping is compared with a plain model, and so are long games with generated passages, paces and calls.
 
-- Where lines and pages break, and that a word that fits is kept on one line. So it's proved that a word doesn't move, but only tested that it was put in the right place.
+- Where a word begins, that lines and pages are filled, and where a word that's wider than the box is split.
 - Where one character ends and the next begins, which spaces get a glyph, and each glyph's style and width.
 - The timing of the typing: speeds, pauses, lingering, and that each cue falls due at its place in the text.
 - That a different id, speaker or words make a passage unseen, which goes by a hash of them, and saving what has been seen.

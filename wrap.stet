@@ -26,6 +26,15 @@ pub fn wrap(text: [Measured], box: TextBox) -> List<Slot> {
 
   claim is_in_reading_order(text, result)
 
+  // A word that fits the box is never split.
+  claim every start in 0..text.size {
+    every end in start + 1..=text.size {
+      if is_word(text, start, end) and total_width(text[start..end]) <= box.width {
+        is_on_one_line(result, start, end)
+      }
+    }
+  }
+
   var slots = List.filled(text.size, Slot {}), x = 0, line = 0
   var has_drawn = false, page_break: Size? = none
   var done = 0  // The spaces from here on wait to see whether a word follows them on their line.
@@ -50,6 +59,17 @@ pub fn wrap(text: [Measured], box: TextBox) -> List<Slot> {
     }
 
     invariant if page_break is some(last) { page_start <= last < done }
+
+    invariant every start in 0..at {
+      every end in start + 1..=text.size {
+        if is_word(text, start, end) and total_width(text[start..end]) <= box.width {
+          end <= done and is_on_one_line(slots, start, end)
+        }
+      }
+    }
+
+    invariant every i in done..text.size { not slots[i].ends_page }
+    invariant if page_break is some(last) { text[last].character.kind is :page_break }
 
     match text[at].character.kind {
       :space => {
@@ -81,7 +101,18 @@ pub fn wrap(text: [Measured], box: TextBox) -> List<Slot> {
         }
 
         if line >= box.lines { line = 0 }
+        spec planned = slots
         for index in done..end {
+          invariant slots.size == text.size
+          invariant every i in 0..text.size {
+            slots[i].ends_page == planned[i].ends_page
+              and (if done <= i < index {
+                slots[i].place is some(place) and place.line == line
+              } else {
+                slots[i].place == planned[i].place
+              })
+          }
+
           invariant 0 <= x and x + total_width(text[index..end]) <= box.width
           invariant every i in 0..text.size { is_inside(slots[i].place, text[i].width, box) }
           invariant every i in 0..index {
@@ -118,9 +149,17 @@ fn word_end(text: [Measured], start: Size, box_width: Size) -> (Size, Bool) {
 
   claim start < result.0 <= text.size and total_width(text[start..result.0]) <= box_width
 
+  claim every i in start + 1..result.0 { not parts_words(text, i) }
+  claim every end in start + 1..=text.size {
+    if is_word(text, start, end) and total_width(text[start..end]) <= box_width { result.0 == end }
+  }
+
   var used: i128 = text[start].width, end = start + 1, last_resort: Size? = none
   for at in start + 1..text.size {
     invariant used == total_width(text[start..at])
+    invariant start < end <= at and (end == start + 1 or text[end - 1].character.kind is :letter)
+    invariant every i in start + 1..at { not parts_words(text, i) }
+    invariant every i in end..at { text[i].character.kind is :space }
 
     character = text[at].character
     if character.kind is :line_break | :page_break or character.break_before is :allowed { break }
@@ -168,4 +207,38 @@ spec fn is_in_reading_order(text: [Measured], slots: [Slot]) -> Bool {
 
 spec fn is_before(place: Place, width: Size, x: Int, line: Int) -> Bool {
   place.line < line or (place.line == line and place.x + width <= x)
+}
+
+// Whether these are all of one word, without the spaces around it.
+spec fn is_word(text: [Measured], start: Int, end: Int) -> Bool {
+  0 <= start < end <= text.size
+    and text[start].character.kind is :letter
+    and text[end - 1].character.kind is :letter
+    and (every i in start + 1..end { not parts_words(text, i) })
+    and (every before in 0..start {
+      if text[before].character.kind is :letter {
+        any i in before + 1..=start { parts_words(text, i) }
+      }
+    })
+    and every after in end..text.size {
+      if text[after].character.kind is :letter {
+        any i in end..=after { parts_words(text, i) }
+      }
+    }
+}
+
+// Whether no word can run on into this character.
+spec fn parts_words(text: [Measured], at: Int) -> Bool {
+  0 <= at < text.size
+    and (text[at].character.kind is :line_break | :page_break
+      or text[at].character.break_before is :allowed)
+}
+
+spec fn is_on_one_line(slots: [Slot], start: Int, end: Int) -> Bool {
+  0 <= start and end <= slots.size and every i in start + 1..end {
+    slots[i - 1].place is some(left)
+      and slots[i].place is some(right)
+      and left.line == right.line
+      and not slots[i - 1].ends_page
+  }
 }
