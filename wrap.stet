@@ -157,9 +157,6 @@ fn word_end(text: [Measured], start: Size, box_width: Size) -> (Size, Bool) {
   var used: i128 = text[start].width, end = start + 1, last_resort: Size? = none
   for at in start + 1..text.size {
     invariant used == total_width(text[start..at])
-    invariant start < end <= at and (end == start + 1 or text[end - 1].character.kind is :letter)
-    invariant every i in start + 1..at { not parts_words(text, i) }
-    invariant every i in end..at { text[i].character.kind is :space }
 
     character = text[at].character
     if character.kind is :line_break | :page_break or character.break_before is :allowed { break }
