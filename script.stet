@@ -239,11 +239,10 @@ fn to_steps<Style: Owned + Copy, Cue: Owned + Copy>(
       :text(_) | :styled(_, _) | :page_break => while next < text.size and owners[next] == index {
         invariant 0 <= next <= text.size
         invariant has_no_overlap(steps) and leaves_room(steps, slots, next)
+        invariant if is_measured { next == text.size or owners[next] >= index }
+        invariant if is_measured { types_out(steps, text[..next].map(each => each.character)) }
         invariant if is_measured {
-          (next == text.size or owners[next] >= index)
-            and letters_drawn(glyphs_in(steps))
-              == letters_in(text[..next].map(each => each.character))
-            and types_out(steps, text[..next].map(each => each.character))
+          letters_drawn(glyphs_in(steps)) == letters_in(text[..next].map(each => each.character))
         }
 
         glyph = slots[next].place.map(place => Glyph {
