@@ -2,6 +2,8 @@
 
 ## Open questions about the spec
 - **What is a word?** Here it's what lies between spaces or after a long dash, with its punctuation, so a hyphenated word is one word. Chinese and Japanese may break between characters. A word that's wider than the box can't stay on one line, so it's split, and the split is fixed before any of it appears.
+- **Should these be words too?** "Wait...what" is one word here, so it's cut anywhere if it's wider than the box. A dash that opens speech, as in "dijo —Hola", may be left at a line's end. Full-width letters, digits and brackets and emoji go by the Japanese rule, so "１，０００" may break, and typing lingers in it. Each could have a rule of its own, but the same marks are used the other way too, as in "１，２，３".
+- **Does "exactly once" hold across a saved game?** Here it's once for each `start`. The place in a passage isn't saved, so a game that saves partway and starts the passage again gets its earlier cues again, such as one that gives an item. The alternative is to save the place too, which would also let a passage be wrapped again for a new box.
 - **When has text been seen?** Here it's once it has been in the box in an earlier showing of the same passage, with the same speaker and the same words. Text that has only just appeared doesn't count, or a held fast-forward button would turn a new page the moment that it was typed.
 - **When is a press ignored?** Here it's for a moment after a page is finished, and until the choices open. Each early press makes the choices wait again, so hammering the button doesn't pick one, as long as no frame stalls.
 - **Should the reader allow for a stalled frame itself?** Here it counts all the time that it's given, and README.md tells a game to limit a frame to 100 ms. If a game doesn't, one stall of 400 ms opens the choices, and a press that was made during it picks one. The reader could open them one tick later instead, but a game that only ticks just before each press could then never pick.

@@ -112,13 +112,13 @@ A passage keeps the box that it was wrapped for, so a new size applies from the 
 These hold for every passage and every order of calls that return. The proofs are checked with Int, or the demo's types, as the styles and cues. Placing the glyphs is proved for any widths, and `Script.new`, which measures them first, for a few sample `width_of` functions.
 
 **Cues**
-- The cues that you take are the passage's cues, once each and in order, whether it's read, skipped, fast-forwarded or closed. None that the typing has passed is held back.
+- The cues that you take are the passage's cues, once each and in order, whether it's read, skipped, fast-forwarded or closed. None that the typing has passed is held back, and none at all once the passage has ended.
 
 **Text**
 - Each character of the passage that isn't white space gets a glyph, once and in order, and every glyph is inside the box, to the right of or below those before it on its page. The characters add up to the text that you wrote. With a width of 1 for each, no passage is refused by a box that's at least that wide.
 - Wrapping puts a word that fits the box on one line of one page. Finding where words begin, and copying those places to the glyphs, are only tested.
 - A glyph that's in the box doesn't move or change until its page leaves, and only `close` removes a page that isn't finished.
-- A passage that's played to its end, without `close` or `trim_backlog`, leaves all of those glyphs in the backlog, in order.
+- A passage that's played to its end, without `close` or `trim_backlog`, leaves all of its glyphs in the backlog, in order.
 - The pages come one at a time and in order, and each is finished just as `script.pages()` has it.
 - The backlog only grows by the page that has left the box, with its id, its speaker and the choice that was picked. `trim_backlog` keeps the newest pages.
 
@@ -147,6 +147,7 @@ Wrapping is compared with a plain model, and so are long games with generated pa
 - Where one character ends and the next begins, which spaces get a glyph, and each glyph's style and width.
 - The timing of the typing: speeds, pauses, lingering, and that each cue falls due at its place in the text.
 - That a different id, speaker or words make a passage unseen, which goes by a hash of them, and saving what has been seen.
+- That the example above can be released from another project, and prints what it says.
 
 ## What's checked at run time
 
