@@ -1,12 +1,7 @@
 # Notes
 
 ## Open questions about the spec
-- **What is a word?** Here it's what lies between spaces or after a long dash, with its punctuation, so a hyphenated word is one word. Chinese and Japanese may break between characters. A word that's wider than the box can't stay on one line, so it's split, and the split is fixed before any of it appears.
-- **Should these be words too?** "Wait...what" is one word here, so it's cut anywhere if it's wider than the box. A dash that opens speech, as in "dijo —Hola", may be left at a line's end. Full-width letters, digits and brackets and emoji go by the Japanese rule, so "１，０００" may break, and typing lingers in it. Each could have a rule of its own, but the same marks are used the other way too, as in "１，２，３".
-- **Does "exactly once" hold across a saved game?** Here it's once for each `start`. The place in a passage isn't saved, so a game that saves partway and starts the passage again gets its earlier cues again, such as one that gives an item. The alternative is to save the place too, which would also let a passage be wrapped again for a new box.
-- **When has text been seen?** Here it's once it has been in the box in an earlier showing of the same passage, with the same speaker and the same words. Text that has only just appeared doesn't count, or a held fast-forward button would turn a new page the moment that it was typed.
-- **When is a press ignored?** Here it's for a moment after a page is finished, and until the choices open. Each early press makes the choices wait again, so hammering the button doesn't pick one, as long as no frame stalls.
-- **Should the reader allow for a stalled frame itself?** Here it counts all the time that it's given, and README.md tells a game to limit a frame to 100 ms. If a game doesn't, one stall of 400 ms opens the choices, and a press that was made during it picks one. The reader could open them one tick later instead, but a game that only ticks just before each press could then never pick.
+- **Should a bookmark vouch for the pages before it?** Here it doesn't, since a bookmark mustn't make text skippable. The record of what's seen counts from a passage's start, so if it lacks those pages, nothing that's read of the resumed passage is added to it. A game that saves `seen()` with each bookmark never meets this.
 
 ## Rules that must always hold
 1. Every cue fires exactly once and in order, whether I read the text or skip it.
@@ -14,13 +9,18 @@
 3. One press never both finishes a page and picks a choice, and nothing but my press picks one.
 4. Fast-forward stops at text that I haven't seen.
 5. No text is lost: all of it fits in the box, and a page is never turned before it has been shown in full.
+6. Loading or changing the box never skips text or repeats a page I've turned: while the words stay the same, the pages I turn add up to the passage, each letter once.
+7. However often I load or change the box, every cue reaches my saved game exactly once and in order.
 
 ## Other rules
-- A press is ignored for 150 ms after a page is finished, and choices open after 400 ms with no press. A press at open choices is ignored unless it names one of them.
+- A word is what lies between spaces or after a long dash, with its punctuation, so a hyphenated word is one word. Chinese and Japanese may break between characters, and so may full-width letters, digits and brackets, and emoji.
+- Text is seen once it has been in the box in an earlier showing of the same passage. Text that has only just appeared doesn't count, even after a change of box, or a held fast-forward button would turn a new page the moment that it was typed.
+- The reader counts all the time that it's given. It's the game that limits a frame that has stalled.
+- A press is ignored for 150 ms after a page is finished, and choices open after 400 ms with no press. Each early press makes the choices wait again. A press at open choices is ignored unless it names one of them.
 - Time that's left over in a tick is dropped when a page is finished or turned, or fast-forward stops. So no one frame, however long, both finishes a page and turns it.
 - A space or a line break at the end of a line has no glyph, and takes no time.
 - Typing lingers once after a run of punctuation that ends a word, so not in "3.14". The marks are those that Unicode says end a sentence or a clause, an ellipsis and the long dashes. It doesn't linger at the end of a page. A linger follows the speed of the text after it, but a pause is the same at any speed.
-- A word that's wider than the box starts a new line, and is split after a hyphen or a slash if it has one.
+- A word that's wider than the box starts a new line, and is split after a hyphen or a slash if it has one. The split is fixed before any of it appears.
 - A mark belongs to the word that it touches, so a line may break before the quote in `so—"no"` or `so »nein«`. One that French sets off by a space stays with its word. In Chinese or Japanese, a straight quote stays with both of its neighbors.
 - Blank lines are dropped where text runs on to a new page.
 - A page break with no text before or after it makes no page, and the cues beside it fire on the nearest page. A form feed in the text is a page break.
@@ -28,5 +28,14 @@
 - Between two pages, a cue or a pause that's before the space or break is on the first, and one after it is on the second.
 - A passage is unseen again if its id, speaker or words change, but not if its styles, speeds, pauses, cues, choices or box do. Its spaces, line breaks and page breaks count as part of its words.
 - Fast-forward shows each page for 50 ms, and skips pauses, except those just before unseen text. It stays on between passages, and a press doesn't turn it off, unless that press leads to unseen text or choices.
-- Text that `close` left out isn't seen, and isn't in the backlog.
+- Text that `close` left out isn't in the backlog. It isn't seen either, unless it had been in the box before a change of box.
 - A page enters the backlog when it leaves the box. An empty one is kept only if a choice was picked on it.
+
+### Carrying on, from a bookmark or in a new box
+- The rest of a word that had begun to appear comes back whole, even if it's wider than the box. What doesn't fit is part of the remainder, and its cues fall due when it appears. A cue just after the word waits for the next tick.
+- A pause that had run out isn't waited for again. One that hadn't starts afresh.
+- A page is finished at once if what comes back leaves nothing on it to type, wait for or fire.
+- The remainder takes none of its tick's time. It comes back under fast-forward too, which then stops if any of it is unseen.
+- If a patch has moved a cue that wasn't taken to before the bookmark's place, it falls due on resuming.
+- Cues that an idle reader still holds from an earlier passage stay due when it resumes, as they do when it starts one.
+- A character that's too wide is refused even if it's on a page that has been turned.
