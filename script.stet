@@ -24,6 +24,10 @@ pub type Script<Style: Owned + Copy, Cue: Owned + Copy> {
   pub readonly id: Text,
   pub readonly speaker: Text,
   pub readonly choices: List<Text>,
+  // These are kept so that the passage can be wrapped again for another box.
+  internal readonly parts: List<Part<Style, Cue>>,
+  // Where the first page begins. The characters before it have steps, but no glyphs.
+  internal readonly first_character: Size,
   internal readonly seen_key: Text,
   internal readonly steps: List<Step<Style, Cue>>,
 }
@@ -71,15 +75,40 @@ pub fn Script.new(
     every step in result.steps { stays_inside(step, box) }
   }
 
+  Script.rest_of(passage, 0, 0, box, width_of)
+}
+
+// Wraps a passage from one of its characters on, and leaves out the cues before first_cue.
+internal fn Script.rest_of(
+  passage: Passage<Style, Cue>,
+  first_character: Size,
+  first_cue: Size,
+  box: TextBox,
+  width_of: fn(Str, Style?) -> Int,
+) -> Script<Style, Cue> fails BadWidth {
   words = passage.words()
   (text, owners) = measure(passage.parts, characters.split(words), box.width, width_of)
-  steps = to_steps(passage.parts, text, owners, box)
-  seen_key = seen.key(passage.id, passage.speaker, words)
-  Script { id: passage.id, speaker: passage.speaker, choices: passage.choices, seen_key, steps }
+  Script {
+    id: passage.id,
+    speaker: passage.speaker,
+    choices: passage.choices,
+    parts: passage.parts,
+    first_character,
+    seen_key: seen.key(passage.id, passage.speaker, words),
+    steps: to_steps(passage.parts, text, owners, box, first_character, first_cue),
+  }
 }
 
 internal fn Script.empty() -> Script<Style, Cue> {
-  Script { id: "", speaker: "", choices: [], seen_key: "", steps: [] }
+  Script {
+    id: "",
+    speaker: "",
+    choices: [],
+    parts: [],
+    first_character: 0,
+    seen_key: "",
+    steps: [],
+  }
 }
 
 // Returns each page as it looks when it's finished. There's always at least one.
@@ -204,6 +233,8 @@ fn to_steps<Style: Owned + Copy, Cue: Owned + Copy>(
   text: [Measured],
   owners: [Size],
   box: TextBox,
+  first_character: Size,
+  first_cue: Size,
 ) -> List<Step<Style, Cue>> {
   spec is_measured = owners.size == text.size and are_owners(owners, parts) and every each in text {
     (each.character.kind is not :letter) == is_white_space(each.character.text)
@@ -220,9 +251,9 @@ fn to_steps<Style: Owned + Copy, Cue: Owned + Copy>(
   claim pages_end_after_characters(result)
   claim every step in result { stays_inside(step, box) }
 
-  slots = wrap.wrap(text, box)
+  slots = wrap.wrap(text, box, first_character)
   lingers = linger.find(text, slots)
-  var steps = List<Step<Style, Cue>>(), speed: Percent = 100, next = 0
+  var steps = List<Step<Style, Cue>>(), speed: Percent = 100, next = 0, next_cue = 0
   for index, part in parts {
     invariant 0 <= next <= text.size
     invariant has_no_overlap(steps) and leaves_room(steps, slots, next)
@@ -235,7 +266,10 @@ fn to_steps<Style: Owned + Copy, Cue: Owned + Copy>(
     match part {
       :speed(percent) => speed = percent
       :pause(wait) => steps.push(:pause(wait))
-      :cue(cue) => steps.push(:cue(cue))
+      :cue(cue) => {
+        if next_cue >= first_cue { steps.push(:cue(cue)) }
+        next_cue += 1
+      }
       :text(_) | :styled(_, _) | :page_break => while next < text.size and owners[next] == index {
         invariant 0 <= next <= text.size
         invariant has_no_overlap(steps) and leaves_room(steps, slots, next)

@@ -81,3 +81,14 @@ test "a character that no line could hold is refused" {
     ..,
   }
 }
+
+test "the rest of a passage is wrapped from the top left, without the cues that are left out" {
+  passage = Passage<Look, Int> {
+    id: "test",
+    parts: [:cue(1), :text("ab "), :cue(2), :text("cd ef"), :cue(3), :text(" gh")],
+  }
+
+  box = TextBox { width: 5, lines: 1 }
+  expect outline(Script.rest_of(passage, 3, 0, box, (_, _) => 1)) == "1___2cd ef3_#gh"
+  expect outline(Script.rest_of(passage, 3, 2, box, (_, _) => 1)) == "___cd ef3_#gh"
+}

@@ -14,20 +14,23 @@ pub data Place { x: Size, line: Size }
 pub data Slot { place: Place? = none, ends_page: Bool = false }
 
 // Returns a slot for each character. Every page has a letter, unless the text has none at all.
-pub fn wrap(text: [Measured], box: TextBox) -> List<Slot> {
+// The first page begins at `first`, and the characters before that get no place.
+pub fn wrap(text: [Measured], box: TextBox, first: Size = 0) -> List<Slot> {
+  require first <= text.size
   require every each in text { each.width <= box.width }
 
   claim never panics
   claim result.size == text.size
   claim every i in 0..text.size { is_inside(result[i].place, text[i].width, box) }
-  claim every i in 0..text.size {
+  claim every i in 0..first { result[i].place is none and not result[i].ends_page }
+  claim every i in first..text.size {
     if text[i].character.kind is :letter { result[i].place is not none }
   }
 
   claim is_in_reading_order(text, result)
 
   // A word that fits the box is never split.
-  claim every start in 0..text.size {
+  claim every start in first..text.size {
     every end in start + 1..=text.size {
       if is_word(text, start, end) and total_width(text[start..end]) <= box.width {
         is_on_one_line(result, start, end)
@@ -37,14 +40,18 @@ pub fn wrap(text: [Measured], box: TextBox) -> List<Slot> {
 
   var slots = List.filled(text.size, Slot {}), x = 0, line = 0
   var has_drawn = false, page_break: Size? = none
-  var done = 0  // The spaces from here on wait to see whether a word follows them on their line.
-  var at = 0
+
+  // The spaces from here on wait to see whether a word follows them on their line.
+  var done = first
+  var at = first
   spec var page_start = 0
   while at < text.size {
     decreases text.size - at
-    invariant slots.size == text.size and 0 <= done <= at <= text.size and 0 <= x <= box.width
+    invariant slots.size == text.size and first <= done <= at <= text.size and 0 <= x <= box.width
+    invariant every i in 0..first { slots[i].place is none and not slots[i].ends_page }
+    invariant if has_drawn { first < done }
     invariant every i in 0..text.size { is_inside(slots[i].place, text[i].width, box) }
-    invariant every i in 0..at {
+    invariant every i in first..at {
       if text[i].character.kind is :letter { slots[i].place is not none }
     }
 
@@ -58,9 +65,9 @@ pub fn wrap(text: [Measured], box: TextBox) -> List<Slot> {
       }
     }
 
-    invariant if page_break is some(last) { page_start <= last < done }
+    invariant if page_break is some(last) { max(first, page_start) <= last < done }
 
-    invariant every start in 0..at {
+    invariant every start in first..at {
       every end in start + 1..=text.size {
         if is_word(text, start, end) and total_width(text[start..end]) <= box.width {
           end <= done and is_on_one_line(slots, start, end)
@@ -115,7 +122,7 @@ pub fn wrap(text: [Measured], box: TextBox) -> List<Slot> {
 
           invariant 0 <= x and x + total_width(text[index..end]) <= box.width
           invariant every i in 0..text.size { is_inside(slots[i].place, text[i].width, box) }
-          invariant every i in 0..index {
+          invariant every i in first..index {
             if text[i].character.kind is :letter { slots[i].place is not none }
           }
 

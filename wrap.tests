@@ -212,3 +212,19 @@ test "every text of up to six characters wraps as the model says" {
     }
   }
 }
+
+test "wrapping from the start of any page gives the same pages from there on" (
+  keys: List<Key>,
+  width: Narrow,
+  lines: Lines,
+) {
+  text = characters.split(keys.map(key => key.text).join(""))
+    .map(character => Measured { character, width: cells(character.text) })
+
+  box = TextBox { width, lines }
+  slots = wrap(text, box)
+  for at, slot in slots {
+    if not slot.ends_page { continue }
+    expect wrap(text, box, at + 1) == List.filled(at + 1, Slot {}) + slots[at + 1..]
+  }
+}
