@@ -5,10 +5,12 @@
 
 pub module
 
+import ./characters
 import ./pace
 import ./passage
+import ./progress { Progress }
 import ./script {
-  characters_in, cues_in, glyphs_in, last_page_in, pages_end_after_characters, turns_in,
+  Typed, characters_in, cues_in, glyphs_in, last_page_in, pages_end_after_characters, turns_in,
 }
 import ./seen
 import ./wrap
@@ -55,7 +57,7 @@ pub type Reader<Style: Owned + Copy, Cue: Owned + Copy> {
   pub readonly auto_advance: Bool = false,
   pub readonly is_fast_forwarding: Bool = false,
   pub readonly phase: Phase = :idle,
-  // What to draw. It only grows, until the page is turned.
+  // What to draw. It only grows, until the page is turned or the box is changed.
   pub readonly visible: List<Glyph<Style>> = [],
   // The pages that have left the box, oldest first.
   pub readonly backlog: List<PastPage<Style>> = [],
@@ -64,6 +66,10 @@ pub type Reader<Style: Owned + Copy, Cue: Owned + Copy> {
   script: Script<Style, Cue>,
   next_step: Size = 0,
   characters_shown: Size = 0,
+  // How many of the script's steps had appeared before the box was changed. They take no time.
+  restored_steps: Size = 0,
+  // The most characters that any earlier box had shown of this passage.
+  shown_earlier: Size = 0,
   // What had been seen before this passage began. The passage is only added when it ends.
   seen_before: Seen,
   // How many of the script's steps fast-forward may take.
@@ -193,11 +199,18 @@ pub fn Reader.start(edit self, take script: Script<Style, Cue>) fails Busy {
   }
 
   if @phase is not :idle { fail Busy {} }
-  @seen_steps = script.seen_steps(@seen_before.count(script.seen_key))
-  (@characters_shown, @next_step) = (0, 0)
-  @script = script
-  @picked = none
+  @load(script)
+  (@shown_earlier, @picked) = (0, none)
   @enter(:typing)
+}
+
+// Wraps the rest of the passage for another box, from the start of the page that's in this one.
+// What had appeared of that page comes back at once. Between passages, this does nothing.
+pub fn Reader.set_box(edit self, box: TextBox, width_of: fn(Str, Style?) -> Int) fails BadWidth {
+  if @phase is :idle { return }
+  shown = @most_shown()
+  @carry_on(@script.passage(), @progress(), box, width_of)
+  @shown_earlier = shown
 }
 
 // Lets time pass. However long that is, it stops counting at the end of a page, so that the player
@@ -430,7 +443,7 @@ pub fn Reader.seen(self) -> Seen {
   }
 
   var all = copy @seen_before
-  all.record(@script.seen_key, @characters_shown)
+  all.record(@script.seen_key, @most_shown())
   all
 }
 
@@ -448,6 +461,41 @@ pub fn Reader.speaker(self) -> Str { @script.speaker }
 // Returns the glyphs of one page as plain text, with a line break between their lines.
 pub fn plain_text<Style: Owned + Copy>(glyphs: [Glyph<Style>]) -> Text { script.plain_text(glyphs) }
 
+fn Reader.load(edit self, take script: Script<Style, Cue>) {
+  @seen_steps = script.seen_steps(@seen_before.count(script.seen_key))
+  (@characters_shown, @next_step, @restored_steps) = (0, 0, 0)
+  @script = script
+}
+
+fn Reader.progress(self) -> Progress {
+  progress.of(@script, @next_step, @restored_steps, is_finished: @phase is not :typing)
+}
+
+// Lays the rest of the passage out, and takes the steps on its first page that had appeared.
+fn Reader.carry_on(
+  edit self,
+  passage: Passage<Style, Cue>,
+  take reached: Progress,
+  box: TextBox,
+  width_of: fn(Str, Style?) -> Int,
+) fails BadWidth {
+  @load(Script.rest_of(passage, reached.page_start, reached.cues, box, width_of))
+  reached.finish_word(characters.split(passage.words()))
+  @restored_steps = reached.restored_steps(@script.steps)
+  @visible.clear()
+  while @next_step < @restored_steps and not @is_at_page_end() { @take_step() }
+
+  // A page that looks finished mustn't swallow a press, so blank space at its end isn't waited for.
+  is_full = not @visible.is_empty()
+    and script.rest_of_page(@script.steps, @next_step)
+      .all(step => step is :character(Typed { glyph: none, .. }))
+
+  if is_full or reached.stays_finished(@script.steps) { @finish_page() } else { @enter(:typing) }
+}
+
+// How many characters from the passage's start have been shown since it began, in any box.
+fn Reader.most_shown(self) -> Size { max(@shown_earlier, @characters_shown) }
+
 fn Reader.enter(edit self, phase: Phase) {
   @phase = phase
   @waited = 0s
@@ -463,7 +511,7 @@ fn Reader.type_what_is_due(edit self) {
     // This loop and the two below only take steps. Saying so keeps the proofs quick.
     invariant @has_typed_since(old self)
 
-    delay = @pace.delay(@script.steps[@next_step])
+    delay = if @next_step < @restored_steps { 0s } else { @pace.delay(@script.steps[@next_step]) }
     if @waited < delay { return }
     @waited -= delay
     @take_step()
@@ -473,9 +521,10 @@ fn Reader.type_what_is_due(edit self) {
 }
 
 fn Reader.skip_what_is_seen(edit self) {
-  while @next_step < @seen_steps and not @is_at_page_end() {
-    // It stops at the last step that was seen.
-    invariant @has_typed_since(old self) and @next_step <= max(old @next_step, @seen_steps)
+  end = max(@seen_steps, @restored_steps)
+  while @next_step < end and not @is_at_page_end() {
+    // It stops at the last step that was seen, or that comes back after a change of box.
+    invariant @has_typed_since(old self) and @next_step <= max(old @next_step, end)
 
     @take_step()
   }
@@ -527,8 +576,9 @@ fn Reader.turn_page(edit self, take choice: Text? = none) {
 }
 
 fn Reader.end_passage(edit self) {
-  @seen_before.record(@script.seen_key, @characters_shown)
+  @seen_before.record(@script.seen_key, @most_shown())
   (@characters_shown, @next_step, @seen_steps) = (0, 0, 0)
+  (@restored_steps, @shown_earlier) = (0, 0)
   @script = Script.empty()
   @enter(:idle)
 }

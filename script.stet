@@ -111,6 +111,10 @@ internal fn Script.empty() -> Script<Style, Cue> {
   }
 }
 
+internal fn Script.passage(self) -> Passage<Style, Cue> {
+  Passage { id: @id, speaker: @speaker, parts: @parts, choices: @choices }
+}
+
 // Returns each page as it looks when it's finished. There's always at least one.
 pub fn Script.pages(self) -> List<List<Glyph<Style>>> {
   claim identical(result.flat_map(page => page), glyphs_in(@steps))
@@ -157,6 +161,15 @@ internal fn Script.seen_steps(self, seen_characters: Size) -> Size {
   }
 
   @steps.size
+}
+
+// Returns the steps from this one to the end of its page.
+pub fn rest_of_page<Style: Owned + Copy, Cue: Owned + Copy>(
+  steps: [Step<Style, Cue>],
+  first: Size,
+) -> [Step<Style, Cue>] {
+  rest = steps[first..]
+  rest[..rest.find_where(step => step is :page_end) else rest.size]
 }
 
 // Returns the glyphs of one page as plain text, with a line break between their lines.

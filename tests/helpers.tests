@@ -5,7 +5,7 @@ pub type Look = bold
 
 // Lays a passage out in terminal cells.
 pub fn in_box(passage: Passage<Look, Int>, width: Size = 10, lines: Size = 1) -> Script<Look, Int> {
-  Script.new(passage, TextBox { width, lines }, (text, _) => unicode.display_width(text))
+  Script.new(passage, TextBox { width, lines }, cells)
 }
 
 // Returns a reader that has just started on these parts, with 10 characters to a page.
@@ -27,4 +27,52 @@ pub fn read_to_end(edit reader: Reader<Look, Int>) {
 
 pub fn backlog_texts(reader: Reader<Look, Int>) -> List<Text> {
   reader.backlog.map(page => dialogue.plain_text(page.glyphs))
+}
+
+pub fn cells(text: Str, _style: Look?) -> Int { unicode.display_width(text) }
+
+pub fn change_box(edit reader: Reader<Look, Int>, width: Size, lines: Size) {
+  reader.set_box(TextBox { width, lines }, cells)
+}
+
+// Waits until a finished page may be turned, and turns it.
+pub fn turn(edit reader: Reader<Look, Int>) {
+  reader.tick(150ms)
+  if reader.press() is not :advanced { panic("the page was finished") }
+}
+
+pub const thunder = 1
+pub const a_match = 2
+pub const lamp = 3
+
+pub fn door(last_word: Str = "lamp") -> Passage<Look, Int> {
+  Passage {
+    id: "door",
+    parts: [
+      :text("Nobody comes here in a storm."),
+      :cue(thunder),
+      :text(" Take this"),
+      :cue(a_match),
+      :text(" and light the {last_word}."),
+      :cue(lamp),
+    ],
+    choices: ["Yes", "No"],
+  }
+}
+
+// Returns a reader that has just started on the door passage, in a box with two lines.
+pub fn at_door(width: Size) -> Reader<Look, Int> {
+  var reader = Reader<Look, Int>.new()
+  reader.start(in_box(door(), width, 2))
+  reader
+}
+
+// Returns a reader that has typed "this" on the second page, and whose cues have been taken.
+pub fn at_this() -> Reader<Look, Int> {
+  var reader = at_door(18)
+  _ = reader.press()
+  turn(edit reader)
+  reader.tick(120ms)
+  _ = reader.take_cues()
+  reader
 }

@@ -1,0 +1,96 @@
+// Carries the player's place in a passage from one layout of it to another.
+
+import ./characters { Character }
+import ./script { Script, Step, Typed }
+
+// How far a passage has been read. It counts from the passage's start, and holds for any box.
+pub data Progress {
+  // The cues that have fallen due.
+  cues: Size,
+  // The characters before the page that's in the box.
+  page_start: Size,
+  // If that page is finished, the characters up to its end.
+  finished_at: Size?,
+  // The characters that have appeared. After a change of box, they may run on past the page.
+  characters: Size,
+  // The pauses that have run out since the last of them.
+  pauses: Size,
+}
+
+// Returns the progress once next_step steps have been taken, if the first restored_steps had
+// appeared in an earlier box.
+pub fn of<Style: Owned + Copy, Cue: Owned + Copy>(
+  script: Script<Style, Cue>,
+  next_step: Size,
+  restored_steps: Size,
+  is_finished: Bool,
+) -> Progress {
+  taken = script.steps[..next_step]
+  appeared = script.steps[..max(next_step, restored_steps)]
+  last_turn = taken.find_last_where(step => step is :page_end)
+  last_character = appeared.find_last_where(step => step is :character(_))
+  Progress {
+    cues: script.parts.count(part => part is :cue(_))
+      - script.steps[next_step..].count(step => step is :cue(_)),
+    page_start: if last_turn is some(at) {
+      count_characters(taken[..at])
+    } else {
+      script.first_character
+    },
+    finished_at: if is_finished { count_characters(taken) } else { none },
+    characters: count_characters(appeared),
+    pauses: appeared[(last_character else 0)..].count(step => step is :pause(_)),
+  }
+}
+
+// A word that has begun to appear may move to another line in a new box, so it comes back whole.
+pub fn Progress.finish_word(edit self, text: [Character]) {
+  last_drawn = text[@page_start..@characters].last_where(each => each.kind is not :space)
+  if last_drawn?.kind is not some(:letter) { return }
+  for at in @characters..text.size {
+    if text[at].kind is :line_break | :page_break or text[at].break_before is :allowed { break }
+    if text[at].kind is :letter { (@characters, @pauses) = (at + 1, 0) }
+  }
+}
+
+// Returns how many of a new layout's steps had already appeared.
+pub fn Progress.restored_steps<Style: Owned + Copy, Cue: Owned + Copy>(
+  self,
+  steps: [Step<Style, Cue>],
+) -> Size {
+  steps_through(steps, @characters, @pauses)
+}
+
+// Whether the page was finished, and a new layout has no more text on it.
+pub fn Progress.stays_finished<Style: Owned + Copy, Cue: Owned + Copy>(
+  self,
+  steps: [Step<Style, Cue>],
+) -> Bool {
+  end = @finished_at else return false
+  script.rest_of_page(steps, steps_through(steps, end, 0))
+    .all(step => step is not :character(Typed { glyph: some(_), .. }))
+}
+
+// Returns how many steps it takes to type that many characters, and then wait out that many of the
+// pauses that come before the next.
+fn steps_through<Style: Owned + Copy, Cue: Owned + Copy>(
+  steps: [Step<Style, Cue>],
+  characters: Size,
+  pauses: Size,
+) -> Size {
+  var end = 0, typed = 0, waited = 0
+  for at, step in steps {
+    if step is :character(_) {
+      if typed == characters { break }
+      (end, typed) = (at + 1, typed + 1)
+    } else if step is :pause(_) and typed == characters and waited < pauses {
+      (end, waited) = (at + 1, waited + 1)
+    }
+  }
+
+  end
+}
+
+fn count_characters<Style: Owned + Copy, Cue: Owned + Copy>(steps: [Step<Style, Cue>]) -> Size {
+  steps.count(step => step is :character(_))
+}
