@@ -5,6 +5,7 @@
 
 pub module
 
+import ./bookmark
 import ./characters
 import ./pace
 import ./passage
@@ -25,6 +26,10 @@ pub type BadWidth = script.BadWidth
 pub type TextBox = wrap.TextBox
 pub type Pace = pace.Pace
 pub type Seen = seen.Seen
+pub type Bookmark = bookmark.Bookmark
+pub type NoBookmark = bookmark.NoBookmark
+pub type BadBookmark = bookmark.BadBookmark
+pub type Resumed = bookmark.Resumed
 
 pub type Phase =
   | idle  // The box is empty, and ready for a passage.
@@ -66,10 +71,14 @@ pub type Reader<Style: Owned + Copy, Cue: Owned + Copy> {
   script: Script<Style, Cue>,
   next_step: Size = 0,
   characters_shown: Size = 0,
-  // How many of the script's steps had appeared before the box was changed. They take no time.
+  // How many of the script's steps had appeared before a load or a change of box. They take no
+  // time.
   restored_steps: Size = 0,
   // The most characters that any earlier box had shown of this passage.
   shown_earlier: Size = 0,
+  // Whether the passage was resumed beyond what had been seen of it. The record counts from its
+  // start, so adding to that would make the unseen pages skippable.
+  follows_unseen: Bool = false,
   // What had been seen before this passage began. The passage is only added when it ends.
   seen_before: Seen,
   // How many of the script's steps fast-forward may take.
@@ -200,8 +209,33 @@ pub fn Reader.start(edit self, take script: Script<Style, Cue>) fails Busy {
 
   if @phase is not :idle { fail Busy {} }
   @load(script)
-  (@shown_earlier, @picked) = (0, none)
+  (@shown_earlier, @follows_unseen, @picked) = (0, false, none)
   @enter(:typing)
+}
+
+// Returns the player's place, for saving. Take the cues that are due and act on them first, since
+// those that have been taken never fire again.
+pub fn Reader.bookmark(self) -> Bookmark fails NoBookmark {
+  if @phase is :idle { fail :between_passages }
+  if not @due.is_empty() { fail :cue_not_taken }
+  cue_count = @script.parts.count(part => part is :cue(_))
+  Bookmark.new(@script.id, @script.seen_key, cue_count, @progress())
+}
+
+// Begins a passage at a bookmark, in any box, without the cues that had been taken.
+pub fn Reader.resume(
+  edit self,
+  saved: Bookmark,
+  passage: Passage<Style, Cue>,
+  box: TextBox,
+  width_of: fn(Str, Style?) -> Int,
+) -> Resumed fails Busy | BadBookmark | BadWidth {
+  if @phase is not :idle { fail Busy {} }
+  (reached, resumed) = saved.find_in(passage)
+  @carry_on(passage, reached, box, width_of)
+  @follows_unseen = reached.page_start > @seen_before.count(@script.seen_key)
+  (@shown_earlier, @picked) = (0, none)
+  resumed
 }
 
 // Wraps the rest of the passage for another box, from the start of the page that's in this one.
@@ -494,7 +528,9 @@ fn Reader.carry_on(
 }
 
 // How many characters from the passage's start have been shown since it began, in any box.
-fn Reader.most_shown(self) -> Size { max(@shown_earlier, @characters_shown) }
+fn Reader.most_shown(self) -> Size {
+  if @follows_unseen { 0 } else { max(@shown_earlier, @characters_shown) }
+}
 
 fn Reader.enter(edit self, phase: Phase) {
   @phase = phase
@@ -523,7 +559,7 @@ fn Reader.type_what_is_due(edit self) {
 fn Reader.skip_what_is_seen(edit self) {
   end = max(@seen_steps, @restored_steps)
   while @next_step < end and not @is_at_page_end() {
-    // It stops at the last step that was seen, or that comes back after a change of box.
+    // It stops at the last step that was seen, or that had appeared in another box.
     invariant @has_typed_since(old self) and @next_step <= max(old @next_step, end)
 
     @take_step()

@@ -4,6 +4,7 @@ import ./characters { Character }
 import ./script { Script, Step, Typed }
 
 // How far a passage has been read. It counts from the passage's start, and holds for any box.
+// Bookmarks hold one, so players' saves depend on these fields.
 pub data Progress {
   // The cues that have fallen due.
   cues: Size,
@@ -15,6 +16,10 @@ pub data Progress {
   characters: Size,
   // The pauses that have run out since the last of them.
   pauses: Size,
+}
+
+pub fn at_top(cues: Size) -> Progress {
+  Progress { cues, page_start: 0, finished_at: none, characters: 0, pauses: 0 }
 }
 
 // Returns the progress once next_step steps have been taken, if the first restored_steps had
@@ -41,6 +46,12 @@ pub fn of<Style: Owned + Copy, Cue: Owned + Copy>(
     characters: count_characters(appeared),
     pauses: appeared[(last_character else 0)..].count(step => step is :pause(_)),
   }
+}
+
+// The cues and pauses aren't checked against the characters, since a patch may have moved them.
+pub fn Progress.is_possible_in(self, text: [Character]) -> Bool {
+  @page_start <= (@finished_at else @characters) <= @characters <= text.size
+    and (@page_start == 0 or text[@page_start..].any(each => each.kind is :letter))
 }
 
 // A word that has begun to appear may move to another line in a new box, so it comes back whole.

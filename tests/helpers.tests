@@ -1,4 +1,5 @@
-import dialogue { Part, Passage, Reader, Script, TextBox }
+import dialogue { Bookmark, Part, Passage, Reader, Resumed, Script, TextBox }
+import json
 import unicode
 
 pub type Look = bold
@@ -75,4 +76,19 @@ pub fn at_this() -> Reader<Look, Int> {
   reader.tick(120ms)
   _ = reader.take_cues()
   reader
+}
+
+pub fn resume(
+  edit reader: Reader<Look, Int>,
+  saved: Bookmark,
+  passage: Passage<Look, Int>,
+  width: Size,
+  lines: Size = 2,
+) -> Resumed {
+  reader.resume(saved, passage, TextBox { width, lines }, cells)
+}
+
+// Returns a reader's bookmark, as it's read back from a saved game.
+pub fn saved_place(reader: Reader<Look, Int>) -> Bookmark {
+  json.decode<Bookmark>(json.encode(reader.bookmark()))
 }

@@ -1,7 +1,7 @@
-import dialogue { BadWidth, Pace, Passage, Reader, Seen, TextBox }
+import dialogue { BadWidth, Pace, Passage, Reader, TextBox }
 import ./helpers {
-  Look, a_match, at_door, at_this, backlog_texts, change_box, door, in_box, lamp, read_to_end,
-  reading, shown, thunder, turn,
+  Look, a_match, at_door, at_this, backlog_texts, change_box, door, in_box, lamp, reading, shown,
+  thunder, turn,
 }
 
 test "what no longer fits comes back on the next pages, and isn't skippable" {
