@@ -1,7 +1,7 @@
 // Plays generated passages in generated ways, and checks the rules from the player's side.
 
 import dialogue { Glyph, Pace, Part, Passage, Reader, Script }
-import ./helpers { Look, in_box }
+import ./helpers { Look, change_box, in_box, read_to_end, resume, saved_place }
 
 type Short = Int where 1 <= it <= 7
 type Width = Int where 2 <= it <= 12
@@ -173,6 +173,110 @@ test "the rules hold however a passage is played and replayed" (
     again.set_fast_forward(true)
     while again.is_fast_forwarding and again.phase is not :idle { again.tick(1s) }
     expect letters_so_far(again).size == furthest
+  }
+}
+
+type Move = play(Action) | new_box(Width, Lines) | load(Width, Lines)
+
+// A game that has acted on these cues, and turned the pages with these letters.
+type Game { reader: Reader<Look, Int>, heard: List<Int> = [], turned: Text = "" }
+
+fn Game.make(edit self, move: Move, passage: Passage<Look, Int>) {
+  match move {
+    :play(action) => act(edit @reader, action)
+    :new_box(width, lines) => change_box(edit @reader, width, lines)
+    :load(width, lines) => if @reader.phase is not :idle {
+      saved = saved_place(@reader)
+      @reader = Reader<Look, Int>.new(@reader.pace, @reader.seen())
+      _ = resume(edit @reader, saved, passage, width, lines)
+    }
+  }
+
+  @heard.append(@reader.take_cues())
+  @turned += letters_of(@reader.backlog.flat_map(page => page.glyphs))
+  @reader.trim_backlog(0)
+}
+
+fn Game.play_to_end(edit self, passage: Passage<Look, Int>) {
+  _ = @reader.set_button(false)  // Choices don't open while it's held.
+  read_to_end(edit @reader)
+  @make(:play(:frame), passage)
+}
+
+fn playing(passage: Passage<Look, Int>, width: Width, lines: Lines) -> Game {
+  var reader = Reader<Look, Int>.new()
+  reader.start(in_box(passage, width, lines))
+  Game { reader }
+}
+
+test "however often the game is loaded or the box changed, each letter and cue comes once" (
+  pieces: List<Piece>,
+  has_choices: Bool,
+  moves: List<Move>,
+) {
+  story = story_of(pieces, has_choices)
+  var game = playing(story.passage, 9, 2), furthest = 0
+  for move in moves {
+    turned = copy game.turned
+    game.make(move, story.passage)
+    letters = game.turned + letters_of(game.reader.visible)
+    expect story.letters.starts_with(letters)
+    furthest = max(furthest, letters.char_count())
+    expect game.heard.all(cue => cue <= furthest)
+    expect story.cues[game.heard.size..].all(cue => cue >= furthest)
+    if move is :new_box(width, lines) | :load(width, lines) {
+      expect game.turned == turned
+      expect game.reader.visible.all(glyph => glyph.x + glyph.width <= width and glyph.line < lines)
+      expect game.reader.phase is :page_finished or letters.char_count() == furthest
+    }
+
+    // Fast-forward would get exactly as far as the player has.
+    var again = Reader<Look, Int>.new(seen: game.reader.seen())
+    again.start(in_box(story.passage, 7, 2))
+    again.set_fast_forward(true)
+    while again.is_fast_forwarding and again.phase is not :idle { again.tick(1s) }
+    expect letters_so_far(again).char_count() == furthest
+  }
+
+  game.play_to_end(story.passage)
+  expect game.turned == story.letters and game.heard == story.cues
+}
+
+test "each cue comes once even if every load is of a patched passage" (
+  pieces: List<Piece>,
+  moves: List<Move>,
+) {
+  story = story_of(pieces)
+  var game = playing(story.passage, 9, 2)
+  for number, move in moves {
+    game.make(move, Passage { ..story.passage, speaker: "Voice {number / 3}" })
+  }
+
+  game.play_to_end(story.passage)
+  expect game.heard == story.cues
+}
+
+test "the same box gives the same pages, and leaves a finished one finished" (
+  pieces: List<Piece>,
+  width: Width,
+  lines: Lines,
+  actions: List<(Action, Bool)>,
+) {
+  passage = story_of(pieces, has_choices: true).passage
+  pages = in_box(passage, width, lines).pages()
+  var game = playing(passage, width, lines), turns = 0
+  for (action, is_load) in actions {
+    was_finished = game.reader.phase is :page_finished
+    game.make(:play(action), passage)
+    if game.reader.phase is :idle { break }
+    if was_finished and game.reader.phase is :typing { turns += 1 }
+    before = copy game.reader
+    game.make(if is_load { :load(width, lines) } else { :new_box(width, lines) }, passage)
+    expect game.reader.visible.first_items(before.visible.size) == before.visible
+    expect before.phase is :typing or game.reader.phase is not :typing
+    var finished = copy game.reader
+    if finished.phase is :typing { _ = finished.press() }
+    expect finished.visible == pages[turns]
   }
 }
 

@@ -2,7 +2,7 @@
 // that grows faster than the text.
 
 import dialogue { Part, Passage, Reader }
-import ./helpers { Look, backlog_texts, in_box, read_to_end }
+import ./helpers { Look, backlog_texts, change_box, in_box, read_to_end, resume, saved_place }
 
 test "a long run of marks or spaces is laid out in one pass" {
   set_time_limit(120s)
@@ -38,4 +38,28 @@ test "a very long passage keeps all of its letters and cues, and can then be ski
     expect backlog_texts(reader).join("").replace(" ", "") == text.trim().repeat(count)
     expect reader.take_cues() == List.filled_by(count, at => at)
   }
+}
+
+test "a very long page comes back over many pages, after a change and a load" {
+  set_time_limit(120s)
+  count = 70_000
+  text = each("to, ", "a")
+  parts = List<Part<Look, Int>>.filled_by(2 * count, at => if at % 2 == 0 {
+    :text(text)
+  } else {
+    :cue(at / 2)
+  })
+
+  passage = Passage<Look, Int> { id: "long", parts }
+  var reader = Reader<Look, Int>.new()
+  reader.start(in_box(passage, 40, count))
+  _ = reader.press()
+  change_box(edit reader, 30, 1)
+  expect reader.take_cues().size == count
+  saved = saved_place(reader)
+  reader = Reader<Look, Int>.new()
+  _ = resume(edit reader, saved, passage, 20, 1)
+  read_to_end(edit reader)
+  expect backlog_texts(reader).join("").replace(" ", "") == text.trim().repeat(count)
+  expect reader.take_cues() == []
 }

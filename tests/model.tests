@@ -1,16 +1,17 @@
 // Plays long games on a Reader and on a plain model of README.md and NOTES.md, and compares all
-// that a game can see after each call. The model shares no code with the package. Its passages say
-// where their pages end, since wrap.tests covers wrapping.
+// that a game can see after each call. The model shares no code with the package. It only wraps at
+// single spaces, in a box with one line, since wrap.tests covers the rest.
 
-import dialogue { Busy, Pace, Part, Passage, Phase, Press, Reader, Seen }
+import dialogue { Busy, NoBookmark, Pace, Part, Passage, Phase, Press, Reader, Seen }
 import json
 import random { Rng }
-import ./helpers { Look, in_box, shown }
+import ./helpers { Look, change_box, in_box, resume, saved_place, shown }
 
 type Linger = no | clause | sentence
 
-// The break at a page's end is a character with no text.
-type Event = character(Text, Int, Linger) | pause(Duration) | cue(Int)
+// The break at a page's end is a character with no text. A space where the text runs on to
+// the next page is wrapped, and takes no time.
+type Event = character(Text, Int, Linger) | wrapped(Int, Linger) | pause(Duration) | cue(Int)
 
 data Story { passage: Passage<Look, Int>, pages: List<List<Event>> }
 
@@ -68,7 +69,40 @@ fn text_of(events: [Event]) -> Text {
   events.map(event => if event is :character(text, _, _) { copy text } else { "" }).join("")
 }
 
-fn characters_in(events: [Event]) -> Int { events.count(event => event is :character(_, _, _)) }
+fn characters_in(events: [Event]) -> Int {
+  events.count(event => event is :character(_, _, _) | :wrapped(_, _))
+}
+
+fn is_letter(event: Event) -> Bool { not text_of([event]).is_blank() }
+
+// Returns where the letters that come next end.
+fn end_of_word(events: [Event], start: Int) -> Int {
+  var end = start
+  for at in start..events.size {
+    if is_letter(events[at]) { end = at + 1 } else if characters_in([events[at]]) == 1 { break }
+  }
+
+  end
+}
+
+fn paginate(events: [Event], width: Int) -> List<List<Event>> {
+  var pages = List<List<Event>>(), page = List<Event>()
+  for at, event in events {
+    page.push(event)
+    if event is :character(" ", speed, linger) | :wrapped(speed, linger) {
+      _ = page.pop()
+      word = text_of(events[at + 1..end_of_word(events, at + 1)])
+      fits = text_of(page).size + 1 + word.size <= width
+      page.push(if fits { :character(" ", speed, linger) } else { :wrapped(speed, linger) })
+    }
+
+    if page.last() is some(:character("", _, _) | :wrapped(_, _)) {
+      pages.push(replace(edit page, []))
+    }
+  }
+
+  pages + [page]
+}
 
 type Model {
   pace: Pace,
@@ -77,8 +111,12 @@ type Model {
   is_down: Bool = false,
   phase: Phase = :idle,
   passage: Passage<Look, Int>? = none,
-  page: List<Event> = [],  // What's left of it.
+  page: List<Event> = [],    // What's left of it.
+  played: List<Event> = [],  // The rest of it, without its cues.
   later_pages: List<List<Event>> = [],
+  coming_back: Int = 0,  // How many of the next events had appeared in another box.
+  most_shown: Int = 0,
+  is_recorded: Bool = true,
   box: Text = "",
   clock: Duration = 0s,
   shown: Int = 0,
@@ -107,20 +145,55 @@ fn Model.can_skip(self) -> Bool {
 
 fn Model.go(edit self, phase: Phase) { (@phase, @clock) = (phase, 0s) }
 
-fn Model.start(edit self, story: Story) {
+fn Model.start(edit self, story: Story, width: Int) {
   (@passage, @picked) = (story.passage, none)
-  (@page, @later_pages) = (story.pages[0], copy story.pages[1..])
+  @lay_out(story.pages.flat_map(page => page), width)
   @go(:typing)
 }
 
+fn Model.lay_out(edit self, events: [Event], width: Int) {
+  @later_pages = paginate(events, width)
+  @page = @later_pages.remove(0)
+}
+
+fn Model.carry_on(edit self, width: Int) {
+  if @phase is :idle { return }
+  events = @played + @page + @later_pages.flat_map(page => page)
+  @coming_back += @played.size
+  last = events[..@coming_back].last_where(event => characters_in([event]) == 1)
+  if last is some(event) and is_letter(event) { @coming_back = end_of_word(events, @coming_back) }
+
+  @shown -= characters_in(replace(edit @played, []))
+  old_box = replace(edit @box, "")
+  @lay_out(events, width)
+  while @coming_back > 0 and not @page.is_empty() { @play_next() }
+  is_full = not @box.is_empty() and characters_in(@page) == @page.size and text_of(@page) == ""
+  has_more_text = (@box + text_of(@page)).size > old_box.size
+  if is_full or (@phase is not :typing and not has_more_text) { @finish() } else { @go(:typing) }
+}
+
+// Saves the game and loads it in a new reader, with or without the record of what's been seen.
+fn Model.reload(edit self, keeps_record: Bool, width: Int) {
+  @record()
+  if not keeps_record { @seen = Map() }
+  (@is_auto, @is_skipping, @is_down, @backlog, @most_shown) = (false, false, false, [], 0)
+  @is_recorded = @shown - characters_in(@played) <= (@seen.get(@id()) else 0)
+  @carry_on(width)
+}
+
+fn Model.record(edit self) {
+  if @is_recorded { @seen[@id()] = max(@most_shown, @seen.get(@id()) else 0) }
+}
+
 fn Model.wait_for(self, event: Event) -> Duration {
+  if @coming_back > 0 { return 0s }
   match event {
     :character(text, speed, linger) => {
       extra = [0, @pace.clause_linger, @pace.sentence_linger][Int(linger)]
       @pace.per_character * (text.size + extra) * 100 / speed
     }
     :pause(wait) => wait
-    :cue(_) => 0s
+    :cue(_) | :wrapped(_, _) => 0s
   }
 }
 
@@ -128,7 +201,9 @@ fn Model.play_next(edit self) {
   event = @page.remove(0)
   @box += text_of([event])
   @shown += characters_in([event])
-  if event is :cue(cue) { @cues.push(cue) }
+  @most_shown = max(@most_shown, @shown)
+  @coming_back = max(@coming_back - 1, 0)
+  if event is :cue(cue) { @cues.push(cue) } else { @played.push(event) }
 }
 
 fn Model.finish(edit self) {
@@ -139,10 +214,10 @@ fn Model.finish(edit self) {
 
 fn Model.turn(edit self, choice: Str = "-") {
   if not @box.is_empty() or choice != "-" { @backlog.push("{@id()}/{@speaker()}/{@box}/{choice}") }
-  @box = ""
+  (@box, @played) = ("", [])
   if @later_pages.is_empty() {
-    @seen[@id()] = max(@shown, @seen.get(@id()) else 0)
-    (@passage, @shown) = (none, 0)
+    @record()
+    (@passage, @shown, @most_shown, @coming_back, @is_recorded) = (none, 0, 0, 0, true)
     @go(:idle)
   } else {
     @page = @later_pages.remove(0)
@@ -164,7 +239,7 @@ fn Model.tick(edit self, elapsed: Duration) {
   @clock += elapsed
   if @phase is :typing {
     if @is_skipping {
-      while not @page.is_empty() and @can_skip() { @play_next() }
+      while not @page.is_empty() and (@can_skip() or @coming_back > 0) { @play_next() }
       @clock = 0s
     } else {
       while not @page.is_empty() and @clock >= @wait_for(@page[0]) {
@@ -225,14 +300,22 @@ const answers: List<Text> = ["Yes", "No", "Why?"]
 fn call_both(edit reader: Reader<Look, Int>, edit model: Model, edit rng: Rng, stories: [Story]) {
   highlighted = [none, some(-1), some(0), some(1), some(2)][rng.below(5)]
   is_on = rng.below(2) == 0
-  match rng.below(40) {
+
+  // No word is wider than 6, and no page that the story asks for is wider than 30.
+  (width, lines) = if rng.below(2) == 0 {
+    (6 + rng.below(4), 1)
+  } else {
+    (30 + rng.below(9), 1 + rng.below(2))
+  }
+
+  match rng.below(46) {
     0..=5 => {
       var story = stories[rng.below(stories.size)]
       if is_on { story.passage.choices = copy answers[rng.below(3)..] }
-      script = in_box(story.passage, 30 + rng.below(9), 1 + rng.below(2))
+      script = in_box(story.passage, width, lines)
       if model.phase is :idle {
         reader.start(script)
-        model.start(story)
+        model.start(story, width)
       } else {
         expect reader.start(script) fails Busy {}
       }
@@ -276,6 +359,23 @@ fn call_both(edit reader: Reader<Look, Int>, edit model: Model, edit rng: Rng, s
       model = Model { pace: model.pace, seen: model.seen }
     }
     21..=24 => expect reader.take_cues() == replace(edit model.cues, [])
+    25..=28 => {
+      change_box(edit reader, width, lines)
+      model.carry_on(width)
+    }
+    29..=30 => if model.passage is none {
+      expect reader.bookmark() fails NoBookmark.between_passages
+    } else if not model.cues.is_empty() {
+      expect reader.bookmark() fails NoBookmark.cue_not_taken
+    } else {
+      keeps_record = rng.below(8) > 0
+      saved = saved_place(reader)
+      reader =
+        Reader<Look, Int>.new(model.pace, if keeps_record { reader.seen() } else { Seen.new() })
+      passage = model.passage else panic("that was checked")
+      expect resume(edit reader, saved, passage, width, lines) is :at_bookmark
+      model.reload(keeps_record, width)
+    }
     else => {
       elapsed = random_time(edit rng)
       reader.tick(elapsed)
