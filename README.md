@@ -65,7 +65,7 @@ are you?
 > picked(1)
 ```
 
-demo/ is a short story to play on the terminal. Build it with `stet build demo/main.stet -o tmp/demo`, and run `tmp/demo`. Space goes on, and Enter picks a choice.
+demo/ is a short story to play on the terminal. Build it with `stet build demo/main.stet -o tmp/demo`, and run `tmp/demo`. Space goes on, and Enter picks a choice. V saves (until you quit), L loads, and B switches between two boxes.
 
 ## Passages
 

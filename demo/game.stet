@@ -1,18 +1,24 @@
 // Plays the story in a box on the terminal.
 
-import dialogue { Reader, Script, TextBox }
+import dialogue { Bookmark, Reader, Script, TextBox }
 import unicode
 import extra/term_ui as ui
 import extra/tui
 import ./story { Cue, Look, Scene }
 
-const box = TextBox { width: 46, lines: 3 }
+const wide_box = TextBox { width: 46, lines: 3 }
+const narrow_box = TextBox { width: 28, lines: 2 }
 
 // The rest of a stall isn't counted, since the player couldn't read or be heard during it.
 const longest_frame = 100ms
 
+// The lamp is saved too, since the cues that lit it or put it out don't fire again.
+type Save { scene: Scene, is_lamp_lit: Bool, bookmark: Bookmark }
+
 pub type Game {
   reader: Reader<Look, Cue>,
+  box: TextBox = wide_box,
+  saved: Save? = none,  // It lasts until the demo ends.
   scene: Scene = :door,
   highlighted: Int = 0,
   is_lamp_lit: Bool = false,
@@ -29,7 +35,7 @@ pub fn Game.new() -> Game {
 
 pub fn Game.show(edit self) {
   @handle_input()
-  ui.column(width: :fixed(box.width + 4), () => {
+  ui.column(width: :fixed(@box.width + 4), () => {
     @draw_scene()
     @draw_box()
     @draw_choices()
@@ -42,11 +48,40 @@ pub fn Game.show(edit self) {
 
 fn Game.begin(edit self, scene: Scene) {
   (@scene, @highlighted) = (scene, 0)
-  @reader.start(
-    Script.new(story.passage(scene), box, (text, _) => unicode.display_width(text))
-  ) catch e {
+  @reader.start(Script.new(story.passage(scene), @box, width_of)) catch e {
     panic("the story fits its box, and a scene begins when the last has ended: {e}")
   }
+}
+
+fn width_of(text: Str, _look: Look?) -> Int { unicode.display_width(text) }
+
+fn Game.save(edit self) {
+  bookmark = @reader.bookmark() catch e {
+    panic("each call is followed by `react`, which takes the cues and begins a scene: {e}")
+  }
+
+  @saved = Save { scene: @scene, is_lamp_lit: @is_lamp_lit, bookmark }
+  @play("(saved)")
+}
+
+// This takes a new reader, since closing the old one would fire the rest of its cues.
+fn Game.load(edit self) {
+  saved = copy @saved else return @play("(nothing saved)")
+  var reader = Reader<Look, Cue>.new(seen: @reader.seen())
+  reader.set_auto_advance(@reader.auto_advance)
+  _ = reader.resume(saved.bookmark, story.passage(saved.scene), @box, width_of) catch e {
+    panic("the story fits its box, and hasn't changed since it was saved: {e}")
+  }
+
+  (@reader, @scene, @is_lamp_lit, @highlighted) = (reader, saved.scene, saved.is_lamp_lit, 0)
+  @play("(loaded)")
+  @react()
+}
+
+fn Game.switch_box(edit self) {
+  @box = if @box == wide_box { narrow_box } else { wide_box }
+  @reader.set_box(@box, width_of) catch e { panic("the story fits both boxes: {e}") }
+  @react()
 }
 
 fn Game.handle_input(edit self) {
@@ -68,7 +103,7 @@ fn Game.handle_input(edit self) {
     @react()
   }
 
-  if ui.is_pressed(:char('s'), help: "skip scene") {
+  if ui.is_pressed(:char('s'), help: "skip") {
     @reader.close()
     @react()
   }
@@ -76,10 +111,13 @@ fn Game.handle_input(edit self) {
   if ui.is_pressed(:up) and @highlighted > 0 { @highlighted -= 1 }
   if ui.is_pressed(:down) and @highlighted + 1 < @reader.choices().size { @highlighted += 1 }
   if ui.is_pressed(:char('a'), help: "auto") { @reader.set_auto_advance(not @reader.auto_advance) }
-  if ui.is_pressed(:char('f'), help: "fast-forward") {
+  if ui.is_pressed(:char('f'), help: "fast") {
     @reader.set_fast_forward(not @reader.is_fast_forwarding)
   }
 
+  if ui.is_pressed(:char('v'), help: "save") { @save() }
+  if ui.is_pressed(:char('l'), help: "load") { @load() }
+  if ui.is_pressed(:char('b'), help: "box") { @switch_box() }
   if ui.is_pressed(:char('q'), help: "quit") { ui.quit() }
 }
 
@@ -102,14 +140,14 @@ fn Game.draw_scene(self) {
   lamp = if @is_lamp_lit { "  ≡≡≡≡ [*] ≡≡≡≡" } else { "       [ ]" }
   ui.label(lamp, style: tui.Style { color: if @is_lamp_lit { :yellow } else { :usual } })
   ui.label("       | |        {if @last_frame < @sound_ends { @sound[..] } else { "" }}")
-  ui.label("~~~~~~/_n_\\" + "~".repeat(box.width - 7), style: tui.Style { color: :blue })
+  ui.label("~~~~~~/_n_\\" + "~".repeat(@box.width - 7), style: tui.Style { color: :blue })
 }
 
 fn Game.draw_box(self) {
   ui.panel(
     @reader.speaker(),
     padding: (1, 0),
-    () => ui.canvas(height: :fixed(box.lines), (edit frame) => {
+    () => ui.canvas(height: :fixed(@box.lines), (edit frame) => {
       for glyph in @reader.visible {
         frame.put(glyph.x, glyph.line, glyph.text, style_of(glyph.style))
       }

@@ -1,10 +1,10 @@
 type Player { game: Game, session: ui.Session }
 
-// Types the keys, lets some seconds go by, and returns the screen.
-fn Player.play(edit self, keys: Str, seconds: Int) -> Text {
+// Types the keys, lets some seconds and frames go by, and returns the screen.
+fn Player.play(edit self, keys: Str, seconds: Int, frames: Int = 0) -> Text {
   @session.send_keys(keys)
   var screen = ""
-  for _ in 0..seconds * 10 {
+  for _ in 0..seconds * 10 + frames {
     @session.advance(100ms)
     screen =
       @session.render((edit provider) => with ui.View = edit provider { @game.show() }).text()
@@ -26,6 +26,23 @@ test "the lamp goes out even if that scene is skipped" {
   var player = Player { game: Game.new(), session: ui.Session.new((80, 24)) }
   expect player.play("s", 1).contains("Nobody comes") and player.game.is_lamp_lit
   expect player.play("s", 1).contains("The lift?") and not player.game.is_lamp_lit
+}
+
+test "a load goes back to the saved page and lamp, and doesn't repeat the thunder" {
+  var player = Player { game: Game.new(), session: ui.Session.new((80, 24)) }
+  expect player.play("l", 1).contains("Rain, wind")
+  expect player.play("s v", 2).contains("Oh dear.") and not player.game.is_lamp_lit
+  expect player.play("sss", 2).contains("The end.") and player.game.is_lamp_lit
+  screen = player.play("l", 0, frames: 1)
+  expect screen.contains("Oh dear.") and screen.contains("(loaded)") and not player.game.is_lamp_lit
+}
+
+test "the box can be switched back and forth in the middle of a page" {
+  var player = Player { game: Game.new(), session: ui.Session.new((80, 24)) }
+  expect player.play(" ", 1).contains("Rain, wind, and one lit window on the whole")
+  screen = player.play("b", 1)
+  expect screen.contains("window on the whole black") and not screen.contains("coast")
+  expect player.play("b", 0, frames: 1).contains("You knock. Nothing.")
 }
 
 // Lets some time go by in one frame, which handles the keys.
@@ -55,7 +72,7 @@ test "a key that's held to finish the page doesn't go on to pick a choice" {
 
 test "no held key both finishes a page and picks a choice, however late it starts to repeat" {
   var player = at_ending()
-  key = each(" ", "\r", "a", "f", "\x1b[A", "\x1b[B")
+  key = each(" ", "\r", "a", "f", "v", "l", "b", "\x1b[A", "\x1b[B")
   delay = each(200ms, 420ms, 660ms, 2s)
   player.frame(20ms, key)
   has_finished_page = player.game.reader.phase is not :typing
@@ -81,4 +98,9 @@ test "hammering never picks a choice, wherever a frame stalls and for however lo
     player.frame(if frame == stalled { stall } else { 20ms }, if is_pressed { "\r" } else { "" })
     expect player.game.scene is :ending
   }
+}
+
+test "every key is listed on a terminal with 80 columns, even at the choices" {
+  var player = at_ending()
+  expect player.play(" ", 1).contains("pick  s skip  a auto  f fast  v save  l load  b box  q quit")
 }
