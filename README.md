@@ -1,6 +1,6 @@
 # dialogue
 
-Types styled text into a small box, a character at a time, for story games and guided lessons. It wraps pages in advance, lingers on punctuation, fires your cues, and decides whether a press finishes the page, turns it, picks a choice or is ignored. It also has automatic advance, a backlog, and fast-forward through text that has been seen.
+Types styled text into a small box, a character at a time, for story games and guided lessons. It wraps pages in advance, lingers on punctuation, fires your cues, and decides whether a press finishes the page, turns it, picks a choice or is ignored. It also has automatic advance, a backlog, and fast-forward through text that has been seen. A player can save, or change the box, in the middle of a passage.
 
 It draws nothing and reads no clock. You pass in time and presses, and draw the glyphs that it gives you.
 
@@ -83,11 +83,23 @@ A `Passage` has an `id`, `parts`, and optionally a `speaker` and `choices`.
 
 Lines break at spaces, after a long dash, and between Chinese or Japanese characters, where punctuation stays with its neighbor. Nothing is hyphenated or reordered for right-to-left scripts, and Thai needs zero-width spaces between its words. A no-break space keeps "Mr. Li" on one line, and stops the typing from lingering on its full stop.
 
+Three kinds of text have no word rule of their own, since the same marks are used the other way too:
+
+| Text | What happens | What to write |
+|-|-|-|
+| Wait...what | It's one word, so it's cut anywhere if it's wider than the box. | A zero-width space after the dots: `"Wait...\u{200b}what"` |
+| —Hola | A dash that opens speech may be left at a line's end. | A word joiner after the dash: `"—\u{2060}Hola"` |
+| １，０００ | Full-width digits and letters go by the Japanese rule, so a line may break among them, and typing lingers at the comma. | `"1,000"`, or a word joiner between each two characters |
+
+Give those two invisible characters a width of 0, as `unicode.display_width` does.
+
 ## The reader
 
 | Call | What it does |
 |-|-|
 | `start(script)` | Begins a passage. It fails with `Busy` unless `phase` is `:idle`. |
+| `bookmark()`, `resume(bookmark, passage, box, width_of)` | Give the player's place, and begin a passage there. See [Saving and loading](#saving-and-loading). |
+| `set_box(box, width_of)` | Wraps the rest of the passage for another box, at any moment. Between passages it does nothing, so give the new box to `Script.new` too. It fails with `BadWidth`, as that does. |
 | `tick(elapsed)` | Lets time pass. It mustn't be negative. Limit it, as in `min(elapsed, 100ms)`, or a stall counts as time to read, and a press that was made during it may pick a choice. |
 | `press(highlighted)` | Returns `:finished_page`, `:advanced`, `:picked(position)` or `:ignored`. Leave the argument out if no choice is highlighted. |
 | `set_button(is_down, highlighted)` | The same, for a button that you poll or that repeats. Holding it is one press. If you aren't told when a key comes up, as on a terminal, pick choices with a key of their own. |
@@ -105,7 +117,82 @@ Lines break at spaces, after a long dash, and between Chinese or Japanese charac
 | The choices | `choices()` and `can_pick()`. Afterward, `picked` has the position. |
 | The backlog | `backlog`, whose pages each have `id`, `speaker`, `glyphs` and `choice`. It grows until you call `trim_backlog(keep)`. |
 
-A passage keeps the box that it was wrapped for, so a new size applies from the next one. Your place inside a passage isn't saved, and starting it again fires its cues again.
+A call that's refused leaves the reader as it was, and its failure prints as the reason.
+
+## Saving and loading
+
+A `Bookmark` can be saved as JSON or bytes, whatever your styles and cues are. It has the passage's `id`, but none of its text, and no backlog. The cues that you've taken never fire again, so **act on them before you save**, and save what they changed together with the bookmark.
+
+```stet
+import json { Json }
+import unicode
+import story/dialogue { Bookmark, Passage, Reader, Script, Seen, TextBox }
+
+type Look = loud
+type Cue = gift | thunder
+
+data Save { gifts: Int, bookmark: Bookmark, seen: Seen }
+Save is Json { is_saved = true }
+
+fn width_of(text: Str, _style: Look?) -> Int { unicode.display_width(text) }
+
+fn main() {
+  passage = Passage<Look, Cue> {
+    id: "door",
+    parts: [:text("Take this"), :cue(:gift), :text(" and light the lamp.")],
+  }
+
+  var reader = Reader<Look, Cue>.new(), gifts = 0
+  reader.start(Script.new(passage, TextBox { width: 20, lines: 2 }, width_of))
+  reader.tick(450ms)
+  Console.print(dialogue.plain_text(reader.visible))
+
+  // Save. The gift has to be counted first, or it would be lost.
+  for cue in reader.take_cues() {
+    if cue is :gift { gifts += 1 }
+  }
+
+  file = json.encode(Save { gifts, bookmark: reader.bookmark(), seen: reader.seen() })
+
+  // Load, in a new reader and another box. A game finds the passage by `save.bookmark.id`.
+  save = json.decode<Save>(file)
+  (reader, gifts) = (Reader<Look, Cue>.new(seen: save.seen), save.gifts)
+  resumed = reader.resume(save.bookmark, passage, TextBox { width: 30, lines: 1 }, width_of)
+  Console.print("> {resumed}")
+  Console.print(dialogue.plain_text(reader.visible))
+
+  _ = reader.press()
+  for cue in reader.take_cues() {
+    if cue is :gift { gifts += 1 }
+  }
+
+  Console.print(dialogue.plain_text(reader.visible))
+  Console.print("gifts: {gifts}")
+}
+```
+
+It prints:
+
+```text
+Take this and l
+> at_bookmark
+Take this and light
+Take this and light the lamp.
+gifts: 1
+```
+
+- `bookmark()` fails with `NoBookmark` between passages (`:between_passages`), and while a cue is due (`:cue_not_taken`).
+- `resume` returns `:at_bookmark`. If the speaker or words have changed, as after a patch or a change of language, it starts the passage again and returns `:from_top`. Either way, it leaves out as many cues as had been taken, since it tells them apart by their order alone.
+- `resume` fails with `Busy`, `BadWidth`, or a `BadBookmark`: `:different_id`, `:different_cue_count` or `:impossible_place`.
+- Load into a new reader. If you `close` the old one to make it idle, the rest of its cues fall due, and you have to take them and throw them away first.
+- Save `seen()` too, since a bookmark makes nothing skippable.
+
+After `resume` or `set_box`, the passage carries on like this:
+
+- It's wrapped afresh from the start of the page that was in the box. Earlier pages never come back, and the same box gives the same pages.
+- What had appeared of that page comes back at once. So does the rest of a word that had begun, and the cues inside that fall due.
+- If that no longer fits, the page is finished, and the remainder comes back on the next page's first tick. A finished page stays finished unless more text now fits.
+- Every wait starts afresh, including the one before the choices open. The backlog, the pace, automatic advance and a held button stay as they are.
 
 ## What's proved
 
@@ -147,7 +234,7 @@ Wrapping is compared with a plain model, and so are long games with generated pa
 - Where one character ends and the next begins, which spaces get a glyph, and each glyph's style and width.
 - The timing of the typing: speeds, pauses, lingering, and that each cue falls due at its place in the text.
 - That a different id, speaker or words make a passage unseen, which goes by a hash of them, and saving what has been seen.
-- That the example above can be released from another project, and prints what it says.
+- That the examples above can be released from another project, and print what they say.
 
 ## What's checked at run time
 

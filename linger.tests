@@ -54,3 +54,8 @@ test "it lingers on each mark that Unicode says ends a sentence or a clause" {
     marked("a{mark} b") != "a{mark}{if sentence_ends.has(mark) { "<s>" } else { "<c>" }} b"
   }) == []
 }
+
+test "it lingers in a full-width number, unless that has word joiners" {
+  expect marked("１，０") == "１，<c>０"
+  expect marked("１\u{2060}，\u{2060}０") == "１\u{2060}，\u{2060}０"
+}

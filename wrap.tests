@@ -228,3 +228,14 @@ test "wrapping from the start of any page gives the same pages from there on" (
     expect wrap(text, box, at + 1) == List.filled(at + 1, Slot {}) + slots[at + 1..]
   }
 }
+
+test "README.md's ways round the limits on words work" {
+  expect wrapped("Wait...what", 9, 9) == "Wait...wh|at"
+  expect wrapped("Wait...\u{200b}what", 9, 9) == "Wait...|what"
+  expect wrapped("dijo —Hola", 8, 9) == "dijo —|Hola"
+  expect wrapped("dijo —\u{2060}Hola", 8, 9) == "dijo|—\u{2060}Hola"
+  expect wrapped("金は１，０００", 10, 9) == "金は１，０|００"
+  expect wrapped("金は1,000", 8, 9) == "金は|1,000"
+  joined = ["１", "，", "０", "０", "０"].join("\u{2060}")
+  expect wrapped("金は{joined}", 10, 9) == "金は|{joined}"
+}
