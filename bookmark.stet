@@ -57,7 +57,7 @@ internal fn Bookmark.find_in<Style: Owned + Copy, Cue: Owned + Copy>(
   passage: Passage<Style, Cue>,
 ) -> (Progress, Resumed) fails BadBookmark {
   if @id != passage.id { fail :different_id }
-  if @cue_count != passage.parts.count(part => part is :cue(_)) { fail :different_cue_count }
+  if @cue_count != passage.cue_count() { fail :different_cue_count }
   if @progress.cues > @cue_count { fail :impossible_place }
   words = passage.words()
   if @key != seen.key(passage.id, passage.speaker, words) {

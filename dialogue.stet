@@ -76,9 +76,6 @@ pub type Reader<Style: Owned + Copy, Cue: Owned + Copy> {
   restored_steps: Size = 0,
   // The most characters that any earlier box had shown of this passage.
   shown_earlier: Size = 0,
-  // Whether the passage was resumed beyond what had been seen of it. The record counts from its
-  // start, so adding to that would make the unseen pages skippable.
-  follows_unseen: Bool = false,
   // What had been seen before this passage began. The passage is only added when it ends.
   seen_before: Seen,
   // How many of the script's steps fast-forward may take.
@@ -209,7 +206,7 @@ pub fn Reader.start(edit self, take script: Script<Style, Cue>) fails Busy {
 
   if @phase is not :idle { fail Busy {} }
   @load(script)
-  (@shown_earlier, @follows_unseen, @picked) = (0, false, none)
+  (@shown_earlier, @picked) = (0, none)
   @enter(:typing)
 }
 
@@ -218,8 +215,7 @@ pub fn Reader.start(edit self, take script: Script<Style, Cue>) fails Busy {
 pub fn Reader.bookmark(self) -> Bookmark fails NoBookmark {
   if @phase is :idle { fail :between_passages }
   if not @due.is_empty() { fail :cue_not_taken }
-  cue_count = @script.parts.count(part => part is :cue(_))
-  Bookmark.new(@script.id, @script.seen_key, cue_count, @progress())
+  Bookmark.new(@script.id, @script.seen_key, @script.passage.cue_count(), @progress())
 }
 
 // Begins a passage at a bookmark, in any box, without the cues that had been taken.
@@ -233,7 +229,6 @@ pub fn Reader.resume(
   if @phase is not :idle { fail Busy {} }
   (reached, resumed) = saved.find_in(passage)
   @carry_on(passage, reached, box, width_of)
-  @follows_unseen = reached.page_start > @seen_before.count(@script.seen_key)
   (@shown_earlier, @picked) = (0, none)
   resumed
 }
@@ -243,7 +238,7 @@ pub fn Reader.resume(
 pub fn Reader.set_box(edit self, box: TextBox, width_of: fn(Str, Style?) -> Int) fails BadWidth {
   if @phase is :idle { return }
   shown = @most_shown()
-  @carry_on(@script.passage(), @progress(), box, width_of)
+  @carry_on(@script.passage, @progress(), box, width_of)
   @shown_earlier = shown
 }
 
@@ -529,7 +524,10 @@ fn Reader.carry_on(
 
 // How many characters from the passage's start have been shown since it began, in any box.
 fn Reader.most_shown(self) -> Size {
-  if @follows_unseen { 0 } else { max(@shown_earlier, @characters_shown) }
+  // A bookmark may be beyond what has been seen. The record counts from the passage's start, so
+  // adding what follows such a gap would make the gap skippable.
+  has_gap = @script.first_character > max(@seen_before.count(@script.seen_key), @shown_earlier)
+  if has_gap { @shown_earlier } else { max(@shown_earlier, @characters_shown) }
 }
 
 fn Reader.enter(edit self, phase: Phase) {

@@ -33,6 +33,8 @@ internal fn Passage.words(self) -> Text {
   words
 }
 
+internal fn Passage.cue_count(self) -> Size { @parts.count(part => part is :cue(_)) }
+
 // The text that a part adds. A page break is a form feed, so that it also ends a word.
 pub fn Part.added_text(self) -> Str {
   match self {

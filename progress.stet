@@ -35,8 +35,7 @@ pub fn of<Style: Owned + Copy, Cue: Owned + Copy>(
   last_turn = taken.find_last_where(step => step is :page_end)
   last_character = appeared.find_last_where(step => step is :character(_))
   Progress {
-    cues: script.parts.count(part => part is :cue(_))
-      - script.steps[next_step..].count(step => step is :cue(_)),
+    cues: script.passage.cue_count() - script.steps[next_step..].count(step => step is :cue(_)),
     page_start: if last_turn is some(at) {
       count_characters(taken[..at])
     } else {

@@ -24,8 +24,8 @@ pub type Script<Style: Owned + Copy, Cue: Owned + Copy> {
   pub readonly id: Text,
   pub readonly speaker: Text,
   pub readonly choices: List<Text>,
-  // These are kept so that the passage can be wrapped again for another box.
-  internal readonly parts: List<Part<Style, Cue>>,
+  // This is kept so that it can be wrapped again for another box.
+  internal readonly passage: Passage<Style, Cue>,
   // Where the first page begins. The characters before it have steps, but no glyphs.
   internal readonly first_character: Size,
   internal readonly seen_key: Text,
@@ -92,7 +92,7 @@ internal fn Script.rest_of(
     id: passage.id,
     speaker: passage.speaker,
     choices: passage.choices,
-    parts: passage.parts,
+    passage,
     first_character,
     seen_key: seen.key(passage.id, passage.speaker, words),
     steps: to_steps(passage.parts, text, owners, box, first_character, first_cue),
@@ -104,15 +104,11 @@ internal fn Script.empty() -> Script<Style, Cue> {
     id: "",
     speaker: "",
     choices: [],
-    parts: [],
+    passage: Passage { id: "", parts: [] },
     first_character: 0,
     seen_key: "",
     steps: [],
   }
-}
-
-internal fn Script.passage(self) -> Passage<Style, Cue> {
-  Passage { id: @id, speaker: @speaker, parts: @parts, choices: @choices }
 }
 
 // Returns each page as it looks when it's finished. There's always at least one.
