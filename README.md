@@ -196,7 +196,7 @@ After `resume` or `set_box`, the passage carries on like this:
 
 ## What's proved
 
-These hold for every passage and every order of calls that return. The proofs are checked with Int, or the demo's types, as the styles and cues. Placing the glyphs is proved for any widths, and `Script.new`, which measures them first, for a few sample `width_of` functions.
+These hold for every passage and every order of calls that return. The proofs are checked with Int, or the demo's types, as the styles and cues. Placing the glyphs is proved for any widths, and `Script.new`, `resume` and `set_box`, which measure them first, for a few sample `width_of` functions.
 
 **Cues**
 - The cues that you take are the passage's cues, once each and in order, whether it's read, skipped, fast-forwarded or closed. None that the typing has passed is held back, and none at all once the passage has ended.
@@ -204,10 +204,16 @@ These hold for every passage and every order of calls that return. The proofs ar
 **Text**
 - Each character of the passage that isn't white space gets a glyph, once and in order, and every glyph is inside the box, to the right of or below those before it on its page. The characters add up to the text that you wrote. With a width of 1 for each, no passage is refused by a box that's at least that wide.
 - Wrapping puts a word that fits the box on one line of one page. Finding where words begin, and copying those places to the glyphs, are only tested.
-- A glyph that's in the box doesn't move or change until its page leaves, and only `close` removes a page that isn't finished.
-- A passage that's played to its end, without `close` or `trim_backlog`, leaves all of its glyphs in the backlog, in order.
-- The pages come one at a time and in order, and each is finished just as `script.pages()` has it.
+- A glyph that's in the box doesn't move or change until its page leaves or you change the box, and nothing else but `close` removes a page that isn't finished.
+- A passage that's played from `start` to its end, without `set_box`, `close` or `trim_backlog`, leaves all of its glyphs in the backlog, in order.
+- From `start` until the box is changed, the pages come one at a time and in order, and each is finished just as `script.pages()` has it.
 - The backlog only grows by the page that has left the box, with its id, its speaker and the choice that was picked. `trim_backlog` keeps the newest pages.
+
+**Loading and changing the box**
+- However often the game is loaded into a new reader or the box is changed, it gets each cue once and in order. That holds even if a patch changes the words or moves the cues.
+- However often the same passage is loaded or the box is changed, the pages that are turned and those still to come have each letter once and in order, if you don't `close` it.
+- Afterward, the reader is on the first page of the new layout, every glyph is inside the new box, every wait has begun afresh, and no choice is open. Neither call adds to the backlog, and one that's refused changes nothing.
+- A bookmark is refused just between passages and while a cue is due. `resume` is refused by a busy reader, another id or another number of cues, and says `:at_bookmark` just when the hash of the id, speaker and words is the same. That it accepts a good bookmark, and that `set_box` accepts a box that's wide enough, are only tested.
 
 **Presses**
 - Only a press picks a choice, and only if the choices were already open. They open on a later `tick` than the call that finished the page, and not while a button given to `set_button` is down. So a press that finishes a page picks nothing.
@@ -218,9 +224,9 @@ These hold for every passage and every order of calls that return. The proofs ar
 - A `tick` turns a finished page just when automatic advance or fast-forward is on, and the page has stayed for the time that the pace gives.
 
 **Fast-forward**
-- It shows no character beyond those recorded as seen for the passage, and turns no page that has one. Nothing but such a character, choices or your own call turns it off, and one `tick` shows all that it may of a page.
+- It shows no character beyond those recorded as seen for the passage, and turns no page that has one. A remainder that comes back after a load or a change may have such characters, and then fast-forward stops on that tick. Nothing but such a character, choices or your own call turns it off, and one `tick` shows all that it may of a page.
 - Characters are counted alike in any box, whether or not they're drawn.
-- The record starts empty, or as you loaded it, and grows by just the characters that were shown. A passage's place in it depends on nothing but its id, speaker and words.
+- The record starts empty, or as you loaded it. It never shrinks, and grows by just the characters that were shown, so never by the pages before a bookmark. A passage's place in it depends on nothing but its id, speaker and words.
 
 **Crashes**
 - `start`, `close`, `press` and a `tick` that isn't negative never panic.
@@ -228,14 +234,16 @@ These hold for every passage and every order of calls that return. The proofs ar
 
 ## What's only tested
 
-Wrapping is compared with a plain model, and so are long games with generated passages, paces and calls.
+Wrapping is compared with a plain model, and so are long games with generated passages, paces, calls, loads and changes of box.
 
 - Where a word begins, that lines and pages are filled, and where a word that's wider than the box is split.
 - Where one character ends and the next begins, which spaces get a glyph, and each glyph's style and width.
 - The timing of the typing: speeds, pauses, lingering, and that each cue falls due at its place in the text.
+- How much comes back after a load or a change, and so what's in the remainder: the rest of a word, the pauses that are skipped, and whether the page is finished. That the same box gives the same pages.
+- Saving a bookmark as JSON or bytes, and refusing one whose place can't be in the passage.
 - That a different id, speaker or words make a passage unseen, which goes by a hash of them, and saving what has been seen.
 - That the examples above can be released from another project, and print what they say.
 
 ## What's checked at run time
 
-A negative time, pause or box size, a box with no lines, or a speed below 1 is the caller's mistake, and is caught by the compiler or by a panic. On every call, `Script.new` checks that the Unicode library's characters aren't empty and reach the end of the text, and it checks some of its own indexes and sums.
+A negative time, pause or box size, a box with no lines, or a speed below 1 is the caller's mistake, and is caught by the compiler or by a panic. On every call, `Script.new` checks that the Unicode library's characters aren't empty and reach the end of the text, and it checks some of its own indexes and sums. So do `resume` and `set_box`, and `bookmark` checks its indexes.

@@ -6,12 +6,13 @@
 pub module
 
 import ./bookmark
-import ./characters
+import ./characters { Character }
 import ./pace
-import ./passage
+import ./passage { cues_from }
 import ./progress { Progress }
 import ./script {
-  Typed, characters_in, cues_in, glyphs_in, last_page_in, pages_end_after_characters, turns_in,
+  Typed, characters_in, cues_in, glyphs_in, draws_the_rest, last_page_in, letters_drawn, letters_in,
+  stays_inside, pages_end_after_characters, turns_in,
 }
 import ./seen
 import ./wrap
@@ -89,22 +90,26 @@ pub type Reader<Style: Owned + Copy, Cue: Owned + Copy> {
     if (old self).is_valid() { @is_valid() }
   }
 
-  // A passage stays as it was given until it ends.
-  claim every pub method except [start] { @phase is :idle or identical(@script, old @script) }
+  // A passage stays as it was given until it ends, or is wrapped for another box. Where `resume`
+  // and `set_box` are left out of these claims, they have claims of their own.
+  claim every pub method except [start, resume, set_box] {
+    @phase is :idle or (identical(@script, old @script) and @restored_steps == old @restored_steps)
+  }
 
-  // No cue is lost, repeated or moved. Only `start` adds any, and only `take_cues` removes any.
-  claim every pub method except [start, take_cues] {
+  // No cue is lost, repeated or moved. Only `start` and `resume` add any, and only `take_cues`
+  // removes any.
+  claim every pub method except [start, resume, set_box, take_cues] {
     if (old self).is_valid() { identical(@cues_to_come(), (old self).cues_to_come()) }
   }
 
   // Each glyph goes from the script to the box to the backlog, with the line and the x that it was
   // given in advance.
-  claim every pub method except [start, close, trim_backlog] {
+  claim every pub method except [start, resume, set_box, close, trim_backlog] {
     if (old self).is_valid() { identical(@all_glyphs(), (old self).all_glyphs()) }
   }
 
   // The passage moves on by one page when a finished page is turned, and at no other time.
-  claim every pub method except [start] {
+  claim every pub method except [start, resume, set_box] {
     if (old self).is_valid() and @phase is not :idle {
       @pages_turned()
         == (old self).pages_turned()
@@ -113,7 +118,7 @@ pub type Reader<Style: Owned + Copy, Cue: Owned + Copy> {
   }
 
   // What's in the box stays as it is, unless the page was already finished and has now been turned.
-  claim every pub method except [close] {
+  claim every pub method except [set_box, close] {
     if (old self).is_valid() {
       identical(@visible.first_items(old @visible.size), old @visible)
         or (@visible.is_empty() and old @phase is :page_finished | :choosing)
@@ -121,7 +126,7 @@ pub type Reader<Style: Owned + Copy, Cue: Owned + Copy> {
   }
 
   // The backlog only grows by the page that has left the box, with its speaker and its choice.
-  claim every pub method except [trim_backlog] {
+  claim every pub method except [set_box, trim_backlog] {
     if (old self).is_valid() {
       if @visible.is_empty()
           and (old @visible.size > 0 or (@picked is not none and old @picked is none)) {
@@ -135,13 +140,15 @@ pub type Reader<Style: Owned + Copy, Cue: Owned + Copy> {
   }
 
   // Only a press picks a choice, and only time opens them.
-  claim every pub method except [press, set_button, start] { @picked == old @picked }
+  claim every pub method except [press, set_button, start, resume, set_box] {
+    @picked == old @picked
+  }
   claim every pub method except [tick] {
     if @can_pick() { (old self).can_pick() }
   }
 
   // The other calls neither move the passage on, nor shorten or lengthen a wait.
-  claim every pub method except [tick, press, set_button, start, close] {
+  claim every pub method except [tick, press, set_button, start, resume, set_box, close] {
     @phase == old @phase and @waited == old @waited
   }
 
@@ -164,19 +171,25 @@ pub type Reader<Style: Owned + Copy, Cue: Owned + Copy> {
     }
   }
 
-  // Nothing becomes seen but the characters that have been shown of the passage in the box.
+  // The record never shrinks, and grows only to the characters that have now been shown.
+  claim every pub method except [set_box] {
+    if (old self).is_valid() { @has_recorded_since(old self) }
+  }
+
+  // What fast-forward goes by takes in that record when the passage ends, and at no other time.
   claim every pub method {
     every key: Text {
       @seen_before.count(key) == (old @seen_before).count(key)
         or (key == old @script.seen_key
-          and @seen_before.count(key) == old @characters_shown > (old @seen_before).count(key))
+          and @phase is :idle
+          and @seen_before.count(key) == (old self).recorded(key) > (old @seen_before).count(key))
     }
   }
 
   // And when a passage ends, all that was shown of it does.
   claim every pub method {
     if old @phase is not :idle and @phase is :idle {
-      @seen_before.count(old @script.seen_key) >= old @characters_shown
+      @seen_before.count(old @script.seen_key) >= (old self).recorded(old @script.seen_key)
     }
   }
 
@@ -199,6 +212,10 @@ pub fn Reader.start(edit self, take script: Script<Style, Cue>) fails Busy {
     identical(@script, old script) and @phase is :typing and @picked is none and @waited == 0s
   }
 
+  claim if succeeds {
+    @next_step == 0 and @restored_steps == 0 and @shown_earlier == 0
+  }
+
   claim if succeeds and (old self).is_valid() {
     identical(@cues_to_come(), (old self).cues_to_come() + cues_in((old script).steps))
       and identical(@all_glyphs(), (old self).all_glyphs() + glyphs_in((old script).steps))
@@ -206,13 +223,25 @@ pub fn Reader.start(edit self, take script: Script<Style, Cue>) fails Busy {
 
   if @phase is not :idle { fail Busy {} }
   @load(script)
-  (@shown_earlier, @picked) = (0, none)
+  @shown_earlier = 0
   @enter(:typing)
 }
 
 // Returns the player's place, for saving. Take the cues that are due and act on them first, since
 // those that have been taken never fire again.
 pub fn Reader.bookmark(self) -> Bookmark fails NoBookmark {
+  spec text = characters.split(@script.passage.words())
+
+  claim fails == (@phase is :idle or not @due.is_empty())
+  claim if succeeds { result.id == @script.id and result.key == @script.seen_key }
+
+  // It leaves just the cues that haven't been taken, and the letters that haven't left the box.
+  claim if succeeds and @is_valid() and @script.is_laid_out(text) {
+    identical(cues_from(@script.passage.parts, result.progress.cues), @cues_to_come())
+      and result.progress.page_start <= text.size
+      and letters_in(text[result.progress.page_start..]) == @letters_to_come()
+  }
+
   if @phase is :idle { fail :between_passages }
   if not @due.is_empty() { fail :cue_not_taken }
   Bookmark.new(@script.id, @script.seen_key, @script.passage.cue_count(), @progress())
@@ -226,19 +255,62 @@ pub fn Reader.resume(
   box: TextBox,
   width_of: fn(Str, Style?) -> Int,
 ) -> Resumed fails Busy | BadBookmark | BadWidth {
+  spec text = characters.split(passage.words())
+  spec is_same = saved.key == seen.key(passage.id, passage.speaker, passage.words())
+
+  claim if fails { identical(self, old self) }
+  claim if succeeds {
+    old @phase is :idle and saved.id == passage.id and saved.cue_count == passage.cue_count()
+  }
+
+  claim if succeeds { (result is :at_bookmark) == is_same and @picked is none }
+  claim if succeeds { @has_carried_on(passage, box) and @script.is_laid_out(text) }
+  claim if succeeds {
+    @script.seen_key == seen.key(passage.id, passage.speaker, passage.words())
+  }
+
+  claim if succeeds {
+    identical(@cues_to_come(), old @due + cues_from(passage.parts, saved.progress.cues))
+  }
+
+  claim if succeeds {
+    @letters_to_come() == letters_in(text[(if is_same { saved.progress.page_start } else { 0 })..])
+  }
+
   if @phase is not :idle { fail Busy {} }
   (reached, resumed) = saved.find_in(passage)
   @carry_on(passage, reached, box, width_of)
-  (@shown_earlier, @picked) = (0, none)
+  proof draws_the_rest(@script.steps, text, reached.page_start, 0)
+  @shown_earlier = 0
   resumed
 }
 
 // Wraps the rest of the passage for another box, from the start of the page that's in this one.
 // What had appeared of that page comes back at once. Between passages, this does nothing.
 pub fn Reader.set_box(edit self, box: TextBox, width_of: fn(Str, Style?) -> Int) fails BadWidth {
+  spec passage = old @script.passage
+  spec text = characters.split(passage.words())
+  spec key = seen.key(passage.id, passage.speaker, passage.words())
+
+  claim if fails or old @phase is :idle { identical(self, old self) }
+  claim if old @phase is :idle { succeeds }
+  claim identical(@backlog, old @backlog) and (if (old self).is_valid() { @picked == old @picked })
+  claim if succeeds and old @phase is not :idle {
+    @has_carried_on(passage, box) and @script.is_laid_out(text) and @script.seen_key == key
+  }
+
+  // No cue or letter is lost or repeated, and nothing that has been seen is forgotten.
+  claim if (old self).is_valid() and (old @script).is_laid_out(text) {
+    identical(@cues_to_come(), (old self).cues_to_come())
+      and @letters_to_come() == (old self).letters_to_come()
+  }
+
+  claim if (old self).is_valid() and old @script.seen_key == key { @has_recorded_since(old self) }
+
   if @phase is :idle { return }
   shown = @most_shown()
   @carry_on(@script.passage, @progress(), box, width_of)
+  proof draws_the_rest(@script.steps, text, @script.first_character, 0)
   @shown_earlier = shown
 }
 
@@ -277,15 +349,22 @@ pub fn Reader.tick(edit self, elapsed: Duration) {
       == if @phase is :before_choices and @is_button_down { 0s } else { old @waited + elapsed }
   }
 
-  // Fast-forward neither shows a character that's unseen, nor turns a page that has one.
+  // Fast-forward neither shows a character that's unseen, nor turns a page that has one. What comes
+  // back after a load or a change of box doesn't wait for it, but stops it if any is unseen.
   claim if (old self).is_valid() and old @is_fast_forwarding {
     max(old @characters_shown, @characters_shown) <= (old @seen_before).count(old @script.seen_key)
+      or (old @phase is :typing and @next_step <= @restored_steps and not @is_fast_forwarding)
+  }
+
+  // It comes back on the page's first tick, however short that is.
+  claim if (old self).is_valid() and old @phase is :typing and @phase is :typing {
+    @next_step >= @restored_steps
   }
 
   // It types all that it may of a page in one tick.
   claim if (old self).is_valid() and old @is_fast_forwarding and old @phase is :typing {
     @phase is :page_finished | :before_choices
-      or @characters_shown == @seen_before.count(@script.seen_key)
+      or @characters_shown >= @seen_before.count(@script.seen_key)
   }
 
   @waited += elapsed
@@ -466,10 +545,7 @@ pub fn Reader.take_cues(edit self) -> List<Cue> {
 
 // Returns all that the player has been shown, up to this moment, for saving.
 pub fn Reader.seen(self) -> Seen {
-  claim every key: Text {
-    result.count(key)
-      == max(@seen_before.count(key), if key == @script.seen_key { @characters_shown } else { 0 })
-  }
+  claim every key: Text { result.count(key) == @recorded(key) }
 
   var all = copy @seen_before
   all.record(@script.seen_key, @most_shown())
@@ -493,33 +569,77 @@ pub fn plain_text<Style: Owned + Copy>(glyphs: [Glyph<Style>]) -> Text { script.
 fn Reader.load(edit self, take script: Script<Style, Cue>) {
   @seen_steps = script.seen_steps(@seen_before.count(script.seen_key))
   (@characters_shown, @next_step, @restored_steps) = (0, 0, 0)
-  @script = script
+  (@script, @picked) = (script, none)
 }
 
 fn Reader.progress(self) -> Progress {
   progress.of(@script, @next_step, @restored_steps, is_finished: @phase is not :typing)
 }
 
-// Lays the rest of the passage out, and takes the steps on its first page that had appeared.
+// Lays the rest of the passage out, and brings back what had appeared.
 fn Reader.carry_on(
   edit self,
   passage: Passage<Style, Cue>,
-  take reached: Progress,
+  reached: Progress,
   box: TextBox,
   width_of: fn(Str, Style?) -> Int,
 ) fails BadWidth {
-  @load(Script.rest_of(passage, reached.page_start, reached.cues, box, width_of))
-  reached.finish_word(characters.split(passage.words()))
-  @restored_steps = reached.restored_steps(@script.steps)
-  @visible.clear()
-  while @next_step < @restored_steps and not @is_at_page_end() { @take_step() }
+  spec text = characters.split(passage.words())
 
-  // A page that looks finished mustn't swallow a press, so blank space at its end isn't waited for.
-  is_full = not @visible.is_empty()
+  claim if fails { identical(self, old self) }
+  claim if succeeds { @has_carried_on(passage, box) and @script.is_laid_out(text) }
+  claim if succeeds {
+    @script.seen_key == seen.key(passage.id, passage.speaker, passage.words())
+  }
+
+  claim if succeeds { @is_valid() and @picked is none }
+  claim if succeeds {
+    @is_fast_forwarding == (old @is_fast_forwarding and @can_fast_forward())
+  }
+
+  claim if succeeds {
+    identical(@cues_to_come(), old @due + cues_from(passage.parts, reached.cues))
+  }
+
+  claim if succeeds { @script.first_character == reached.page_start }
+  claim if succeeds {
+    identical(@visible + glyphs_in(@script.steps[@next_step..]), glyphs_in(@script.steps))
+  }
+
+  rest = Script.rest_of(passage, reached.page_start, reached.cues, box, width_of)
+  whole = reached.with_whole_word(characters.split(passage.words()))
+  (restored_steps, stays_finished) =
+    (whole.restored_steps(rest.steps), whole.stays_finished(rest.steps))
+  @restore(rest, restored_steps, stays_finished)
+}
+
+// Begins a script with the steps on its first page that had already appeared.
+fn Reader.restore(edit self, take script: Script<Style, Cue>, steps: Size, stays_finished: Bool) {
+  claim identical(@script, old script) and @is_valid() and @picked is none
+  claim @pages_turned() == 0 and @waited == 0s
+  claim @phase is :typing | :page_finished | :before_choices
+  claim @is_fast_forwarding == (old @is_fast_forwarding and @can_fast_forward())
+  claim identical(@cues_to_come(), old @due + cues_in(@script.steps))
+  claim identical(@visible + glyphs_in(@script.steps[@next_step..]), glyphs_in(@script.steps))
+
+  @load(script)
+  @restored_steps = steps
+  @visible.clear()
+  spec empty = self
+  while @next_step < @restored_steps and not @is_at_page_end() {
+    invariant @has_typed_since(empty)
+
+    @take_step()
+  }
+
+  if stays_finished or @looks_finished() { @finish_page() } else { @enter(:typing) }
+}
+
+// Whether only blank space is left of the page. A press mustn't be used up on finishing that.
+fn Reader.looks_finished(self) -> Bool {
+  not @visible.is_empty()
     and script.rest_of_page(@script.steps, @next_step)
       .all(step => step is :character(Typed { glyph: none, .. }))
-
-  if is_full or reached.stays_finished(@script.steps) { @finish_page() } else { @enter(:typing) }
 }
 
 // How many characters from the passage's start have been shown since it began, in any box.
@@ -542,7 +662,7 @@ fn Reader.is_at_page_end(self) -> Bool {
 
 fn Reader.type_what_is_due(edit self) {
   while not @is_at_page_end() {
-    // This loop and the two below only take steps. Saying so keeps the proofs quick.
+    // This loop and the others like it only take steps. Saying so keeps the proofs quick.
     invariant @has_typed_since(old self)
 
     delay = if @next_step < @restored_steps { 0s } else { @pace.delay(@script.steps[@next_step]) }
@@ -631,8 +751,11 @@ fn Reader.move_page_to_backlog(edit self, take choice: Text? = none) {
 
 // This holds of a new reader, and after each call.
 internal spec fn Reader.is_valid(self) -> Bool {
-  (if @phase is :idle { @script.steps.size == 0 and @visible.is_empty() })
+  (if @phase is :idle {
+    @script.steps.size == 0 and @visible.is_empty() and @shown_earlier == 0
+  })
     and (if @phase is not :idle { @picked is none })
+    and @waited >= 0s
     and (if @phase is not :typing and @next_step < @script.steps.size {
       @script.steps[@next_step] is :page_end
     })
@@ -663,6 +786,43 @@ spec fn Reader.has_typed_since(self, before: Reader<Style, Cue>) -> Bool {
       identical(@visible, last_page_in(@script.steps[..@next_step]))
     })
 }
+
+// Whether it's on the first page of a new layout of this passage, and each wait has begun afresh.
+spec fn Reader.has_carried_on(self, passage: Passage<Style, Cue>, box: TextBox) -> Bool {
+  identical(@script.passage, passage)
+    and @pages_turned() == 0
+    and @waited == 0s
+    and @phase is :typing | :page_finished | :before_choices
+    and every step in @script.steps { stays_inside(step, box) }
+}
+
+// How many of a passage's characters `seen` would give. Those after a gap don't count.
+spec fn Reader.recorded(self, key: Text) -> Int {
+  if key != @script.seen_key { return @seen_before.count(key) }
+  earlier = max(@seen_before.count(key), @shown_earlier)
+  if @script.first_character <= earlier { max(earlier, @characters_shown) } else { earlier }
+}
+
+spec fn Reader.has_recorded_since(self, before: Reader<Style, Cue>) -> Bool {
+  every key: Text {
+    @recorded(key) == before.recorded(key)
+      or (key == @script.seen_key
+        and @script.first_character <= before.recorded(key) < @characters_shown
+        and @recorded(key) == @characters_shown)
+  }
+}
+
+// The letters that are in the box, or still to be typed.
+internal spec fn Reader.letters_to_come(self) -> [Text] {
+  letters_drawn(@visible + glyphs_in(@script.steps[@next_step..]))
+}
+
+// Whether the reader has a layout of this passage, which has these characters.
+internal spec fn Reader.is_showing(self, passage: Passage<Style, Cue>, text: [Character]) -> Bool {
+  identical(@script.passage, passage) and @script.is_laid_out(text)
+}
+
+internal spec fn Reader.has_key(self, key: Text) -> Bool { @script.seen_key == key }
 
 internal spec fn Reader.is_playing(self, script: Script<Style, Cue>) -> Bool {
   identical(@script, script)

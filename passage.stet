@@ -33,7 +33,11 @@ internal fn Passage.words(self) -> Text {
   words
 }
 
-internal fn Passage.cue_count(self) -> Size { @parts.count(part => part is :cue(_)) }
+internal fn Passage.cue_count(self) -> Size {
+  claim result == cues_of(@parts).size
+
+  @parts.count(part => part is :cue(_))
+}
 
 // The text that a part adds. A page break is a form feed, so that it also ends a word.
 pub fn Part.added_text(self) -> Str {
@@ -50,6 +54,14 @@ pub fn Part.style(self) -> Style? {
 
 pub spec fn cues_of<Style: Owned + Copy, Cue: Owned + Copy>(parts: [Part<Style, Cue>]) -> [Cue] {
   parts.filter_map(part => if part is :cue(cue) { some(cue) } else { none })
+}
+
+pub spec fn cues_from<Style: Owned + Copy, Cue: Owned + Copy>(
+  parts: [Part<Style, Cue>],
+  first: Size,
+) -> [Cue] {
+  cues = cues_of(parts)
+  cues[min(first, cues.size)..]
 }
 
 spec fn written_in<Style: Owned + Copy, Cue: Owned + Copy>(part: Part<Style, Cue>) -> [u8] {

@@ -1,7 +1,11 @@
 // Carries the player's place in a passage from one layout of it to another.
 
 import ./characters { Character }
-import ./script { Script, Step, Typed }
+import ./passage { cues_from }
+import ./script {
+  Script, Step, Typed, characters_in, counts_agree, cues_in, draws_the_rest, glyphs_in,
+  last_page_begins, last_page_in, letters_drawn, letters_in,
+}
 
 // How far a passage has been read. It counts from the passage's start, and holds for any box.
 // Bookmarks hold one, so players' saves depend on these fields.
@@ -30,10 +34,41 @@ pub fn of<Style: Owned + Copy, Cue: Owned + Copy>(
   restored_steps: Size,
   is_finished: Bool,
 ) -> Progress {
+  spec text = characters.split(script.passage.words())
+
+  // The passage's cues and letters from there on are just those that haven't been passed.
+  claim if script.is_laid_out(text) {
+    identical(cues_from(script.passage.parts, result.cues), cues_in(script.steps[next_step..]))
+  }
+
+  claim if script.is_laid_out(text) {
+    result.page_start <= text.size
+      and letters_in(text[result.page_start..]) == letters_drawn(
+        last_page_in(script.steps[..next_step]) + glyphs_in(script.steps[next_step..])
+      )
+  }
+
   taken = script.steps[..next_step]
   appeared = script.steps[..max(next_step, restored_steps)]
   last_turn = taken.find_last_where(step => step is :page_end)
   last_character = appeared.find_last_where(step => step is :character(_))
+  spec start = if last_turn is some(at) { at + 1 } else { 0 }
+  proof last_page_begins(taken, start)
+  prove identical(
+    glyphs_in(script.steps[start..]),
+    last_page_in(taken) + glyphs_in(script.steps[next_step..]),
+  )
+  prove if script.is_laid_out(text) {
+    characters_in(script.steps[..start]) <= text.size
+      and letters_drawn(glyphs_in(script.steps[start..]))
+        == letters_in(text[max(script.first_character, characters_in(script.steps[..start]))..])
+  } by {
+    draws_the_rest(script.steps, text, script.first_character, start)
+  }
+
+  proof counts_agree(script.steps[next_step..])
+  prove identical(cues_in(script.steps), cues_in(taken) + cues_in(script.steps[next_step..]))
+
   Progress {
     cues: script.passage.cue_count() - script.steps[next_step..].count(step => step is :cue(_)),
     page_start: if last_turn is some(at) {
@@ -54,13 +89,16 @@ pub fn Progress.is_possible_in(self, text: [Character]) -> Bool {
 }
 
 // A word that has begun to appear may move to another line in a new box, so it comes back whole.
-pub fn Progress.finish_word(edit self, text: [Character]) {
+pub fn Progress.with_whole_word(self, text: [Character]) -> Progress {
   last_drawn = text[@page_start..@characters].last_where(each => each.kind is not :space)
-  if last_drawn?.kind is not some(:letter) { return }
+  if last_drawn?.kind is not some(:letter) { return self }
+  var whole = self
   for at in @characters..text.size {
     if text[at].kind is :line_break | :page_break or text[at].break_before is :allowed { break }
-    if text[at].kind is :letter { (@characters, @pauses) = (at + 1, 0) }
+    if text[at].kind is :letter { (whole.characters, whole.pauses) = (at + 1, 0) }
   }
+
+  whole
 }
 
 // Returns how many of a new layout's steps had already appeared.

@@ -3,9 +3,10 @@
 import ./characters
 import ./dialogue { Glyph, Pace, Passage, Reader, Script, TextBox, Wait }
 import ./passage { cues_of }
+import ./seen
 import ./script { glyphs_in, letters_drawn, letters_in }
 
-// All that a game can do while a passage is being shown.
+// All that a game can do while a passage is being shown, apart from loading or changing the box.
 pub type Call =
   | tick(Wait)
   | press(Int?)
@@ -83,6 +84,101 @@ pub fn read_through(
   }
 
   script.pages()
+}
+
+// A load saves the game, and resumes it in a new reader with the passage as it is by then.
+pub type Move = call(Call) | set_box(TextBox) | load(Passage<Int, Int>, TextBox)
+
+fn reload(edit reader: Reader<Int, Int>, passage: Passage<Int, Int>, box: TextBox) {
+  saved = reader.bookmark()
+  reader = Reader.new(reader.pace, reader.seen())
+  _ = reader.resume(saved, passage, box, (text, _) => text.size)
+}
+
+// However often the game is loaded or the box changed, the game gets each cue once and in order,
+// even if the words have been patched or the cues moved.
+pub fn cues_saved(passage: Passage<Int, Int>, box: TextBox, moves: [Move]) -> List<Int> {
+  proved require every move in moves {
+    if move is :load(patched, _) { cues_of(patched.parts) == cues_of(passage.parts) }
+  }
+
+  claim if succeeds { result == cues_of(passage.parts) }
+
+  var reader = Reader<Int, Int>.new(), heard = List<Int>(), playing = copy passage
+  reader.start(Script.new(passage, box, (text, _) => text.size))
+  for move in moves {
+    invariant reader.is_valid() and heard + reader.cues_to_come() == cues_of(passage.parts)
+    invariant cues_of(playing.parts) == cues_of(passage.parts)
+    invariant reader.phase is :idle or reader.is_showing(playing, characters.split(playing.words()))
+
+    match move {
+      :call(call) => heard.append(make_call(edit reader, call))
+      :set_box(new_box) => reader.set_box(new_box, (text, _) => text.size)
+      :load(patched, new_box) => {
+        heard.append(reader.take_cues())
+        reload(edit reader, patched, new_box)
+        playing = patched
+      }
+    }
+  }
+
+  reader.close()
+  heard + reader.take_cues()
+}
+
+// However often the same passage is loaded or the box changed, the pages that have been turned and
+// what's still to come have each letter once and in order. This returns those pages' glyphs.
+pub fn pages_turned(
+  edit reader: Reader<Int, Int>,
+  passage: Passage<Int, Int>,
+  box: TextBox,
+  moves: [Move],
+) -> List<Glyph<Int>> {
+  spec text = characters.split(passage.words())
+
+  proved require reader.is_valid() and reader.backlog.is_empty()
+  proved require every move in moves { move is not :call(:close | :trim_backlog(_)) }
+
+  claim if succeeds {
+    letters_drawn(result) + reader.letters_to_come() == letters_in(text)
+  }
+
+  claim if succeeds and reader.phase is :idle { letters_drawn(result) == letters_in(text) }
+
+  spec key = seen.key(passage.id, passage.speaker, passage.words())
+  var turned = List<Glyph<Int>>()
+  reader.start(Script.new(passage, box, (each, _) => each.size))
+  for move in moves {
+    invariant reader.is_valid()
+    invariant reader.phase is :idle or reader.is_showing(passage, text)
+    invariant reader.phase is :idle or reader.has_key(key)
+    invariant letters_drawn(turned) + letters_drawn(reader.all_glyphs()) == letters_in(text)
+
+    spec before = reader
+    prove letters_drawn(reader.all_glyphs())
+      == letters_drawn(glyphs_read(reader)) + reader.letters_to_come()
+    match move {
+      :call(call) => _ = make_call(edit reader, call)
+      :set_box(new_box) => {
+        reader.set_box(new_box, (each, _) => each.size)
+        prove reader.letters_to_come() == before.letters_to_come()
+        prove letters_drawn(reader.all_glyphs())
+          == letters_drawn(glyphs_read(before)) + reader.letters_to_come()
+      }
+      :load(_, new_box) => {
+        turned.append(reader.backlog.flat_map(page => page.glyphs))
+        reload(edit reader, passage, new_box)
+        prove reader.backlog.is_empty()
+        prove reader.letters_to_come() == before.letters_to_come()
+        prove letters_drawn(reader.all_glyphs()) == before.letters_to_come()
+      }
+    }
+  }
+
+  prove letters_drawn(reader.all_glyphs())
+    == letters_drawn(glyphs_read(reader)) + reader.letters_to_come()
+
+  turned + reader.backlog.flat_map(page => page.glyphs)
 }
 
 // However a passage is played, each page is finished just as the preview has it, and in its turn.

@@ -2,7 +2,7 @@
 
 import ./characters { Character, is_white_space }
 import ./linger { Linger }
-import ./passage { Part, Passage, Percent, Wait, cues_of }
+import ./passage { Part, Passage, Percent, Wait, cues_from, cues_of }
 import ./seen
 import ./wrap { Measured, Slot, TextBox }
 
@@ -68,14 +68,24 @@ pub fn Script.new(
 
   // Each character has one step, even if it isn't drawn. So a count of those that have been seen
   // means the same text in any box.
-  claim if succeeds { types_out(result.steps, characters.split(passage.words())) }
+  claim if succeeds {
+    types_out(result.steps, characters.split(passage.words()), 0)
+  }
 
   claim if succeeds { has_no_overlap(result.steps) }
   claim if succeeds {
     every step in result.steps { stays_inside(step, box) }
   }
 
-  Script.rest_of(passage, 0, 0, box, width_of)
+  claim if succeeds {
+    identical(result.passage, passage)
+      and result.first_character == 0
+      and result.is_laid_out(characters.split(passage.words()))
+  }
+
+  script = Script.rest_of(passage, 0, 0, box, width_of)
+  proof draws_the_rest(script.steps, characters.split(passage.words()), 0, 0)
+  script
 }
 
 // Wraps a passage from one of its characters on, and leaves out the cues before first_cue.
@@ -86,6 +96,25 @@ internal fn Script.rest_of(
   box: TextBox,
   width_of: fn(Str, Style?) -> Int,
 ) -> Script<Style, Cue> fails BadWidth {
+  claim if succeeds {
+    identical(result.passage, passage)
+      and result.first_character == first_character
+      and result.seen_key == seen.key(passage.id, passage.speaker, passage.words())
+  }
+
+  claim if succeeds {
+    identical(cues_in(result.steps), cues_from(passage.parts, first_cue))
+  }
+
+  claim if succeeds { result.is_laid_out(characters.split(passage.words())) }
+  claim if succeeds {
+    pages_end_after_characters(result.steps) and has_no_overlap(result.steps)
+  }
+
+  claim if succeeds {
+    every step in result.steps { stays_inside(step, box) }
+  }
+
   words = passage.words()
   (text, owners) = measure(passage.parts, characters.split(words), box.width, width_of)
   Script {
@@ -249,12 +278,13 @@ fn to_steps<Style: Owned + Copy, Cue: Owned + Copy>(
     (each.character.kind is not :letter) == is_white_space(each.character.text)
   }
 
-  claim identical(cues_in(result), cues_of(parts))
+  claim first_character <= text.size
+  claim identical(cues_in(result), cues_from(parts, first_cue))
   claim if is_measured {
-    letters_drawn(glyphs_in(result)) == letters_in(text.map(each => each.character))
+    types_out(result, text.map(each => each.character), first_character)
   }
 
-  claim if is_measured { types_out(result, text.map(each => each.character)) }
+  claim pages_end_beyond(result, first_character)
 
   claim has_no_overlap(result)
   claim pages_end_after_characters(result)
@@ -265,11 +295,13 @@ fn to_steps<Style: Owned + Copy, Cue: Owned + Copy>(
   var steps = List<Step<Style, Cue>>(), speed: Percent = 100, next = 0, next_cue = 0
   for index, part in parts {
     invariant 0 <= next <= text.size
+    invariant next_cue == cues_of(parts[..index]).size
+    invariant identical(cues_in(steps), cues_from(parts[..index], first_cue))
+    invariant characters_in(steps) == next and pages_end_beyond(steps, first_character)
     invariant has_no_overlap(steps) and leaves_room(steps, slots, next)
     invariant if is_measured {
       (next == text.size or owners[next] >= index)
-        and letters_drawn(glyphs_in(steps)) == letters_in(text[..next].map(each => each.character))
-        and types_out(steps, text[..next].map(each => each.character))
+        and types_out(steps, text[..next].map(each => each.character), first_character)
     }
 
     match part {
@@ -281,11 +313,12 @@ fn to_steps<Style: Owned + Copy, Cue: Owned + Copy>(
       }
       :text(_) | :styled(_, _) | :page_break => while next < text.size and owners[next] == index {
         invariant 0 <= next <= text.size
+        invariant identical(cues_in(steps), cues_from(parts[..index], first_cue))
+        invariant characters_in(steps) == next and pages_end_beyond(steps, first_character)
         invariant has_no_overlap(steps) and leaves_room(steps, slots, next)
         invariant if is_measured { next == text.size or owners[next] >= index }
-        invariant if is_measured { types_out(steps, text[..next].map(each => each.character)) }
         invariant if is_measured {
-          letters_drawn(glyphs_in(steps)) == letters_in(text[..next].map(each => each.character))
+          types_out(steps, text[..next].map(each => each.character), first_character)
         }
 
         glyph = slots[next].place.map(place => Glyph {
@@ -322,18 +355,79 @@ pub spec fn characters_in<Style: Owned + Copy, Cue: Owned + Copy>(
   steps.count(step => step is :character(_))
 }
 
-// Whether the steps type just these characters, and leave none but white space undrawn.
+spec fn typed_in<Style: Owned + Copy, Cue: Owned + Copy>(
+  steps: [Step<Style, Cue>],
+) -> [Typed<Style>] {
+  steps.filter_map(step => if step is :character(typed) { some(typed) } else { none })
+}
+
+// Whether the steps type just these characters. They draw none before the first, and from there on
+// leave none but white space undrawn.
 spec fn types_out<Style: Owned + Copy, Cue: Owned + Copy>(
   steps: [Step<Style, Cue>],
   text: [Character],
+  first: Int,
 ) -> Bool {
-  typed = steps.filter_map(step => if step is :character(each) { some(each) } else { none })
+  typed = typed_in(steps)
   characters_in(steps) == text.size and typed.size == text.size and every i in 0..text.size {
     if typed[i].glyph is some(glyph) {
-      glyph.text == text[i].text
+      i >= first and glyph.text == text[i].text
     } else {
-      is_white_space(text[i].text)
+      i < first or is_white_space(text[i].text)
     }
+  }
+}
+
+// Whether the steps are the rest of the script's own passage, which has these characters.
+internal spec fn Script.is_laid_out(self, text: [Character]) -> Bool {
+  @id == @passage.id
+    and @speaker == @passage.speaker
+    and @choices == @passage.choices
+    and identical(cues_in(@steps), cues_of(@passage.parts).last_items(cues_in(@steps).size))
+    and @first_character <= text.size
+    and types_out(@steps, text, @first_character)
+    and pages_end_beyond(@steps, @first_character)
+}
+
+spec fn pages_end_beyond<Style: Owned + Copy, Cue: Owned + Copy>(
+  steps: [Step<Style, Cue>],
+  first: Int,
+) -> Bool {
+  every at in 0..steps.size {
+    if steps[at] is :page_end { characters_in(steps[..at]) > first }
+  }
+}
+
+pub proof fn counts_agree<Style: Owned + Copy, Cue: Owned + Copy>(steps: [Step<Style, Cue>]) {
+  claim typed_in(steps).size == characters_in(steps)
+  claim cues_in(steps).size == steps.count(step => step is :cue(_))
+}
+
+// From any step on, the letters that are drawn are those of the characters that are left.
+pub proof fn draws_the_rest<Style: Owned + Copy, Cue: Owned + Copy>(
+  steps: [Step<Style, Cue>],
+  text: [Character],
+  first: Int,
+  at: Int,
+) {
+  require types_out(steps, text, first) and 0 <= first <= text.size and 0 <= at <= steps.size
+
+  decreases steps.size - at
+  claim characters_in(steps[..at]) <= text.size
+  claim letters_drawn(glyphs_in(steps[at..]))
+    == letters_in(text[max(first, characters_in(steps[..at]))..])
+
+  if at == steps.size { return }
+  draws_the_rest(steps, text, first, at + 1)
+  count = characters_in(steps[..at])
+  prove identical(steps[at..], [steps[at]] + steps[at + 1..])
+  if steps[at] is :character(typed) {
+    prove identical(steps, steps[..at] + [steps[at]] + steps[at + 1..])
+    counts_agree(steps[..at])
+    prove identical(typed_in(steps), typed_in(steps[..at]) + [typed] + typed_in(steps[at + 1..]))
+    prove count < text.size and identical(typed_in(steps)[count], typed)
+    prove text[count..] == [text[count]] + text[count + 1..]
+    prove characters_in(steps[..at + 1]) == count + 1
   }
 }
 
@@ -349,7 +443,21 @@ pub spec fn last_page_in<Style: Owned + Copy, Cue: Owned + Copy>(
   if last is :page_end { [] } else { last_page_in(steps[..steps.size - 1]) + glyphs_in([last]) }
 }
 
-spec fn stays_inside<Style: Owned + Copy, Cue: Owned + Copy>(
+// The page in the box begins after the last page end.
+pub proof fn last_page_begins<Style: Owned + Copy, Cue: Owned + Copy>(
+  steps: [Step<Style, Cue>],
+  start: Int,
+) {
+  require 0 <= start <= steps.size and (start == 0 or steps[start - 1] is :page_end)
+  require every at in start..steps.size { steps[at] is not :page_end }
+
+  decreases steps.size
+  claim identical(last_page_in(steps), glyphs_in(steps[start..]))
+
+  if start < steps.size { last_page_begins(steps[..steps.size - 1], start) }
+}
+
+pub spec fn stays_inside<Style: Owned + Copy, Cue: Owned + Copy>(
   step: Step<Style, Cue>,
   box: TextBox,
 ) -> Bool {
