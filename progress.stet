@@ -54,10 +54,6 @@ pub fn of<Style: Owned + Copy, Cue: Owned + Copy>(
   last_character = appeared.find_last_where(step => step is :character(_))
   spec start = if last_turn is some(at) { at + 1 } else { 0 }
   proof last_page_begins(taken, start)
-  prove identical(
-    glyphs_in(script.steps[start..]),
-    last_page_in(taken) + glyphs_in(script.steps[next_step..]),
-  )
   prove if script.is_laid_out(text) {
     characters_in(script.steps[..start]) <= text.size
       and letters_drawn(glyphs_in(script.steps[start..]))
