@@ -1,7 +1,8 @@
 # Notes
 
 ## Open questions about the spec
-- **Should a bookmark vouch for the pages before it?** Here it doesn't, since a bookmark mustn't make text skippable. The record of what's seen counts from a passage's start, so if it lacks those pages, nothing that's read of the resumed passage is added to it. A game that saves `seen()` with each bookmark never meets this.
+- **Is a filled-in piece seen if I left partway through its value?** Here it isn't, so fast-forward stops just before the piece, whatever is in it now. A value may be pages long, and running through it could skip text that I've never had in any form.
+- **Should a bookmark keep its place when a value has changed?** Here it doesn't, since the ticket only makes such passages the same for what has been seen. The passage starts from its top, as with any other change of words, and fast-forward runs through what had been read.
 
 ## Rules that must always hold
 1. Every cue fires exactly once and in order, whether I read the text or skip it.
@@ -11,6 +12,8 @@
 5. No text is lost: all of it fits in the box, and a page is never turned before it has been shown in full.
 6. Loading or changing the box never skips text or repeats a page I've turned: while the words stay the same, the pages I turn add up to the passage, each letter once.
 7. However often I load or change the box, every cue reaches my saved game exactly once and in order.
+8. Once I've read a passage to its end, I can fast-forward to its end or its choices, whatever is filled in.
+9. Marking text as filled in changes neither how it looks nor when it appears.
 
 ## Other rules
 - A word is what lies between spaces or after a long dash, with its punctuation, so a hyphenated word is one word. Chinese and Japanese may break between characters, and so may full-width letters, digits and brackets, and emoji.
@@ -26,12 +29,19 @@
 - A page break with no text before or after it makes no page, and the cues beside it fire on the nearest page. A form feed in the text is a page break.
 - A passage with no text has one empty page, which waits to be turned like any other.
 - Between two pages, a cue or a pause that's before the space or break is on the first, and one after it is on the second.
-- A passage is unseen again if its id, speaker or words change, but not if its styles, speeds, pauses, cues, choices or box do. Its spaces, line breaks and page breaks count as part of its words.
+- A passage is unseen again if its id, speaker or words change, but not if its styles, speeds, pauses, cues, choices or box do. Its spaces, line breaks and page breaks count as part of its words, but the values that are filled in don't.
 - Fast-forward shows each page for 50 ms, and skips pauses, except those just before unseen text. It stays on between passages, and a press doesn't turn it off, unless that press leads to unseen text or choices.
 - Text that `close` left out isn't in the backlog. It isn't seen either, unless it had been in the box before a change of box.
 - A page enters the backlog when it leaves the box. An empty one is kept only if a choice was picked on it.
 
+### Text that's filled in
+- A new value isn't new text. A passage is unseen again if it has another number of filled-in pieces, or has one at another place among its words, even an empty one.
+- A piece is seen once all of one of its values has been in the box. An empty one is seen once the character after it has, or the last page is finished.
+- The record has one entry for a passage, whatever is filled in, and holds none of the values.
+- A bookmark goes by the words as they're shown, values and all. So marking a piece doesn't lose its place.
+
 ### Carrying on, from a bookmark or in a new box
+- A bookmark doesn't vouch for the pages before it. If the record of what's seen lacks them, nothing that's read of the resumed passage is added to it. The record can't say how much of a value was shown, so where the bookmark's page begins inside one, it's enough that the record has that piece begun.
 - The rest of a word that had begun to appear comes back whole, even if it's wider than the box. What doesn't fit is part of the remainder, and its cues fall due when it appears. A cue just after the word waits for the next tick.
 - A pause that had run out isn't waited for again. One that hadn't starts afresh.
 - A page is finished at once if what comes back leaves nothing on it to type, wait for or fire.
