@@ -9,6 +9,8 @@ pub type Percent = Int where it >= 1
 pub type Part<Style: Owned + Copy, Cue: Owned + Copy> =
   | text(Text)
   | styled(Style, Text)
+  | filled(Text)  // A value that's filled in, such as a name or a count.
+  | styled_filled(Style, Text)
   | speed(Percent)  // This lasts until the next one, or the end of the passage.
   | pause(Wait)
   | cue(Cue)
@@ -42,14 +44,14 @@ internal fn Passage.cue_count(self) -> Size {
 // The text that a part adds. A page break is a form feed, so that it also ends a word.
 pub fn Part.added_text(self) -> Str {
   match self {
-    :text(text) | :styled(_, text) => text
+    :text(text) | :styled(_, text) | :filled(text) | :styled_filled(_, text) => text
     :page_break => "\u{c}"
     :speed(_) | :pause(_) | :cue(_) => ""
   }
 }
 
 pub fn Part.style(self) -> Style? {
-  if self is :styled(style, _) { style } else { none }
+  if self is :styled(style, _) | :styled_filled(style, _) { style } else { none }
 }
 
 pub spec fn cues_of<Style: Owned + Copy, Cue: Owned + Copy>(parts: [Part<Style, Cue>]) -> [Cue] {
@@ -66,5 +68,6 @@ pub spec fn cues_from<Style: Owned + Copy, Cue: Owned + Copy>(
 
 spec fn written_in<Style: Owned + Copy, Cue: Owned + Copy>(part: Part<Style, Cue>) -> [u8] {
   if part is :text(text) | :styled(_, text) { return text.bytes }
+  if part is :filled(value) | :styled_filled(_, value) { return value.bytes }
   if part is :page_break { "\u{c}".bytes } else { [] }
 }

@@ -311,7 +311,7 @@ fn to_steps<Style: Owned + Copy, Cue: Owned + Copy>(
         if next_cue >= first_cue { steps.push(:cue(cue)) }
         next_cue += 1
       }
-      :text(_) | :styled(_, _) | :page_break => while next < text.size and owners[next] == index {
+      else => while next < text.size and owners[next] == index {
         invariant 0 <= next <= text.size
         invariant identical(cues_in(steps), cues_from(parts[..index], first_cue))
         invariant characters_in(steps) == next and pages_end_beyond(steps, first_character)
@@ -536,6 +536,6 @@ spec fn are_owners<Style: Owned + Copy, Cue: Owned + Copy>(
   parts: [Part<Style, Cue>],
 ) -> Bool {
   (every owner in owners {
-    owner < parts.size and parts[owner] is :text(_) | :styled(_, _) | :page_break
+    owner < parts.size and parts[owner] is not (:speed(_) | :pause(_) | :cue(_))
   }) and every i in 1..owners.size { owners[i - 1] <= owners[i] }
 }

@@ -39,6 +39,18 @@ test "a style, a pause or a cue inside a word doesn't split it" {
   expect page_texts(script) == ["so\nunreal"]
 }
 
+test "a filled-in value has the steps that the same text would have without its mark" (
+  texts: List<(Text, Bool)>,
+) {
+  var marked = List<Part<Look, Int>>(), plain = List<Part<Look, Int>>()
+  for (text, is_bold) in texts {
+    marked.append([if is_bold { :styled_filled(:bold, text) } else { :filled(text) }, :text(". e")])
+    plain.append([if is_bold { :styled(:bold, text) } else { :text(text) }, :text(". e")])
+  }
+
+  expect laid_out(marked, 9, 2).steps == laid_out(plain, 9, 2).steps
+}
+
 test "an accent stays with its letter, whatever is between them" {
   expect outline(laid_out([:text("e"), :cue(1), :text("\u{301}s")], 9, 1)) == "e\u{301}1s"
 }

@@ -7,6 +7,15 @@ type Short = Int where 1 <= it <= 7
 type Width = Int where 2 <= it <= 12
 type Lines = Int where 1 <= it <= 3
 
+table Value | text: Str {
+  nothing   | ""
+  digit     | "7"
+  name      | "Ada"
+  phrase    | "Mary Ann, of Ely"
+  blank     | " "
+  lines     | "a\nb\u{c}c"
+}
+
 type Piece =
   | word(Short)
   | letter
@@ -20,6 +29,8 @@ type Piece =
   | cue
   | pause
   | slow
+  | filled(Value)
+  | bold_filled(Value)
 
 // A cue's value is the number of letters before it, so a test can tell when it should fire.
 data Story { passage: Passage<Look, Int>, letters: Text, cues: List<Int> }
@@ -40,9 +51,12 @@ fn story_of(pieces: [Piece], has_choices: Bool = false) -> Story {
       :cue => :cue(letters.char_count())
       :pause => :pause(100ms)
       :slow => :speed(40)
+      :filled(value) => :filled(value.text)
+      :bold_filled(value) => :styled_filled(:bold, value.text)
     }
 
     if part is :text(text) | :styled(_, text) { letters += text.trim() }
+    if part is :filled(text) | :styled_filled(_, text) { letters += text.words().list().join("") }
     if part is :cue(cue) { cues.push(cue) }
     parts.push(part)
   }
@@ -277,6 +291,35 @@ test "the same box gives the same pages, and leaves a finished one finished" (
     var finished = copy game.reader
     if finished.phase is :typing { _ = finished.press() }
     expect finished.visible == pages[turns]
+  }
+}
+
+test "marking text as filled in changes neither how it looks nor when it appears" (
+  pieces: List<Piece>,
+  has_choices: Bool,
+  width: Width,
+  lines: Lines,
+  moves: List<Move>,
+) {
+  marked = story_of(pieces, has_choices).passage
+  plain = Passage {
+    ..marked,
+    parts: marked.parts.map(part => match part {
+      :filled(value) => Part<Look, Int>.text(value)
+      :styled_filled(style, value) => :styled(style, value)
+      else => part
+    }),
+  }
+
+  expect in_box(marked, width, lines).pages() == in_box(plain, width, lines).pages()
+  var game = playing(marked, width, lines), twin = playing(plain, width, lines)
+  for move in moves {
+    // What fast-forward may skip is the one thing that a mark does change.
+    if move is :play(:fast_forward(_)) { continue }
+    game.make(move, marked)
+    twin.make(move, plain)
+    expect game.reader.visible == twin.reader.visible and game.reader.phase == twin.reader.phase
+    expect game.heard == twin.heard and game.turned == twin.turned
   }
 }
 
