@@ -11,7 +11,8 @@ import ./seen
 pub type Bookmark {
   // The id of the passage to resume.
   pub readonly id: Text,
-  // The hash of its id, speaker and words.
+  // The hash of its id, speaker and words. Those include the values that are filled in, since its
+  // place is a count of their characters too.
   internal readonly key: Text,
   internal readonly cue_count: Size,
   internal readonly progress: Progress,

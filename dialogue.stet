@@ -233,7 +233,7 @@ pub fn Reader.bookmark(self) -> Bookmark fails NoBookmark {
   spec text = characters.split(@script.passage.words())
 
   claim fails == (@phase is :idle or not @due.is_empty())
-  claim if succeeds { result.id == @script.id and result.key == @script.seen_key }
+  claim if succeeds { result.id == @script.id and result.key == @script.words_key }
 
   // It leaves just the cues that haven't been taken, and the letters that haven't left the box.
   claim if succeeds and @is_valid() and @script.is_laid_out(text) {
@@ -244,7 +244,7 @@ pub fn Reader.bookmark(self) -> Bookmark fails NoBookmark {
 
   if @phase is :idle { fail :between_passages }
   if not @due.is_empty() { fail :cue_not_taken }
-  Bookmark.new(@script.id, @script.seen_key, @script.passage.cue_count(), @progress())
+  Bookmark.new(@script.id, @script.words_key, @script.passage.cue_count(), @progress())
 }
 
 // Begins a passage at a bookmark, in any box, without the cues that had been taken.
@@ -266,7 +266,8 @@ pub fn Reader.resume(
   claim if succeeds { (result is :at_bookmark) == is_same and @picked is none }
   claim if succeeds { @has_carried_on(passage, box) and @script.is_laid_out(text) }
   claim if succeeds {
-    @script.seen_key == seen.key(passage.id, passage.speaker, passage.words())
+    @script.words_key == seen.key(passage.id, passage.speaker, passage.words())
+      and @script.seen_key == @script.words_key
   }
 
   claim if succeeds {
@@ -296,7 +297,10 @@ pub fn Reader.set_box(edit self, box: TextBox, width_of: fn(Str, Style?) -> Int)
   claim if old @phase is :idle { succeeds }
   claim identical(@backlog, old @backlog) and (if (old self).is_valid() { @picked == old @picked })
   claim if succeeds and old @phase is not :idle {
-    @has_carried_on(passage, box) and @script.is_laid_out(text) and @script.seen_key == key
+    @has_carried_on(passage, box)
+      and @script.is_laid_out(text)
+      and @script.seen_key == key
+      and @script.words_key == key
   }
 
   // No cue or letter is lost or repeated, and nothing that has been seen is forgotten.
@@ -589,7 +593,8 @@ fn Reader.carry_on(
   claim if fails { identical(self, old self) }
   claim if succeeds { @has_carried_on(passage, box) and @script.is_laid_out(text) }
   claim if succeeds {
-    @script.seen_key == seen.key(passage.id, passage.speaker, passage.words())
+    @script.words_key == seen.key(passage.id, passage.speaker, passage.words())
+      and @script.seen_key == @script.words_key
   }
 
   claim if succeeds { @is_valid() and @picked is none }
@@ -822,7 +827,7 @@ internal spec fn Reader.is_showing(self, passage: Passage<Style, Cue>, text: [Ch
   identical(@script.passage, passage) and @script.is_laid_out(text)
 }
 
-internal spec fn Reader.has_key(self, key: Text) -> Bool { @script.seen_key == key }
+internal spec fn Reader.has_key(self, key: Text) -> Bool { @script.words_key == key }
 
 internal spec fn Reader.is_playing(self, script: Script<Style, Cue>) -> Bool {
   identical(@script, script)

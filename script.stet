@@ -28,6 +28,8 @@ pub type Script<Style: Owned + Copy, Cue: Owned + Copy> {
   internal readonly passage: Passage<Style, Cue>,
   // Where the first page begins. The characters before it have steps, but no glyphs.
   internal readonly first_character: Size,
+  // A bookmark's place holds for as long as this stays the same.
+  internal readonly words_key: Text,
   internal readonly seen_key: Text,
   internal readonly steps: List<Step<Style, Cue>>,
 }
@@ -55,7 +57,8 @@ pub fn Script.new(
 
   // Nothing else is in the key, so new styles, cues or choices leave a passage seen.
   claim if succeeds {
-    result.seen_key == seen.key(passage.id, passage.speaker, passage.words())
+    result.words_key == seen.key(passage.id, passage.speaker, passage.words())
+      and result.seen_key == seen.key(passage.id, passage.speaker, passage.words())
   }
 
   claim if succeeds { identical(cues_in(result.steps), cues_of(passage.parts)) }
@@ -99,6 +102,7 @@ internal fn Script.rest_of(
   claim if succeeds {
     identical(result.passage, passage)
       and result.first_character == first_character
+      and result.words_key == seen.key(passage.id, passage.speaker, passage.words())
       and result.seen_key == seen.key(passage.id, passage.speaker, passage.words())
   }
 
@@ -116,6 +120,7 @@ internal fn Script.rest_of(
   }
 
   words = passage.words()
+  key = seen.key(passage.id, passage.speaker, words)
   (text, owners) = measure(passage.parts, characters.split(words), box.width, width_of)
   Script {
     id: passage.id,
@@ -123,7 +128,8 @@ internal fn Script.rest_of(
     choices: passage.choices,
     passage,
     first_character,
-    seen_key: seen.key(passage.id, passage.speaker, words),
+    words_key: key,
+    seen_key: key,
     steps: to_steps(passage.parts, text, owners, box, first_character, first_cue),
   }
 }
@@ -135,6 +141,7 @@ internal fn Script.empty() -> Script<Style, Cue> {
     choices: [],
     passage: Passage { id: "", parts: [] },
     first_character: 0,
+    words_key: "",
     seen_key: "",
     steps: [],
   }
