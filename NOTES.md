@@ -1,7 +1,7 @@
 # Notes
 
 ## Open questions about the spec
-- **Is a filled-in piece seen if I left partway through its value?** Here it isn't, so fast-forward stops just before the piece, whatever is in it now. A value may be pages long, and running through it could skip text that I've never had in any form.
+- **How much is seen if I left partway through a value?** Here it's as much as was shown, as with any text. With another value, fast-forward goes as many bytes into that, and stops before its last character at the latest. Running through the whole piece would skip text that I've never had, if the value is the same.
 - **Should a bookmark keep its place when a value has changed?** Here it doesn't, since the ticket only makes such passages the same for what has been seen. The passage starts from its top, as with any other change of words, and fast-forward runs through what had been read.
 
 ## Rules that must always hold
@@ -41,7 +41,7 @@
 - A bookmark goes by the words as they're shown, values and all. So marking a piece doesn't lose its place.
 
 ### Carrying on, from a bookmark or in a new box
-- A bookmark doesn't vouch for the pages before it. If the record of what's seen lacks them, nothing that's read of the resumed passage is added to it. The record can't say how much of a value was shown, so where the bookmark's page begins inside one, it's enough that the record has that piece begun.
+- A bookmark doesn't vouch for the pages before it. If the record of what's seen lacks them, nothing that's read of the resumed passage is added to it.
 - The rest of a word that had begun to appear comes back whole, even if it's wider than the box. What doesn't fit is part of the remainder, and its cues fall due when it appears. A cue just after the word waits for the next tick.
 - A pause that had run out isn't waited for again. One that hadn't starts afresh.
 - A page is finished at once if what comes back leaves nothing on it to type, wait for or fire.

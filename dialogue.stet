@@ -75,7 +75,7 @@ pub type Reader<Style: Owned + Copy, Cue: Owned + Copy> {
   // How many of the script's steps had appeared before a load or a change of box. They take no
   // time.
   restored_steps: Size = 0,
-  // The most characters that any earlier box had shown of this passage.
+  // The most that any earlier box had shown of this passage, as the record counts it.
   shown_earlier: Size = 0,
   // What had been seen before this passage began. The passage is only added when it ends.
   seen_before: Seen,
@@ -267,7 +267,7 @@ pub fn Reader.resume(
   claim if succeeds { @has_carried_on(passage, box) and @script.is_laid_out(text) }
   claim if succeeds {
     @script.words_key == seen.key(passage.id, passage.speaker, passage.words())
-      and @script.seen_key == @script.words_key
+      and @script.seen_key == seen.entry_key(passage.id, passage.speaker, passage.wording())
   }
 
   claim if succeeds {
@@ -571,7 +571,7 @@ pub fn Reader.speaker(self) -> Str { @script.speaker }
 pub fn plain_text<Style: Owned + Copy>(glyphs: [Glyph<Style>]) -> Text { script.plain_text(glyphs) }
 
 fn Reader.load(edit self, take script: Script<Style, Cue>) {
-  @seen_steps = script.seen_steps(@seen_before.count(script.seen_key))
+  @seen_steps = script.seen_steps(script.ruler.characters_seen(@seen_before.count(script.seen_key)))
   (@characters_shown, @next_step, @restored_steps) = (0, 0, 0)
   (@script, @picked) = (script, none)
 }
@@ -594,7 +594,7 @@ fn Reader.carry_on(
   claim if succeeds { @has_carried_on(passage, box) and @script.is_laid_out(text) }
   claim if succeeds {
     @script.words_key == seen.key(passage.id, passage.speaker, passage.words())
-      and @script.seen_key == @script.words_key
+      and @script.seen_key == seen.entry_key(passage.id, passage.speaker, passage.wording())
   }
 
   claim if succeeds { @is_valid() and @picked is none }
@@ -647,12 +647,15 @@ fn Reader.looks_finished(self) -> Bool {
       .all(step => step is :character(Typed { glyph: none, .. }))
 }
 
-// How many characters from the passage's start have been shown since it began, in any box.
+// How much from the passage's start has been shown since it began, in any box, as the record counts
+// it.
 fn Reader.most_shown(self) -> Size {
   // A bookmark may be beyond what has been seen. The record counts from the passage's start, so
   // adding what follows such a gap would make the gap skippable.
-  has_gap = @script.first_character > max(@seen_before.count(@script.seen_key), @shown_earlier)
-  if has_gap { @shown_earlier } else { max(@shown_earlier, @characters_shown) }
+  skipped = @script.ruler.count_after(@script.first_character)
+  if skipped > max(@seen_before.count(@script.seen_key), @shown_earlier) { return @shown_earlier }
+  is_at_end = @phase is not :typing and @next_step == @script.steps.size
+  max(@shown_earlier, @script.ruler.count_after(@characters_shown, is_at_end))
 }
 
 fn Reader.enter(edit self, phase: Phase) {

@@ -1,5 +1,7 @@
 // What a developer writes: one speaker's turn, with all that happens while it's typed.
 
+import ./seen { Wording }
+
 pub type Wait = Duration where it >= 0s
 
 // A speed as a share of the player's own, so 50 is half as fast and 200 is twice as fast.
@@ -35,6 +37,16 @@ internal fn Passage.words(self) -> Text {
   words
 }
 
+// Its words without the values that are filled in.
+internal fn Passage.wording(self) -> Wording {
+  var text = "", places = List<Size>()
+  for part in @parts {
+    if part.is_filled() { places.push(text.size) } else { text.add(part.added_text()) }
+  }
+
+  Wording { text, places }
+}
+
 internal fn Passage.cue_count(self) -> Size {
   claim result == cues_of(@parts).size
 
@@ -53,6 +65,8 @@ pub fn Part.added_text(self) -> Str {
 pub fn Part.style(self) -> Style? {
   if self is :styled(style, _) | :styled_filled(style, _) { style } else { none }
 }
+
+pub fn Part.is_filled(self) -> Bool { self is :filled(_) | :styled_filled(_, _) }
 
 pub spec fn cues_of<Style: Owned + Copy, Cue: Owned + Copy>(parts: [Part<Style, Cue>]) -> [Cue] {
   parts.filter_map(part => if part is :cue(cue) { some(cue) } else { none })

@@ -3,6 +3,7 @@
 import ./characters { Character, is_white_space }
 import ./linger { Linger }
 import ./passage { Part, Passage, Percent, Wait, cues_from, cues_of }
+import ./ruler { Ruler }
 import ./seen
 import ./wrap { Measured, Slot, TextBox }
 
@@ -30,7 +31,9 @@ pub type Script<Style: Owned + Copy, Cue: Owned + Copy> {
   internal readonly first_character: Size,
   // A bookmark's place holds for as long as this stays the same.
   internal readonly words_key: Text,
+  // Its entry in the record of what's seen, and how that counts its characters.
   internal readonly seen_key: Text,
+  internal readonly ruler: Ruler,
   internal readonly steps: List<Step<Style, Cue>>,
 }
 
@@ -55,10 +58,11 @@ pub fn Script.new(
       and result.choices == passage.choices
   }
 
-  // Nothing else is in the key, so new styles, cues or choices leave a passage seen.
+  // Nothing else is in the keys, so new styles, cues or choices leave a passage seen, and so do new
+  // values.
   claim if succeeds {
     result.words_key == seen.key(passage.id, passage.speaker, passage.words())
-      and result.seen_key == seen.key(passage.id, passage.speaker, passage.words())
+      and result.seen_key == seen.entry_key(passage.id, passage.speaker, passage.wording())
   }
 
   claim if succeeds { identical(cues_in(result.steps), cues_of(passage.parts)) }
@@ -103,7 +107,7 @@ internal fn Script.rest_of(
     identical(result.passage, passage)
       and result.first_character == first_character
       and result.words_key == seen.key(passage.id, passage.speaker, passage.words())
-      and result.seen_key == seen.key(passage.id, passage.speaker, passage.words())
+      and result.seen_key == seen.entry_key(passage.id, passage.speaker, passage.wording())
   }
 
   claim if succeeds {
@@ -120,16 +124,18 @@ internal fn Script.rest_of(
   }
 
   words = passage.words()
-  key = seen.key(passage.id, passage.speaker, words)
-  (text, owners) = measure(passage.parts, characters.split(words), box.width, width_of)
+  split = characters.split(words)
+  seen_ruler = ruler.of(passage.parts, split)
+  (text, owners) = measure(passage.parts, split, box.width, width_of)
   Script {
     id: passage.id,
     speaker: passage.speaker,
     choices: passage.choices,
     passage,
     first_character,
-    words_key: key,
-    seen_key: key,
+    words_key: seen.key(passage.id, passage.speaker, words),
+    seen_key: seen.entry_key(passage.id, passage.speaker, passage.wording()),
+    ruler: seen_ruler,
     steps: to_steps(passage.parts, text, owners, box, first_character, first_cue),
   }
 }
@@ -143,6 +149,7 @@ internal fn Script.empty() -> Script<Style, Cue> {
     first_character: 0,
     words_key: "",
     seen_key: "",
+    ruler: Ruler.plain(),
     steps: [],
   }
 }

@@ -10,6 +10,19 @@ test "the parts of a key can't run into each other" {
     == 4
 }
 
+test "nor can the places of the pieces run into each other, or into the rest" {
+  keys = [
+    entry_key("", "", Wording { text: "", places: [] }),
+    entry_key("", "", Wording { text: "", places: [0] }),
+    entry_key("", "", Wording { text: "", places: [0, 0] }),
+    entry_key("", "", Wording { text: "0:", places: [] }),
+    entry_key("", "", Wording { text: "hello, world", places: [1, 1] }),
+    entry_key("", "", Wording { text: "hello, world", places: [11] }),
+  ]
+
+  expect Set.of(keys).size == keys.size
+}
+
 // Players' saves hold these, so neither the key nor the format may change.
 test "the saved form stays the same" {
   var seen = Seen.new()

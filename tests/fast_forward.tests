@@ -1,29 +1,11 @@
-import dialogue { Pace, Part, Passage, Reader, Seen }
-import json
-import ./helpers { Look, backlog_texts, in_box, read_to_end, shown }
+import dialogue { Pace, Part, Passage, Reader }
+import ./helpers { Look, backlog_texts, fast_forward, having_read, in_box, reloaded, shown }
 
 fn story() -> Passage<Look, Int> {
   Passage {
     id: "story",
     parts: [:cue(1), :text("first page "), :pause(9s), :cue(2), :text("second one third"), :cue(3)],
   }
-}
-
-// Returns an idle reader in a new game, whose player has seen what this one's has.
-fn reloaded(reader: Reader<Look, Int>) -> Reader<Look, Int> {
-  Reader<Look, Int>.new(seen: json.decode<Seen>(json.encode(reader.seen())))
-}
-
-fn having_read(passage: Passage<Look, Int>) -> Reader<Look, Int> {
-  var reader = Reader<Look, Int>.new()
-  reader.start(in_box(passage))
-  read_to_end(edit reader)
-  reloaded(reader)
-}
-
-fn fast_forward(edit reader: Reader<Look, Int>) {
-  reader.set_fast_forward(true)
-  while reader.is_fast_forwarding and reader.phase is not :idle { reader.tick(1h) }
 }
 
 test "seen text goes by a page at a time, with all of its cues" {

@@ -1,4 +1,4 @@
-import dialogue { Bookmark, Part, Passage, Reader, Resumed, Script, TextBox }
+import dialogue { Bookmark, Part, Passage, Reader, Resumed, Script, Seen, TextBox }
 import json
 import unicode
 
@@ -91,4 +91,21 @@ pub fn resume(
 // Returns a reader's bookmark, as it's read back from a saved game.
 pub fn saved_place(reader: Reader<Look, Int>) -> Bookmark {
   json.decode<Bookmark>(json.encode(reader.bookmark()))
+}
+
+// Returns an idle reader in a new game, whose player has seen what this one's has.
+pub fn reloaded(reader: Reader<Look, Int>) -> Reader<Look, Int> {
+  Reader<Look, Int>.new(seen: json.decode<Seen>(json.encode(reader.seen())))
+}
+
+pub fn having_read(passage: Passage<Look, Int>) -> Reader<Look, Int> {
+  var reader = Reader<Look, Int>.new()
+  reader.start(in_box(passage))
+  read_to_end(edit reader)
+  reloaded(reader)
+}
+
+pub fn fast_forward(edit reader: Reader<Look, Int>) {
+  reader.set_fast_forward(true)
+  while reader.is_fast_forwarding and reader.phase is not :idle { reader.tick(1h) }
 }
