@@ -1,7 +1,9 @@
 // Plays generated passages in generated ways, and checks the rules from the player's side.
 
 import dialogue { Glyph, Pace, Part, Passage, Reader, Script }
-import ./helpers { Look, change_box, in_box, read_to_end, resume, saved_place }
+import ./helpers {
+  Look, change_box, fast_forward, in_box, reloaded, read_to_end, resume, saved_place,
+}
 
 type Short = Int where 1 <= it <= 7
 type Width = Int where 2 <= it <= 12
@@ -321,6 +323,86 @@ test "marking text as filled in changes neither how it looks nor when it appears
     expect game.reader.visible == twin.reader.visible and game.reader.phase == twin.reader.phase
     expect game.heard == twin.heard and game.turned == twin.turned
   }
+}
+
+// These join up in many ways: as accents, flags, emoji, Korean syllables and line ends.
+table Scrap | text: Str {
+  letter    | "e"
+  space     | " "
+  accent    | "\u{301}"
+  half_flag | "\u{1f1eb}"
+  woman     | "\u{1f469}"
+  joiner    | "\u{200d}"
+  lead      | "\u{1100}"
+  vowel     | "\u{1161}"
+  carriage  | "\r"
+  line_feed | "\n"
+  form_feed | "\u{c}"
+}
+
+// A run of words, or a piece with its value in each of two showings.
+type Stretch = words(List<Scrap>) | piece(List<Scrap>, List<Scrap>) | pause
+
+fn filled_in(stretches: [Stretch], is_first: Bool) -> Passage<Look, Int> {
+  parts = stretches.map(stretch => match stretch {
+    :words(scraps) => Part<Look, Int>.text(joined(scraps))
+    :piece(first, second) => :filled(joined(if is_first { first } else { second }))
+    :pause => :pause(100ms)
+  })
+
+  Passage { id: "scraps", parts }
+}
+
+fn joined(scraps: [Scrap]) -> Text { scraps.map(scrap => scrap.text).join("") }
+
+// Every character is 1 wide, however many scraps have joined to make it.
+fn evenly(passage: Passage<Look, Int>, width: Width, lines: Lines) -> Script<Look, Int> {
+  Script.new(passage, dialogue.TextBox { width, lines }, (_, _) => 1)
+}
+
+test "once a passage has been read, it can be skipped to its end whatever is filled in" (
+  stretches: List<Stretch>,
+  has_choices: Bool,
+  width: Width,
+  lines: Lines,
+) {
+  choices: List<Text> = if has_choices { ["Yes"] } else { [] }
+  var reader = Reader<Look, Int>.new()
+  reader.start(evenly(Passage { ..filled_in(stretches, true), choices }, 7, 2))
+  read_to_end(edit reader)
+  var again = reloaded(reader)
+  again.start(evenly(Passage { ..filled_in(stretches, false), choices }, width, lines))
+  fast_forward(edit again)
+  expect again.phase == if has_choices { :before_choices } else { :idle }
+  expect again.seen() == reader.seen()
+}
+
+test "with other values, fast-forward gets through just the other words that were shown" (
+  pieces: List<(Piece, Value)>,
+  showing: Showing,
+) {
+  // Only the values are bold.
+  (first, second) = (revalued(pieces, true), revalued(pieces, false))
+  var reader = Reader<Look, Int>.new()
+  reader.start(in_box(first, showing.width, showing.lines))
+  for action in showing.actions { act(edit reader, action) }
+  var again = reloaded(reader)
+  again.start(in_box(second, 7, 2))
+  fast_forward(edit again)
+  expect plain_letters(again) == plain_letters(reader)
+}
+
+fn revalued(pieces: [(Piece, Value)], is_first: Bool) -> Passage<Look, Int> {
+  story_of(pieces.map(((piece, other)) => match piece {
+    :filled(value) | :bold_filled(value) => Piece.bold_filled(if is_first { value } else { other })
+    :bold => :letter
+    else => piece
+  })).passage
+}
+
+fn plain_letters(reader: Reader<Look, Int>) -> Text {
+  glyphs = reader.backlog.flat_map(page => page.glyphs) + reader.visible
+  letters_of(glyphs.filter(glyph => glyph.style is none))
 }
 
 test "any text can be laid out, and only white space is left out" (

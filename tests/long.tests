@@ -2,7 +2,10 @@
 // that grows faster than the text.
 
 import dialogue { Part, Passage, Reader }
-import ./helpers { Look, backlog_texts, change_box, in_box, read_to_end, resume, saved_place }
+import ./helpers {
+  Look, backlog_texts, change_box, fast_forward, having_read, in_box, read_to_end, resume,
+  saved_place,
+}
 
 test "a long run of marks or spaces is laid out in one pass" {
   set_time_limit(120s)
@@ -62,4 +65,24 @@ test "a very long page comes back over many pages, after a change and a load" {
   read_to_end(edit reader)
   expect backlog_texts(reader).join("").replace(" ", "") == text.trim().repeat(count)
   expect reader.take_cues() == []
+}
+
+test "very many pieces, or one very long value, can be skipped with other values" {
+  set_time_limit(120s)
+  (count, value) = each((70_000, "Ada"), (1, "Ada".repeat(70_000)))
+  var reader = having_read(roll_call(count, each("", "Bo")))
+  reader.start(in_box(roll_call(count, value), 40))
+  fast_forward(edit reader)
+  expect reader.phase is :idle
+  expect backlog_texts(reader).join("").replace(" ", "") == "{value},".repeat(count)
+}
+
+fn roll_call(count: Size, name: Str) -> Passage<Look, Int> {
+  parts = List<Part<Look, Int>>.filled_by(2 * count, at => if at % 2 == 0 {
+    :filled(name)
+  } else {
+    :text(", ")
+  })
+
+  Passage { id: "long", parts }
 }

@@ -13,15 +13,24 @@ type Linger = no | clause | sentence
 // the next page is wrapped, and takes no time.
 type Event = character(Text, Int, Linger) | wrapped(Int, Linger) | pause(Duration) | cue(Int)
 
+// Where a character is, whatever is filled in: the index of its part, and its number in that.
+type Spot = (Int, Int)
+
+const values: List<Text> = ["", "v", "v w", "v v w"]
+
 data Story { passage: Passage<Look, Int>, pages: List<List<Event>> }
 
-fn random_story(edit rng: Rng, id: Text) -> Story {
+// Stories with the same seed differ only in their values, which come from the other generator.
+fn random_story(id: Text, seed: u64, edit filler: Rng) -> Story {
+  var rng = random.new(seed)
   var parts = List<Part<Look, Int>>(), pages = List<List<Event>>(), speed = 100
   page_count = 1 + rng.below(3)
   for number in 1..=page_count {
-    var page = List<Event>()
+    var page = List<Event>(), has_words = false
     for _ in 0..rng.below(6) {
-      match rng.below(6) {
+      kind = rng.below(7)
+      has_words = has_words or kind is 3 | 5 | 6
+      match kind {
         0 => {
           parts.push(:cue(parts.size))
           page.push(:cue(parts.size - 1))
@@ -41,6 +50,13 @@ fn random_story(edit rng: Rng, id: Text) -> Story {
             page.push(:character(text, speed, if text == " " { linger } else { :no }))
           }
         }
+        4 => {
+          value = values[filler.below(values.size)]
+          parts.push(
+            if filler.below(2) == 0 { :filled(value) } else { :styled_filled(:bold, value) }
+          )
+          for char in value.chars { page.push(:character("{char}", speed, :no)) }
+        }
         else => {
           parts.push(:text("x"))
           page.push(:character("x", speed, :no))
@@ -49,7 +65,7 @@ fn random_story(edit rng: Rng, id: Text) -> Story {
     }
 
     // Only a passage's one page may have no text.
-    if page_count > 1 and text_of(page).is_empty() {
+    if page_count > 1 and not has_words {
       parts.push(:text("y"))
       page.push(:character("y", speed, :no))
     }
@@ -63,6 +79,23 @@ fn random_story(edit rng: Rng, id: Text) -> Story {
   }
 
   Story { passage: Passage { id, speaker: "Voice of {id}", parts }, pages }
+}
+
+fn spots_of(passage: Passage<Look, Int>) -> List<Spot> {
+  var spots = List<Spot>()
+  for index, part in passage.parts {
+    match part {
+      :text(text) | :styled(_, text) => for number in 1..=text.size { spots.push((index, number)) }
+      // Every value ends at the same spot.
+      :filled(value) | :styled_filled(_, value) => for number in 1..=value.size {
+        spots.push((index, if number == value.size { 99 } else { number }))
+      }
+      :page_break => spots.push((index, 1))
+      else => {}
+    }
+  }
+
+  spots
 }
 
 fn text_of(events: [Event]) -> Text {
@@ -116,11 +149,12 @@ type Model {
   later_pages: List<List<Event>> = [],
   coming_back: Int = 0,  // How many of the next events had appeared in another box.
   most_shown: Int = 0,
+  has_reached_end: Bool = false,
   is_recorded: Bool = true,
   box: Text = "",
   clock: Duration = 0s,
   shown: Int = 0,
-  seen: Map<Text, Int> = Map(),
+  seen: Map<Text, Spot> = Map(),
   cues: List<Int> = [],
   backlog: List<Text> = [],
   picked: Int? = none,
@@ -130,8 +164,12 @@ fn Model.id(self) -> Text { @passage.map(passage => copy passage.id) else "" }
 fn Model.speaker(self) -> Text { @passage.map(passage => copy passage.speaker) else "" }
 fn Model.choices(self) -> List<Text> { @passage.map(passage => copy passage.choices) else [] }
 
+fn Model.spots(self) -> List<Spot> { @passage.map(passage => spots_of(passage)) else [] }
+fn Model.last_seen(self) -> Spot { @seen.get(@id()) else (0, 0) }
+fn Model.characters_seen(self) -> Int { @spots().count(spot => spot <= @last_seen()) }
+
 // How many more characters have been seen before. It's negative once new ones have been shown.
-fn Model.seen_ahead(self) -> Int { (@seen.get(@id()) else 0) - @shown }
+fn Model.seen_ahead(self) -> Int { @characters_seen() - @shown }
 
 fn Model.can_skip(self) -> Bool {
   left = characters_in(@page) + @later_pages.sum(page => characters_in(page))
@@ -177,12 +215,14 @@ fn Model.reload(edit self, keeps_record: Bool, width: Int) {
   @record()
   if not keeps_record { @seen = Map() }
   (@is_auto, @is_skipping, @is_down, @backlog, @most_shown) = (false, false, false, [], 0)
-  @is_recorded = @shown - characters_in(@played) <= (@seen.get(@id()) else 0)
+  @has_reached_end = false
+  @is_recorded = @shown - characters_in(@played) <= @characters_seen()
   @carry_on(width)
 }
 
 fn Model.record(edit self) {
-  if @is_recorded { @seen[@id()] = max(@most_shown, @seen.get(@id()) else 0) }
+  reached: Spot = if @has_reached_end { (99, 0) } else { @spots().get(@most_shown - 1) else (0, 0) }
+  if @is_recorded and reached > @last_seen() { @seen[@id()] = reached }
 }
 
 fn Model.wait_for(self, event: Event) -> Duration {
@@ -208,6 +248,7 @@ fn Model.play_next(edit self) {
 
 fn Model.finish(edit self) {
   while not @page.is_empty() { @play_next() }
+  if @later_pages.is_empty() { @has_reached_end = true }
   is_asking = @later_pages.is_empty() and not @choices().is_empty()
   @go(if is_asking { :before_choices } else { :page_finished })
 }
@@ -218,6 +259,7 @@ fn Model.turn(edit self, choice: Str = "-") {
   if @later_pages.is_empty() {
     @record()
     (@passage, @shown, @most_shown, @coming_back, @is_recorded) = (none, 0, 0, 0, true)
+    @has_reached_end = false
     @go(:idle)
   } else {
     @page = @later_pages.remove(0)
@@ -297,7 +339,7 @@ fn random_pace(edit rng: Rng) -> Pace {
 
 const answers: List<Text> = ["Yes", "No", "Why?"]
 
-fn call_both(edit reader: Reader<Look, Int>, edit model: Model, edit rng: Rng, stories: [Story]) {
+fn call_both(edit reader: Reader<Look, Int>, edit model: Model, edit rng: Rng, seeds: [u64]) {
   highlighted = [none, some(-1), some(0), some(1), some(2)][rng.below(5)]
   is_on = rng.below(2) == 0
 
@@ -310,7 +352,8 @@ fn call_both(edit reader: Reader<Look, Int>, edit model: Model, edit rng: Rng, s
 
   match rng.below(46) {
     0..=5 => {
-      var story = stories[rng.below(stories.size)]
+      number = rng.below(seeds.size)
+      var story = random_story("scene {number}", seeds[number], edit rng)
       if is_on { story.passage.choices = copy answers[rng.below(3)..] }
       script = in_box(story.passage, width, lines)
       if model.phase is :idle {
@@ -404,9 +447,9 @@ test "a long game goes as the model says" (seed: u64) {
   var rng = random.new(seed)
   var model = Model { pace: random_pace(edit rng) }
   var reader = Reader<Look, Int>.new(model.pace)
-  stories = ["gate", "hall", "roof"].map(id => random_story(edit rng, id))
+  seeds = List.filled_by(3, _ => u64(rng.below(1_000_000_000)))
   for _ in 0..300 {
-    call_both(edit reader, edit model, edit rng, stories)
+    call_both(edit reader, edit model, edit rng, seeds)
     expect_same(reader, model)
   }
 }
