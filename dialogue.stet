@@ -10,6 +10,7 @@ import ./characters { Character }
 import ./pace
 import ./passage { cues_from }
 import ./progress { Progress }
+import ./ruler { Ruler }
 import ./script {
   Typed, characters_in, cues_in, glyphs_in, draws_the_rest, last_page_in, letters_drawn, letters_in,
   stays_inside, pages_end_after_characters, turns_in,
@@ -159,6 +160,13 @@ pub type Reader<Style: Owned + Copy, Cue: Owned + Copy> {
     }
   }
 
+  // Only `close` ends a passage before its last page is finished.
+  claim every pub method except [close] {
+    if (old self).is_valid() and old @phase is not :idle and @phase is :idle {
+      old @phase is not :typing and old @next_step == old @script.steps.size
+    }
+  }
+
   // The player's settings, and a button that's held, last from one passage to the next.
   claim every pub method except [set_pace] { @pace == old @pace }
   claim every pub method except [set_auto_advance] { @auto_advance == old @auto_advance }
@@ -268,6 +276,7 @@ pub fn Reader.resume(
   claim if succeeds {
     @script.words_key == seen.key(passage.id, passage.speaker, passage.words())
       and @script.seen_key == seen.entry_key(passage.id, passage.speaker, passage.wording())
+      and identical(@script.ruler, ruler.of(passage.parts, text))
   }
 
   claim if succeeds {
@@ -291,7 +300,8 @@ pub fn Reader.resume(
 pub fn Reader.set_box(edit self, box: TextBox, width_of: fn(Str, Style?) -> Int) fails BadWidth {
   spec passage = old @script.passage
   spec text = characters.split(passage.words())
-  spec key = seen.key(passage.id, passage.speaker, passage.words())
+  spec key = seen.entry_key(passage.id, passage.speaker, passage.wording())
+  spec seen_ruler = ruler.of(passage.parts, text)
 
   claim if fails or old @phase is :idle { identical(self, old self) }
   claim if old @phase is :idle { succeeds }
@@ -300,7 +310,8 @@ pub fn Reader.set_box(edit self, box: TextBox, width_of: fn(Str, Style?) -> Int)
     @has_carried_on(passage, box)
       and @script.is_laid_out(text)
       and @script.seen_key == key
-      and @script.words_key == key
+      and identical(@script.ruler, seen_ruler)
+      and @script.words_key == seen.key(passage.id, passage.speaker, passage.words())
   }
 
   // No cue or letter is lost or repeated, and nothing that has been seen is forgotten.
@@ -309,7 +320,11 @@ pub fn Reader.set_box(edit self, box: TextBox, width_of: fn(Str, Style?) -> Int)
       and @letters_to_come() == (old self).letters_to_come()
   }
 
-  claim if (old self).is_valid() and old @script.seen_key == key { @has_recorded_since(old self) }
+  claim if (old self).is_valid()
+      and old @script.seen_key == key
+      and identical(old @script.ruler, seen_ruler) {
+    @has_recorded_since(old self)
+  }
 
   if @phase is :idle { return }
   shown = @most_shown()
@@ -356,7 +371,7 @@ pub fn Reader.tick(edit self, elapsed: Duration) {
   // Fast-forward neither shows a character that's unseen, nor turns a page that has one. What comes
   // back after a load or a change of box doesn't wait for it, but stops it if any is unseen.
   claim if (old self).is_valid() and old @is_fast_forwarding {
-    max(old @characters_shown, @characters_shown) <= (old @seen_before).count(old @script.seen_key)
+    max(old @characters_shown, @characters_shown) <= (old self).characters_seen()
       or (old @phase is :typing and @next_step <= @restored_steps and not @is_fast_forwarding)
   }
 
@@ -367,8 +382,7 @@ pub fn Reader.tick(edit self, elapsed: Duration) {
 
   // It types all that it may of a page in one tick.
   claim if (old self).is_valid() and old @is_fast_forwarding and old @phase is :typing {
-    @phase is :page_finished | :before_choices
-      or @characters_shown >= @seen_before.count(@script.seen_key)
+    @phase is :page_finished | :before_choices or @characters_shown >= @characters_seen()
   }
 
   @waited += elapsed
@@ -491,7 +505,7 @@ pub fn Reader.set_fast_forward(edit self, is_on: Bool) {
 
 // Whether fast-forward could be turned on now. Between passages it can, and waits for the next.
 pub fn Reader.can_fast_forward(self) -> Bool {
-  spec seen_characters = @seen_before.count(@script.seen_key)
+  spec seen_characters = @characters_seen()
 
   // Only unseen text and choices stop it. Script.new claims the second condition.
   claim if @is_valid() and pages_end_after_characters(@script.steps) {
@@ -595,6 +609,7 @@ fn Reader.carry_on(
   claim if succeeds {
     @script.words_key == seen.key(passage.id, passage.speaker, passage.words())
       and @script.seen_key == seen.entry_key(passage.id, passage.speaker, passage.wording())
+      and identical(@script.ruler, ruler.of(passage.parts, text))
   }
 
   claim if succeeds { @is_valid() and @picked is none }
@@ -760,7 +775,10 @@ fn Reader.move_page_to_backlog(edit self, take choice: Text? = none) {
 // This holds of a new reader, and after each call.
 internal spec fn Reader.is_valid(self) -> Bool {
   (if @phase is :idle {
-    @script.steps.size == 0 and @visible.is_empty() and @shown_earlier == 0
+    @script.steps.size == 0
+      and @visible.is_empty()
+      and @shown_earlier == 0
+      and identical(@script.ruler, Ruler.plain())
   })
     and (if @phase is not :idle { @picked is none })
     and @waited >= 0s
@@ -773,7 +791,7 @@ internal spec fn Reader.is_valid(self) -> Bool {
     })
     and @characters_shown == characters_in(@script.steps[..@next_step])
     and identical(@visible, last_page_in(@script.steps[..@next_step]))
-    and @script.is_seen_up_to(@seen_steps, @seen_before.count(@script.seen_key))
+    and @script.is_seen_up_to(@seen_steps, @characters_seen())
     and (if @is_fast_forwarding {
       @next_step <= @seen_steps and @phase is :idle | :typing | :page_finished
     })
@@ -804,19 +822,33 @@ spec fn Reader.has_carried_on(self, passage: Passage<Style, Cue>, box: TextBox) 
     and every step in @script.steps { stays_inside(step, box) }
 }
 
-// How many of a passage's characters `seen` would give. Those after a gap don't count.
+// How many of the script's characters had been seen before it began.
+internal spec fn Reader.characters_seen(self) -> Size {
+  @script.ruler.characters_seen(@seen_before.count(@script.seen_key))
+}
+
+// What the characters that have been shown count for in the record, and those before the first
+// page.
+spec fn Reader.count_shown(self) -> Size {
+  is_at_end = @phase is not :typing and @next_step == @script.steps.size
+  @script.ruler.count_after(@characters_shown, is_at_end)
+}
+
+spec fn Reader.count_skipped(self) -> Size { @script.ruler.count_after(@script.first_character) }
+
+// The count that `seen` would give for a passage. Characters after a gap add nothing to it.
 spec fn Reader.recorded(self, key: Text) -> Int {
   if key != @script.seen_key { return @seen_before.count(key) }
   earlier = max(@seen_before.count(key), @shown_earlier)
-  if @script.first_character <= earlier { max(earlier, @characters_shown) } else { earlier }
+  if @count_skipped() <= earlier { max(earlier, @count_shown()) } else { earlier }
 }
 
 spec fn Reader.has_recorded_since(self, before: Reader<Style, Cue>) -> Bool {
   every key: Text {
     @recorded(key) == before.recorded(key)
       or (key == @script.seen_key
-        and @script.first_character <= before.recorded(key) < @characters_shown
-        and @recorded(key) == @characters_shown)
+        and @count_skipped() <= before.recorded(key) < @count_shown()
+        and @recorded(key) == @count_shown())
   }
 }
 
@@ -829,6 +861,8 @@ internal spec fn Reader.letters_to_come(self) -> [Text] {
 internal spec fn Reader.is_showing(self, passage: Passage<Style, Cue>, text: [Character]) -> Bool {
   identical(@script.passage, passage) and @script.is_laid_out(text)
 }
+
+internal spec fn Reader.count_seen(self, key: Text) -> Int { @seen_before.count(key) }
 
 internal spec fn Reader.has_key(self, key: Text) -> Bool { @script.words_key == key }
 

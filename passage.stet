@@ -39,8 +39,20 @@ internal fn Passage.words(self) -> Text {
 
 // Its words without the values that are filled in.
 internal fn Passage.wording(self) -> Wording {
+  claim result.text.bytes == other_words_in(@parts) and result.places == places_in(@parts)
+  claim result.places.is_empty() == not @parts.any(part => part.is_filled())
+  claim if result.places.is_empty() {
+    result.text.bytes == @parts.flat_map(part => written_in(part))
+  }
+
   var text = "", places = List<Size>()
-  for part in @parts {
+  for at, part in @parts {
+    invariant text.bytes == other_words_in(@parts[..at]) and places == places_in(@parts[..at])
+    invariant places.is_empty() == not @parts[..at].any(each => each.is_filled())
+    invariant if places.is_empty() {
+      text.bytes == @parts[..at].flat_map(each => written_in(each))
+    }
+
     if part.is_filled() { places.push(text.size) } else { text.add(part.added_text()) }
   }
 
@@ -78,6 +90,45 @@ pub spec fn cues_from<Style: Owned + Copy, Cue: Owned + Copy>(
 ) -> [Cue] {
   cues = cues_of(parts)
   cues[min(first, cues.size)..]
+}
+
+// The bytes of the text that isn't filled in.
+pub spec fn other_words_in<Style: Owned + Copy, Cue: Owned + Copy>(
+  parts: [Part<Style, Cue>],
+) -> [u8] {
+  parts.flat_map(part => if part is :filled(_) | :styled_filled(_, _) {
+    []
+  } else {
+    written_in(part)
+  })
+}
+
+// How many of those come before each piece that is.
+pub spec fn places_in<Style: Owned + Copy, Cue: Owned + Copy>(parts: [Part<Style, Cue>]) -> [Int] {
+  claim every place in result { 0 <= place <= other_words_in(parts).size }
+
+  last = parts.last() else return []
+  front = parts[..parts.size - 1]
+  places_in(front)
+    + if last is :filled(_) | :styled_filled(_, _) { [other_words_in(front).size] } else { [] }
+}
+
+// How many of the first bytes of the words, up to end, aren't filled in.
+pub spec fn others_before<Style: Owned + Copy, Cue: Owned + Copy>(
+  parts: [Part<Style, Cue>],
+  end: Int,
+) -> Int {
+  claim 0 <= result <= other_words_in(parts).size
+  claim if end <= 0 { result == 0 }
+  claim if end >= bytes_in(parts) { result == other_words_in(parts).size }
+
+  last = parts.last() else return 0
+  front = parts[..parts.size - 1]
+  others_before(front, end) + max(0, min(end - bytes_in(front), other_words_in([last]).size))
+}
+
+pub spec fn bytes_in<Style: Owned + Copy, Cue: Owned + Copy>(parts: [Part<Style, Cue>]) -> Int {
+  parts.flat_map(part => written_in(part)).size
 }
 
 spec fn written_in<Style: Owned + Copy, Cue: Owned + Copy>(part: Part<Style, Cue>) -> [u8] {

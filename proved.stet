@@ -2,7 +2,8 @@
 
 import ./characters
 import ./dialogue { Glyph, Pace, Passage, Reader, Script, TextBox, Wait }
-import ./passage { cues_of }
+import ./passage { cues_of, other_words_in, places_in }
+import ./ruler { other_words_stay_unseen, others_shown }
 import ./seen
 import ./script { glyphs_in, letters_drawn, letters_in }
 
@@ -86,6 +87,88 @@ pub fn read_through(
   script.pages()
 }
 
+// Once a passage has been played to its end, only its choices stop fast-forward in it, whatever is
+// filled in, in any box and whatever else the player does.
+pub fn read_again(
+  edit reader: Reader<Int, Int>,
+  first: Passage<Int, Int>,
+  second: Passage<Int, Int>,
+  boxes: (TextBox, TextBox),
+  calls: [Call],
+  later_calls: [Call],
+) -> Bool {
+  proved require reader.is_valid()
+  proved require first.id == second.id and first.speaker == second.speaker
+  proved require other_words_in(first.parts) == other_words_in(second.parts)
+  proved require places_in(first.parts) == places_in(second.parts)
+  proved require every call in calls { call is not :close }
+
+  claim if succeeds { result }
+
+  script = Script.new(first, boxes.0, (text, _) => text.size)
+  spec read = script
+  spec whole = read.ruler.count_after(characters.split(first.words()).size, true)
+  reader.start(script)
+  for call in calls {
+    invariant reader.is_valid()
+    invariant if reader.phase is :idle {
+      reader.count_seen(read.seen_key) >= whole
+    } else {
+      reader.is_playing(read)
+    }
+
+    _ = make_call(edit reader, call)
+  }
+
+  // This fails unless the first showing has ended.
+  again = Script.new(second, boxes.1, (text, _) => text.size)
+  spec replayed = again
+  prove first.wording() == second.wording()
+  prove replayed.seen_key == read.seen_key
+  prove replayed.ruler.count_after(characters.split(second.words()).size, true) == whole
+  reader.start(again)
+  for call in later_calls {
+    invariant reader.is_valid() and reader.count_seen(read.seen_key) >= whole
+    invariant reader.phase is :idle or reader.is_playing(replayed)
+
+    _ = make_call(edit reader, call)
+  }
+
+  reader.can_fast_forward() or reader.phase is :before_choices | :choosing
+}
+
+// Wherever a passage was left, what that adds to the record lets fast-forward reach none of the
+// other words that weren't shown, whatever is filled in next time.
+pub fn left_partway(
+  first: Passage<Int, Int>,
+  second: Passage<Int, Int>,
+  boxes: (TextBox, TextBox),
+  shown: Size,
+) -> ProofOnly<Bool> {
+  proved require places_in(first.parts) == places_in(second.parts)
+  proved require places_in(first.parts).size > 0
+
+  claim if succeeds and shown <= characters.split(first.words()).size { result }
+
+  (first_text, second_text) = (characters.split(first.words()), characters.split(second.words()))
+  before = Script.new(first, boxes.0, (text, _) => text.size).ruler
+  after = Script.new(second, boxes.1, (text, _) => text.size).ruler
+  seen_characters = after.characters_seen(before.count_after(shown))
+  prove if shown <= first_text.size {
+    others_shown(second.parts, second_text, seen_characters)
+      <= others_shown(first.parts, first_text, shown)
+  } by {
+    other_words_stay_unseen(
+      before, first.parts, first_text, shown, after, second.parts, second_text,
+    )
+  }
+
+  proof_only(
+    others_shown(second.parts, second_text, seen_characters)
+      <= others_shown(first.parts, first_text, shown)
+  )
+}
+
 // A load saves the game, and resumes it in a new reader with the passage as it is by then.
 pub type Move = call(Call) | set_box(TextBox) | load(Passage<Int, Int>, TextBox)
 
@@ -155,15 +238,13 @@ pub fn pages_turned(
     invariant letters_drawn(turned) + letters_drawn(reader.all_glyphs()) == letters_in(text)
 
     spec before = reader
-    prove letters_drawn(reader.all_glyphs())
-      == letters_drawn(glyphs_read(reader)) + reader.letters_to_come()
+    proof letters_add_up(reader)
     match move {
       :call(call) => _ = make_call(edit reader, call)
       :set_box(new_box) => {
         reader.set_box(new_box, (each, _) => each.size)
         prove reader.letters_to_come() == before.letters_to_come()
-        prove letters_drawn(reader.all_glyphs())
-          == letters_drawn(glyphs_read(before)) + reader.letters_to_come()
+        proof letters_add_up(reader)
       }
       :load(_, new_box) => {
         turned.append(reader.backlog.flat_map(page => page.glyphs))
@@ -175,9 +256,7 @@ pub fn pages_turned(
     }
   }
 
-  prove letters_drawn(reader.all_glyphs())
-    == letters_drawn(glyphs_read(reader)) + reader.letters_to_come()
-
+  proof letters_add_up(reader)
   turned + reader.backlog.flat_map(page => page.glyphs)
 }
 
@@ -208,6 +287,11 @@ pub fn shows_the_preview(
 
 spec fn glyphs_read(reader: Reader<Int, Int>) -> [Glyph<Int>] {
   reader.backlog.flat_map(page => page.glyphs)
+}
+
+proof fn letters_add_up(reader: Reader<Int, Int>) {
+  claim letters_drawn(reader.all_glyphs())
+    == letters_drawn(glyphs_read(reader)) + reader.letters_to_come()
 }
 
 // No passage is refused if its characters fit the box. Without this, a Script.new that always

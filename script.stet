@@ -63,6 +63,7 @@ pub fn Script.new(
   claim if succeeds {
     result.words_key == seen.key(passage.id, passage.speaker, passage.words())
       and result.seen_key == seen.entry_key(passage.id, passage.speaker, passage.wording())
+      and identical(result.ruler, ruler.of(passage.parts, characters.split(passage.words())))
   }
 
   claim if succeeds { identical(cues_in(result.steps), cues_of(passage.parts)) }
@@ -108,6 +109,7 @@ internal fn Script.rest_of(
       and result.first_character == first_character
       and result.words_key == seen.key(passage.id, passage.speaker, passage.words())
       and result.seen_key == seen.entry_key(passage.id, passage.speaker, passage.wording())
+      and identical(result.ruler, ruler.of(passage.parts, characters.split(passage.words())))
   }
 
   claim if succeeds {
