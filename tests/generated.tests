@@ -377,6 +377,20 @@ test "once a passage has been read, it can be skipped to its end whatever is fil
   expect again.seen() == reader.seen()
 }
 
+test "a passage that was read across loads and changes of box can be skipped with other values" (
+  pieces: List<(Piece, Value)>,
+  moves: List<Move>,
+) {
+  first = revalued(pieces, true)
+  var game = playing(first, 9, 2)
+  for move in moves { game.make(move, first) }
+  game.play_to_end(first)
+  var again = reloaded(game.reader)
+  again.start(in_box(revalued(pieces, false), 7, 2))
+  fast_forward(edit again)
+  expect again.phase is :idle
+}
+
 test "with other values, fast-forward gets through just the other words that were shown" (
   pieces: List<(Piece, Value)>,
   showing: Showing,
