@@ -1,6 +1,6 @@
 # dialogue
 
-Types styled text into a small box, a character at a time, for story games and guided lessons. It wraps pages in advance, lingers on punctuation, fires your cues, and decides whether a press finishes the page, turns it, picks a choice or is ignored. It also has automatic advance, a backlog, and fast-forward through text that has been seen. A player can save, or change the box, in the middle of a passage.
+Types styled text into a small box, a character at a time, for story games and guided lessons. It wraps pages in advance, lingers on punctuation, fires your cues, and decides whether a press finishes the page, turns it, picks a choice or is ignored. It also has automatic advance, a backlog, and fast-forward through text that has been seen, whatever names or numbers are filled in. A player can save, or change the box, in the middle of a passage.
 
 It draws nothing and reads no clock. You pass in time and presses, and draw the glyphs that it gives you.
 
@@ -74,6 +74,7 @@ A `Passage` has an `id`, `parts`, and optionally a `speaker` and `choices`.
 | Part | What it does |
 |-|-|
 | `:text(text)`, `:styled(style, text)` | Adds text. A word may run across several parts, and `\n` starts a line. |
+| `:filled(value)`, `:styled_filled(style, value)` | The same, for a name or a number that changes. See [Filling in names and numbers](#filling-in-names-and-numbers). |
 | `:speed(percent)` | Types the rest of the passage at that share of the player's speed. |
 | `:pause(duration)` | Waits, unless the player skips. |
 | `:cue(cue)` | Falls due when the typing gets here. |
@@ -92,6 +93,60 @@ Three kinds of text have no word rule of their own, since the same marks are use
 | １，０００ | Full-width digits and letters go by the Japanese rule, so a line may break among them, and typing lingers at the comma. | `"1,000"`, or a word joiner between each two characters |
 
 Give those two invisible characters a width of 0, as `unicode.display_width` does.
+
+## Filling in names and numbers
+
+Mark a value as `:filled`, and the passage stays seen when the value changes. It may be any text, even none, and it's shown just as it would be without the mark.
+
+```stet
+import unicode
+import story/dialogue { Passage, Reader, Script, TextBox }
+
+type Look = name
+type Cue = bell
+
+fn shop(player: Str, coins: Int) -> Script<Look, Cue> {
+  passage = Passage<Look, Cue> {
+    id: "shop",
+    parts: [
+      :text("Welcome back, "),
+      :styled_filled(:name, player),
+      :text(". You have "),
+      :filled("{coins}"),
+      :text(" coins."),
+    ],
+  }
+
+  Script.new(passage, TextBox { width: 30, lines: 2 }, (text, _style) => unicode.display_width(text))
+}
+
+fn main() {
+  var reader = Reader<Look, Cue>.new()
+  for script in [shop("Ada", 12), shop("Bartholomew", 1500)] {
+    reader.start(script)
+    Console.print("> can skip: {reader.can_fast_forward()}")
+    _ = reader.press()
+    Console.print(dialogue.plain_text(reader.visible))
+    reader.close()
+  }
+}
+```
+
+It prints:
+
+```text
+> can skip: false
+Welcome back, Ada. You have 12
+coins.
+> can skip: true
+Welcome back, Bartholomew. You
+have 1500 coins.
+```
+
+- The id, the speaker and the other words still have to be the same, with as many pieces at the same places. So marking a piece, or taking its mark away, makes the passage unseen. If you have no value, keep the piece, as `:filled("")`.
+- Fast-forward runs through any value of a piece that has been seen, so don't mark text that the player has to read.
+- The record has one entry for the passage, and none of the values.
+- A bookmark goes by the words as they were shown. Resume with the same values, or the passage starts from its top.
 
 ## The reader
 
@@ -182,7 +237,7 @@ gifts: 1
 ```
 
 - `bookmark()` fails with `NoBookmark` between passages (`:between_passages`), and while a cue is due (`:cue_not_taken`).
-- `resume` returns `:at_bookmark`. If the speaker or words have changed, as after a patch or a change of language, it starts the passage again and returns `:from_top`. Either way, it leaves out as many cues as had been taken, since it tells them apart by their order alone.
+- `resume` returns `:at_bookmark`. If the speaker or words have changed, as after a patch, a change of language or a new value that's filled in, it starts the passage again and returns `:from_top`. Either way, it leaves out as many cues as had been taken, since it tells them apart by their order alone.
 - `resume` fails with `Busy`, `BadWidth`, or a `BadBookmark`: `:different_id`, `:different_cue_count` or `:impossible_place`.
 - Load into a new reader. If you `close` the old one to make it idle, the rest of its cues fall due, and you have to take them and throw them away first.
 - Save `seen()` too, since a bookmark makes nothing skippable.
@@ -213,7 +268,7 @@ These hold for every passage and every order of calls that return. The proofs ar
 - However often the game is loaded into a new reader or the box is changed, it gets each cue once and in order. That holds even if a patch changes the words or moves the cues.
 - However often the same passage is loaded or the box is changed, the pages that are turned and those still to come have each letter once and in order, if you don't `close` it.
 - Afterward, the reader is on the first page of the new layout, every glyph is inside the new box, every wait has begun afresh, and no choice is open. Neither call adds to the backlog, and one that's refused changes nothing.
-- A bookmark is refused just between passages and while a cue is due. `resume` is refused by a busy reader, another id or another number of cues, and says `:at_bookmark` just when the hash of the id, speaker and words is the same. That it accepts a good bookmark, and that `set_box` accepts a box that's wide enough, are only tested.
+- A bookmark is refused just between passages and while a cue is due. `resume` is refused by a busy reader, another id or another number of cues, and says `:at_bookmark` just when the hash of the id, speaker and words, with their values, is the same. That it accepts a good bookmark, and that `set_box` accepts a box that's wide enough, are only tested.
 
 **Presses**
 - Only a press picks a choice, and only if the choices were already open. They open on a later `tick` than the call that finished the page, and not while a button given to `set_button` is down. So a press that finishes a page picks nothing.
@@ -226,7 +281,9 @@ These hold for every passage and every order of calls that return. The proofs ar
 **Fast-forward**
 - It shows no character beyond those recorded as seen for the passage, and turns no page that has one. A remainder that comes back after a load or a change may have such characters, and then fast-forward stops on that tick. Nothing but such a character, choices or your own call turns it off, and one `tick` shows all that it may of a page.
 - Characters are counted alike in any box, whether or not they're drawn.
-- The record starts empty, or as you loaded it. It never shrinks, and grows by just the characters that were shown, so never by the pages before a bookmark. A passage's place in it depends on nothing but its id, speaker and words.
+- The record starts empty, or as you loaded it. It never shrinks, and grows by just what was shown, so never by the pages before a bookmark. With nothing filled in, it counts characters. A passage's place in it depends on nothing but its id, its speaker, its words without their values, and where its pieces are.
+- Once a passage has been played from `start` to its end, without `set_box` or `close`, nothing but its choices stops fast-forward when it's started again, whatever is filled in and in any box.
+- Wherever a passage was left, what that adds to the record makes none of its other words skippable that weren't shown, whatever is filled in next time.
 
 **Crashes**
 - `start`, `close`, `press` and a `tick` that isn't negative never panic.
@@ -241,9 +298,11 @@ Wrapping is compared with a plain model, and so are long games with generated pa
 - The timing of the typing: speeds, pauses, lingering, and that each cue falls due at its place in the text.
 - How much comes back after a load or a change, and so what's in the remainder: the rest of a word, the pauses that are skipped, and whether the page is finished. That the same box gives the same pages.
 - Saving a bookmark as JSON or bytes, and refusing one whose place can't be in the passage.
-- That a different id, speaker or words make a passage unseen, which goes by a hash of them, and saving what has been seen.
+- That a different id, speaker, words or pieces make a passage unseen, which goes by a hash of them, and saving what has been seen.
+- That marking text as filled in changes neither how it looks nor when it appears. What's proved above about text does cover values.
+- With other values, that fast-forward gets through all that was shown of a passage that was left partway, or read across loads and changes of box, and how far it goes into a value that was cut short.
 - That the examples above can be released from another project, and print what they say.
 
 ## What's checked at run time
 
-A negative time, pause or box size, a box with no lines, or a speed below 1 is the caller's mistake, and is caught by the compiler or by a panic. On every call, `Script.new` checks that the Unicode library's characters aren't empty and reach the end of the text, and it checks some of its own indexes and sums. So do `resume` and `set_box`, and `bookmark` checks its indexes.
+A negative time, pause or box size, a box with no lines, or a speed below 1 is the caller's mistake, and is caught by the compiler or by a panic. On every call, `Script.new` checks that the Unicode library's characters aren't empty and reach the end of the text, and it checks some of its own indexes and sums. If anything is filled in, it also checks that the record's count never falls from one character to the next, which the proofs about the record rely on. So do `resume` and `set_box`, and `bookmark` checks its indexes.

@@ -18,7 +18,7 @@ block() {
 cd "$game"
 stet new . tool empty
 stet add "$package" story/dialogue
-for example in 1 2; do
+for example in 1 2 3; do
   block stet $example > src/main.stet
   stet accept
   stet release
