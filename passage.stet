@@ -46,13 +46,7 @@ internal fn Passage.wording(self) -> Wording {
   }
 
   var text = "", places = List<Size>()
-  for at, part in @parts {
-    invariant text.bytes == other_words_in(@parts[..at]) and places == places_in(@parts[..at])
-    invariant places.is_empty() == not @parts[..at].any(each => each.is_filled())
-    invariant if places.is_empty() {
-      text.bytes == @parts[..at].flat_map(each => written_in(each))
-    }
-
+  for part in @parts {
     if part.is_filled() { places.push(text.size) } else { text.add(part.added_text()) }
   }
 

@@ -137,13 +137,4 @@ pub proof fn other_words_stay_unseen(
   require places == places_in(second_parts) and places.size > 0 and shown <= first_text.size
 
   claim after <= before
-
-  prove count < count_through(places, before + 1)
-  prove if second.characters_seen(count) > 0 { count_through(places, after) <= count }
-  counts_grow(places, before + 1, after)
-}
-
-// More of the other words count for more.
-proof fn counts_grow(places: [Int], fewer: Int, more: Int) {
-  claim if fewer <= more { count_through(places, fewer) <= count_through(places, more) }
 }

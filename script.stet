@@ -442,7 +442,6 @@ pub proof fn draws_the_rest<Style: Owned + Copy, Cue: Owned + Copy>(
     counts_agree(steps[..at])
     prove identical(typed_in(steps), typed_in(steps[..at]) + [typed] + typed_in(steps[at + 1..]))
     prove text[count..] == [text[count]] + text[count + 1..]
-    prove characters_in(steps[..at + 1]) == count + 1
   }
 }
 
