@@ -251,7 +251,7 @@ After `resume` or `set_box`, the passage carries on like this:
 
 ## What's proved
 
-These hold for every passage and every order of calls that return. The proofs are checked with Int, or the demo's types, as the styles and cues. Placing the glyphs is proved for any widths, and `Script.new`, `resume` and `set_box`, which measure them first, for a few sample `width_of` functions.
+These hold for every passage and every order of calls, unless a call panics. The proofs use Int, or the demo's types, as the styles and cues. Wrapping is proved for any widths. `Script.new`, `resume` and `set_box`, which also measure the text, are proved for a few sample `width_of` functions.
 
 **Cues**
 - The cues that you take are the passage's cues, once each and in order, whether it's read, skipped, fast-forwarded or closed. None that the typing has passed is held back, and none at all once the passage has ended.
@@ -265,10 +265,12 @@ These hold for every passage and every order of calls that return. The proofs ar
 - The backlog only grows by the page that has left the box, with its id, its speaker and the choice that was picked. `trim_backlog` keeps the newest pages.
 
 **Loading and changing the box**
-- However often the game is loaded into a new reader or the box is changed, it gets each cue once and in order. That holds even if a patch changes the words or moves the cues.
-- However often the same passage is loaded or the box is changed, the pages that are turned and those still to come have each letter once and in order, if you don't `close` it.
-- Afterward, the reader is on the first page of the new layout, every glyph is inside the new box, every wait has begun afresh, and no choice is open. Neither call adds to the backlog, and one that's refused changes nothing.
-- A bookmark is refused just between passages and while a cue is due. `resume` is refused by a busy reader, another id or another number of cues, and says `:at_bookmark` just when the hash of the id, speaker and words, with their values, is the same. That it accepts a good bookmark, and that `set_box` accepts a box that's wide enough, are only tested.
+- However often the game is loaded into a new reader or the box is changed, it gets each cue once and in order. A patch may change the words or move the cues, but it has to keep the same cues in the same order. If it swaps two, one may fire twice and the other never.
+- However often the passage is loaded with the same words and values, or the box is changed, the pages that are turned and those still to come have each letter once and in order, if you don't `close` it.
+- After `resume` or `set_box`, the reader is on the first page of the new layout, every glyph is inside the new box, every wait has begun afresh, and no choice is open. Neither call adds to the backlog, and one that's refused changes nothing.
+- `bookmark()` fails between passages and while a cue is due, and at no other time.
+- `resume` fails if the reader is busy, or the passage has another id or another number of cues. It returns `:at_bookmark` just when the hash of the id, speaker, words and values is the same.
+- That `resume` accepts a good bookmark, and that `set_box` accepts a box that's wide enough, are only tested.
 
 **Presses**
 - Only a press picks a choice, and only if the choices were already open. They open on a later `tick` than the call that finished the page, and not while a button given to `set_button` is down. So a press that finishes a page picks nothing.
@@ -279,11 +281,15 @@ These hold for every passage and every order of calls that return. The proofs ar
 - A `tick` turns a finished page just when automatic advance or fast-forward is on, and the page has stayed for the time that the pace gives.
 
 **Fast-forward**
-- It shows no character beyond those recorded as seen for the passage, and turns no page that has one. A remainder that comes back after a load or a change may have such characters, and then fast-forward stops on that tick. Nothing but such a character, choices or your own call turns it off, and one `tick` shows all that it may of a page.
-- Characters are counted alike in any box, whether or not they're drawn.
-- The record starts empty, or as you loaded it. It never shrinks, and grows by just what was shown, so never by the pages before a bookmark. With nothing filled in, it counts characters. A passage's place in it depends on nothing but its id, its speaker, its words without their values, and where its pieces are.
+
+Fast-forward goes by the record of what's been seen, which `seen()` returns. The proofs keep it from skipping unseen text that isn't filled in. That it also stops at a piece that the player has never been shown is only tested.
+
+- It shows no character that the record doesn't have as seen, and turns no page that has one. The exception is text that comes back after a load or a change of box. If any of that is unseen, fast-forward stops on that tick.
+- Nothing but unseen text, choices or your own call turns it off, and one `tick` shows all that it may of a page.
+- The record starts empty, or as you loaded it, and never shrinks. It grows by just what was shown, so never by the pages before a bookmark. It means the same text in any box.
+- Which entry a passage has in the record depends only on its id, its speaker, the text that isn't filled in, and where its pieces are.
 - Once a passage has been played from `start` to its end, without `set_box` or `close`, nothing but its choices stops fast-forward when it's started again, whatever is filled in and in any box.
-- Wherever a passage was left, what that adds to the record makes none of its other words skippable that weren't shown, whatever is filled in next time.
+- If a passage was left partway, new values don't let fast-forward go any further into the text that isn't filled in.
 
 **Crashes**
 - `start`, `close`, `press` and a `tick` that isn't negative never panic.
@@ -300,7 +306,8 @@ Wrapping is compared with a plain model, and so are long games with generated pa
 - Saving a bookmark as JSON or bytes, and refusing one whose place can't be in the passage.
 - That a different id, speaker, words or pieces make a passage unseen, which goes by a hash of them, and saving what has been seen.
 - That marking text as filled in changes neither how it looks nor when it appears. What's proved above about text does cover values.
-- With other values, that fast-forward gets through all that was shown of a passage that was left partway, or read across loads and changes of box, and how far it goes into a value that was cut short.
+- When a filled-in piece counts as seen, and how far fast-forward goes into one that was cut short.
+- That with new values, fast-forward gets through all that was shown of a passage that was left partway, or read across loads and changes of box.
 - That the examples above can be released from another project, and print what they say.
 
 ## What's checked at run time
