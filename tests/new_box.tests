@@ -75,6 +75,50 @@ test "between passages it does nothing" {
   expect reader == before
 }
 
+fn at_hello() -> Reader<Look, Int> {
+  passage = Passage<Look, Int> { id: "test", parts: [:text("Hello there")], choices: ["Yes", "No"] }
+  var reader = Reader<Look, Int>.new()
+  reader.start(in_box(passage, 30, 2))
+  reader
+}
+
+test "a game may give the same box on every frame" {
+  var reader = at_hello()
+  for frame in 1..=46 {
+    change_box(edit reader, 30, 2)
+    reader.tick(16ms)
+    if frame == 4 { expect shown(reader) == "He" }
+    if frame == 10 { expect shown(reader) == "Hello" }
+    expect (reader.phase is :typing) == (frame < 21)
+    expect reader.can_pick() == (frame == 46)
+  }
+
+  change_box(edit reader, 30, 2)
+  expect reader.press(0) == :picked(0)
+}
+
+test "any other box or widths are a change, even if the lines stay the same" {
+  (width, lines, each_width) = each((31, 2, 1), (30, 3, 1), (30, 2, 2))
+  var reader = at_hello()
+  reader.tick(70ms)
+  expect shown(reader) == "He"
+  reader.set_box(TextBox { width, lines }, (_, _) => each_width)
+  expect shown(reader) == "Hello"
+  reader.tick(29ms)
+  expect shown(reader) == "Hello"
+  reader.tick(1ms)
+  expect shown(reader) == "Hello "
+}
+
+test "so is a new width for just one character, even one that's on a page that has been turned" {
+  wider = each("N", " ", "p")
+  var reader = at_this()
+  reader.tick(29ms)
+  reader.set_box(TextBox { width: 18, lines: 2 }, (text, _) => if text == wider { 2 } else { 1 })
+  reader.tick(29ms)
+  expect shown(reader) == "this"
+}
+
 test "the new widths are used, with each character's style" {
   var reader = reading([:text("a"), :styled(:bold, "b"), :text("c")])
   _ = reader.press()
