@@ -260,6 +260,34 @@ pub fn pages_turned(
   turned + reader.backlog.flat_map(page => page.glyphs)
 }
 
+// Whatever has been played, loaded or changed, giving the reader the box and widths that it was
+// last given changes nothing at all.
+pub fn same_box_again(passage: Passage<Int, Int>, box: TextBox, moves: [Move]) -> ProofOnly<Bool> {
+  claim if succeeds { result }
+
+  var reader = Reader<Int, Int>.new(), last_box = box
+  reader.start(Script.new(passage, box, (text, _) => text.size))
+  for move in moves {
+    invariant reader.is_valid()
+
+    match move {
+      :call(call) => _ = make_call(edit reader, call)
+      :set_box(new_box) => {
+        reader.set_box(new_box, (text, _) => text.size)
+        last_box = new_box
+      }
+      :load(patched, new_box) => {
+        reload(edit reader, patched, new_box)
+        last_box = new_box
+      }
+    }
+  }
+
+  spec before = reader
+  reader.set_box(last_box, (text, _) => text.size) catch _ { return proof_only(false) }
+  proof_only(identical(reader, before))
+}
+
 // However a passage is played, each page is finished just as the preview has it, and in its turn.
 pub fn shows_the_preview(
   edit reader: Reader<Int, Int>,

@@ -296,6 +296,22 @@ test "the same box gives the same pages, and leaves a finished one finished" (
   }
 }
 
+test "the box and widths that a reader already has change nothing, whatever came before" (
+  pieces: List<Piece>,
+  has_choices: Bool,
+  moves: List<Move>,
+) {
+  passage = story_of(pieces, has_choices).passage
+  var game = playing(passage, 9, 2), box = (9, 2)
+  for move in moves {
+    game.make(move, passage)
+    if move is :new_box(width, lines) | :load(width, lines) { box = (width, lines) }
+    before = copy game.reader
+    change_box(edit game.reader, box.0, box.1)
+    expect game.reader == before
+  }
+}
+
 test "marking text as filled in changes neither how it looks nor when it appears" (
   pieces: List<Piece>,
   has_choices: Bool,
