@@ -14,6 +14,7 @@
 7. However often I load or change the box, every cue reaches my saved game exactly once and in order.
 8. Once I've read a passage to its end, I can fast-forward to its end or its choices, whatever is filled in.
 9. Marking text as filled in changes neither how it looks nor when it appears.
+10. Setting the box and widths that I already have changes nothing, however often I do it.
 
 ## Other rules
 - A word is what lies between spaces or after a long dash, with its punctuation, so a hyphenated word is one word. Chinese and Japanese may break between characters, and so may full-width letters, digits and brackets, and emoji.
@@ -41,6 +42,7 @@
 - A bookmark goes by the words as they're shown, values and all. So marking a piece doesn't lose its place.
 
 ### Carrying on, from a bookmark or in a new box
+- The widths have changed if any of the passage's characters has another, even one on a page that has been turned. Those of other characters don't count.
 - A bookmark doesn't vouch for the pages before it. If the record of what's seen lacks them, nothing that's read of the resumed passage is added to it.
 - The rest of a word that had begun to appear comes back whole, even if it's wider than the box. What doesn't fit is part of the remainder, and its cues fall due when it appears. A cue just after the word waits for the next tick.
 - A pause that had run out isn't waited for again. One that hadn't starts afresh.

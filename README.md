@@ -154,7 +154,7 @@ have 1500 coins.
 |-|-|
 | `start(script)` | Begins a passage. It fails with `Busy` unless `phase` is `:idle`. |
 | `bookmark()`, `resume(bookmark, passage, box, width_of)` | Give the player's place, and begin a passage there. See [Saving and loading](#saving-and-loading). |
-| `set_box(box, width_of)` | Wraps the rest of the passage for another box, at any moment. Between passages it does nothing, so give the new box to `Script.new` too. It fails with `BadWidth`, as that does. |
+| `set_box(box, width_of)` | Wraps the rest of the passage for another box, at any moment. With the box and widths that the passage already has it changes nothing, so you may call it on every frame. Between passages it does nothing either, so give the new box to `Script.new` too. It fails with `BadWidth`, as that does. |
 | `tick(elapsed)` | Lets time pass. It mustn't be negative. Limit it, as in `min(elapsed, 100ms)`, or a stall counts as time to read, and a press that was made during it may pick a choice. |
 | `press(highlighted)` | Returns `:finished_page`, `:advanced`, `:picked(position)` or `:ignored`. Leave the argument out if no choice is highlighted. |
 | `set_button(is_down, highlighted)` | The same, for a button that you poll or that repeats. Holding it is one press. If you aren't told when a key comes up, as on a terminal, pick choices with a key of their own. |
@@ -242,12 +242,14 @@ gifts: 1
 - Load into a new reader. If you `close` the old one to make it idle, the rest of its cues fall due, and you have to take them and throw them away first.
 - Save `seen()` too, since a bookmark makes nothing skippable.
 
-After `resume` or `set_box`, the passage carries on like this:
+After `resume`, or a `set_box` that changes the box or any width, the passage carries on like this:
 
 - It's wrapped afresh from the start of the page that was in the box. Earlier pages never come back, and the same box gives the same pages.
 - What had appeared of that page comes back at once. So does the rest of a word that had begun, and the cues inside that fall due.
 - If that no longer fits, the page is finished, and the remainder comes back on the next page's first tick. A finished page stays finished unless more text now fits.
 - Every wait starts afresh, including the one before the choices open. The backlog, the pace, automatic advance and a held button stay as they are.
+
+So typing stands still while the box keeps changing, as when a window is dragged or a box is animated, and so do the waits before a page may be turned or a choice picked.
 
 ## What's proved
 
@@ -267,10 +269,11 @@ These hold for every passage and every order of calls, unless a call panics. The
 **Loading and changing the box**
 - However often the game is loaded into a new reader or the box is changed, it gets each cue once and in order. A patch may change the words or move the cues, but it has to keep the same cues in the same order. If it swaps two, one may fire twice and the other never.
 - However often the passage is loaded with the same words and values, or the box is changed, the pages that are turned and those still to come have each letter once and in order, if you don't `close` it.
-- After `resume` or `set_box`, the reader is on the first page of the new layout, every glyph is inside the new box, every wait has begun afresh, and no choice is open. Neither call adds to the backlog, and one that's refused changes nothing.
+- Giving `set_box` the box and widths that the passage was last given changes nothing, however often you do it.
+- After `resume`, or a `set_box` that changes anything, the reader is on the first page of the new layout, every glyph is inside the new box, every wait has begun afresh, and no choice is open. Neither call adds to the backlog, and one that's refused changes nothing.
 - `bookmark()` fails between passages and while a cue is due, and at no other time.
 - `resume` fails if the reader is busy, or the passage has another id or another number of cues. It returns `:at_bookmark` just when the hash of the id, speaker, words and values is the same.
-- That `resume` accepts a good bookmark, and that `set_box` accepts a box that's wide enough, are only tested.
+- That `resume` accepts a good bookmark, and that `set_box` notices any other box or width and accepts a box that's wide enough, are only tested.
 
 **Presses**
 - Only a press picks a choice, and only if the choices were already open. They open on a later `tick` than the call that finished the page, and not while a button given to `set_button` is down. So a press that finishes a page picks nothing.

@@ -272,6 +272,7 @@ pub fn Reader.resume(
   }
 
   claim if succeeds { (result is :at_bookmark) == is_same and @picked is none }
+  claim if succeeds { @has_box(box, width_of) }
   claim if succeeds { @has_carried_on(passage, box) and @script.is_laid_out(text) }
   claim if succeeds {
     @script.words_key == seen.key(passage.id, passage.speaker, passage.words())
@@ -296,18 +297,21 @@ pub fn Reader.resume(
 }
 
 // Wraps the rest of the passage for another box, from the start of the page that's in this one.
-// What had appeared of that page comes back at once. Between passages, this does nothing.
+// What had appeared of that page comes back at once. This does nothing between passages, or if the
+// passage already has this box and these widths.
 pub fn Reader.set_box(edit self, box: TextBox, width_of: fn(Str, Style?) -> Int) fails BadWidth {
   spec passage = old @script.passage
   spec text = characters.split(passage.words())
   spec key = seen.entry_key(passage.id, passage.speaker, passage.wording())
   spec seen_ruler = ruler.of(passage.parts, text)
+  spec is_change = old @phase is not :idle and not (old self).has_box(box, width_of)
 
-  claim if fails or old @phase is :idle { identical(self, old self) }
-  claim if old @phase is :idle { succeeds }
+  claim if fails or not is_change { identical(self, old self) }
+  claim if not is_change { succeeds }
   claim identical(@backlog, old @backlog) and (if (old self).is_valid() { @picked == old @picked })
-  claim if succeeds and old @phase is not :idle {
+  claim if succeeds and is_change {
     @has_carried_on(passage, box)
+      and @has_box(box, width_of)
       and @script.is_laid_out(text)
       and @script.seen_key == key
       and identical(@script.ruler, seen_ruler)
@@ -326,7 +330,7 @@ pub fn Reader.set_box(edit self, box: TextBox, width_of: fn(Str, Style?) -> Int)
     @has_recorded_since(old self)
   }
 
-  if @phase is :idle { return }
+  if @phase is :idle or @script.is_wrapped_for(box, width_of) { return }
   shown = @most_shown()
   @carry_on(@script.passage, @progress(), box, width_of)
   proof draws_the_rest(@script.steps, text, @script.first_character, 0)
@@ -612,7 +616,7 @@ fn Reader.carry_on(
       and identical(@script.ruler, ruler.of(passage.parts, text))
   }
 
-  claim if succeeds { @is_valid() and @picked is none }
+  claim if succeeds { @is_valid() and @picked is none and @has_box(box, width_of) }
   claim if succeeds {
     @is_fast_forwarding == (old @is_fast_forwarding and @can_fast_forward())
   }
@@ -860,6 +864,10 @@ internal spec fn Reader.letters_to_come(self) -> [Text] {
 // Whether the reader has a layout of this passage, which has these characters.
 internal spec fn Reader.is_showing(self, passage: Passage<Style, Cue>, text: [Character]) -> Bool {
   identical(@script.passage, passage) and @script.is_laid_out(text)
+}
+
+internal spec fn Reader.has_box(self, box: TextBox, width_of: fn(Str, Style?) -> Int) -> Bool {
+  @script.is_wrapped_for(box, width_of)
 }
 
 internal spec fn Reader.count_seen(self, key: Text) -> Int { @seen_before.count(key) }

@@ -19,6 +19,9 @@ pub type Call =
   | take_cues
   | close
 
+// The sample widths. They have a name so that a proof can tell that two calls use the same ones.
+fn in_bytes(text: Str, _style: Int?) -> Int { text.size }
+
 // Returns the cues that the call took.
 fn make_call(edit reader: Reader<Int, Int>, call: Call) -> List<Int> {
   match call {
@@ -49,7 +52,7 @@ pub fn cues_heard(
   claim if succeeds { result + reader.cues_to_come() == cues_of(passage.parts) }
   claim if succeeds and reader.phase is :idle { result == cues_of(passage.parts) }
 
-  reader.start(Script.new(passage, box, (text, _) => text.size))
+  reader.start(Script.new(passage, box, in_bytes))
   var heard = List<Int>()
   for call in calls {
     invariant reader.is_valid() and heard + reader.cues_to_come() == cues_of(passage.parts)
@@ -76,7 +79,7 @@ pub fn read_through(
       and glyphs_read(reader) == result.flat_map(page => page)
   }
 
-  script = Script.new(passage, box, (text, _) => text.size)
+  script = Script.new(passage, box, in_bytes)
   reader.start(script)
   for call in calls {
     invariant reader.is_valid() and reader.all_glyphs() == glyphs_in(script.steps)
@@ -105,7 +108,7 @@ pub fn read_again(
 
   claim if succeeds { result }
 
-  script = Script.new(first, boxes.0, (text, _) => text.size)
+  script = Script.new(first, boxes.0, in_bytes)
   spec read = script
   spec whole = read.ruler.count_after(characters.split(first.words()).size, true)
   reader.start(script)
@@ -121,7 +124,7 @@ pub fn read_again(
   }
 
   // This fails unless the first showing has ended.
-  again = Script.new(second, boxes.1, (text, _) => text.size)
+  again = Script.new(second, boxes.1, in_bytes)
   spec replayed = again
   prove first.wording() == second.wording()
   prove replayed.seen_key == read.seen_key
@@ -151,8 +154,8 @@ pub fn left_partway(
   claim if succeeds and shown <= characters.split(first.words()).size { result }
 
   (first_text, second_text) = (characters.split(first.words()), characters.split(second.words()))
-  before = Script.new(first, boxes.0, (text, _) => text.size).ruler
-  after = Script.new(second, boxes.1, (text, _) => text.size).ruler
+  before = Script.new(first, boxes.0, in_bytes).ruler
+  after = Script.new(second, boxes.1, in_bytes).ruler
   seen_characters = after.characters_seen(before.count_after(shown))
   prove if shown <= first_text.size {
     others_shown(second.parts, second_text, seen_characters)
@@ -175,7 +178,7 @@ pub type Move = call(Call) | set_box(TextBox) | load(Passage<Int, Int>, TextBox)
 fn reload(edit reader: Reader<Int, Int>, passage: Passage<Int, Int>, box: TextBox) {
   saved = reader.bookmark()
   reader = Reader.new(reader.pace, reader.seen())
-  _ = reader.resume(saved, passage, box, (text, _) => text.size)
+  _ = reader.resume(saved, passage, box, in_bytes)
 }
 
 // However often the game is loaded or the box changed, the game gets each cue once and in order,
@@ -188,7 +191,7 @@ pub fn cues_saved(passage: Passage<Int, Int>, box: TextBox, moves: [Move]) -> Li
   claim if succeeds { result == cues_of(passage.parts) }
 
   var reader = Reader<Int, Int>.new(), heard = List<Int>(), playing = copy passage
-  reader.start(Script.new(passage, box, (text, _) => text.size))
+  reader.start(Script.new(passage, box, in_bytes))
   for move in moves {
     invariant reader.is_valid() and heard + reader.cues_to_come() == cues_of(passage.parts)
     invariant cues_of(playing.parts) == cues_of(passage.parts)
@@ -196,7 +199,7 @@ pub fn cues_saved(passage: Passage<Int, Int>, box: TextBox, moves: [Move]) -> Li
 
     match move {
       :call(call) => heard.append(make_call(edit reader, call))
-      :set_box(new_box) => reader.set_box(new_box, (text, _) => text.size)
+      :set_box(new_box) => reader.set_box(new_box, in_bytes)
       :load(patched, new_box) => {
         heard.append(reader.take_cues())
         reload(edit reader, patched, new_box)
@@ -230,7 +233,7 @@ pub fn pages_turned(
 
   spec key = seen.key(passage.id, passage.speaker, passage.words())
   var turned = List<Glyph<Int>>()
-  reader.start(Script.new(passage, box, (each, _) => each.size))
+  reader.start(Script.new(passage, box, in_bytes))
   for move in moves {
     invariant reader.is_valid()
     invariant reader.phase is :idle or reader.is_showing(passage, text)
@@ -242,7 +245,7 @@ pub fn pages_turned(
     match move {
       :call(call) => _ = make_call(edit reader, call)
       :set_box(new_box) => {
-        reader.set_box(new_box, (each, _) => each.size)
+        reader.set_box(new_box, in_bytes)
         prove reader.letters_to_come() == before.letters_to_come()
         proof letters_add_up(reader)
       }
@@ -266,14 +269,15 @@ pub fn same_box_again(passage: Passage<Int, Int>, box: TextBox, moves: [Move]) -
   claim if succeeds { result }
 
   var reader = Reader<Int, Int>.new(), last_box = box
-  reader.start(Script.new(passage, box, (text, _) => text.size))
+  reader.start(Script.new(passage, box, in_bytes))
   for move in moves {
     invariant reader.is_valid()
+    invariant reader.phase is :idle or reader.has_box(last_box, in_bytes)
 
     match move {
       :call(call) => _ = make_call(edit reader, call)
       :set_box(new_box) => {
-        reader.set_box(new_box, (text, _) => text.size)
+        reader.set_box(new_box, in_bytes)
         last_box = new_box
       }
       :load(patched, new_box) => {
@@ -284,7 +288,7 @@ pub fn same_box_again(passage: Passage<Int, Int>, box: TextBox, moves: [Move]) -
   }
 
   spec before = reader
-  reader.set_box(last_box, (text, _) => text.size) catch _ { return proof_only(false) }
+  reader.set_box(last_box, in_bytes) catch _ { return proof_only(false) }
   proof_only(identical(reader, before))
 }
 

@@ -27,6 +27,10 @@ pub type Script<Style: Owned + Copy, Cue: Owned + Copy> {
   pub readonly choices: List<Text>,
   // This is kept so that it can be wrapped again for another box.
   internal readonly passage: Passage<Style, Cue>,
+  // The box that it was wrapped for, and what `measure` returned.
+  box: TextBox,
+  text: List<Measured>,
+  owners: List<Size>,
   // Where the first page begins. The characters before it have steps, but no glyphs.
   internal readonly first_character: Size,
   // A bookmark's place holds for as long as this stays the same.
@@ -80,6 +84,7 @@ pub fn Script.new(
     types_out(result.steps, characters.split(passage.words()), 0)
   }
 
+  claim if succeeds { result.is_wrapped_for(box, width_of) }
   claim if succeeds { has_no_overlap(result.steps) }
   claim if succeeds {
     every step in result.steps { stays_inside(step, box) }
@@ -116,6 +121,7 @@ internal fn Script.rest_of(
     identical(cues_in(result.steps), cues_from(passage.parts, first_cue))
   }
 
+  claim if succeeds { result.is_wrapped_for(box, width_of) }
   claim if succeeds { result.is_laid_out(characters.split(passage.words())) }
   claim if succeeds {
     pages_end_after_characters(result.steps) and has_no_overlap(result.steps)
@@ -129,16 +135,20 @@ internal fn Script.rest_of(
   split = characters.split(words)
   seen_ruler = ruler.of(passage.parts, split)
   (text, owners) = measure(passage.parts, split, box.width, width_of)
+  steps = to_steps(passage.parts, text, owners, box, first_character, first_cue)
   Script {
     id: passage.id,
     speaker: passage.speaker,
     choices: passage.choices,
     passage,
+    box,
+    text,
+    owners,
     first_character,
     words_key: seen.key(passage.id, passage.speaker, words),
     seen_key: seen.entry_key(passage.id, passage.speaker, passage.wording()),
     ruler: seen_ruler,
-    steps: to_steps(passage.parts, text, owners, box, first_character, first_cue),
+    steps,
   }
 }
 
@@ -148,11 +158,21 @@ internal fn Script.empty() -> Script<Style, Cue> {
     speaker: "",
     choices: [],
     passage: Passage { id: "", parts: [] },
+    box: TextBox { width: 0, lines: 1 },
+    text: [],
+    owners: [],
     first_character: 0,
     words_key: "",
     seen_key: "",
     ruler: Ruler.plain(),
     steps: [],
+  }
+}
+
+// Whether it already has this box, and this width for each of its characters.
+internal fn Script.is_wrapped_for(self, box: TextBox, width_of: fn(Str, Style?) -> Int) -> Bool {
+  box == @box and every at in 0..@text.size {
+    @text[at].width == width_in(@passage.parts[@owners[at]], @text[at].character, width_of)
   }
 }
 
@@ -242,6 +262,12 @@ fn measure<Style: Owned + Copy, Cue: Owned + Copy>(
   }
 
   claim if succeeds and is_of_parts { are_owners(result.1, parts) }
+  claim if succeeds {
+    every at in 0..result.0.size {
+      result.1[at] < parts.size
+        and result.0[at].width == width_in(parts[result.1[at]], result.0[at].character, width_of)
+    }
+  }
 
   var size = 0, part_ends = List<Size>()
   for at, part in parts {
@@ -266,11 +292,7 @@ fn measure<Style: Owned + Copy, Cue: Owned + Copy>(
     }
 
     owner = part_ends.partition_point(end => end <= character.offset)
-    width = match character.kind {
-      :letter | :space => width_of(character.text, parts[owner].style())
-      :line_break | :page_break => 0
-    }
-
+    width = width_in(parts[owner], character, width_of)
     if not (0 <= width <= box_width) {
       fail BadWidth { character: character.text, width, box_width }
     }
@@ -280,6 +302,17 @@ fn measure<Style: Owned + Copy, Cue: Owned + Copy>(
   }
 
   (text, owners)
+}
+
+fn width_in<Style: Owned + Copy, Cue: Owned + Copy>(
+  part: Part<Style, Cue>,
+  character: Character,
+  width_of: fn(Str, Style?) -> Int,
+) -> Int {
+  match character.kind {
+    :letter | :space => width_of(character.text, part.style())
+    :line_break | :page_break => 0
+  }
 }
 
 fn to_steps<Style: Owned + Copy, Cue: Owned + Copy>(

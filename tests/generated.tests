@@ -2,7 +2,7 @@
 
 import dialogue { Glyph, Pace, Part, Passage, Reader, Script }
 import ./helpers {
-  Look, change_box, fast_forward, in_box, reloaded, read_to_end, resume, saved_place,
+  Look, cells, change_box, fast_forward, in_box, reloaded, read_to_end, resume, saved_place,
 }
 
 type Short = Int where 1 <= it <= 7
@@ -195,7 +195,12 @@ test "the rules hold however a passage is played and replayed" (
 type Move = play(Action) | new_box(Width, Lines) | load(Width, Lines)
 
 // A game that has acted on these cues, and turned the pages with these letters.
-type Game { reader: Reader<Look, Int>, heard: List<Int> = [], turned: Text = "" }
+type Game {
+  reader: Reader<Look, Int>,
+  box: (Width, Lines),
+  heard: List<Int> = [],
+  turned: Text = "",
+}
 
 fn Game.make(edit self, move: Move, passage: Passage<Look, Int>) {
   match move {
@@ -208,6 +213,7 @@ fn Game.make(edit self, move: Move, passage: Passage<Look, Int>) {
     }
   }
 
+  if move is :new_box(width, lines) | :load(width, lines) { @box = (width, lines) }
   @heard.append(@reader.take_cues())
   @turned += letters_of(@reader.backlog.flat_map(page => page.glyphs))
   @reader.trim_backlog(0)
@@ -222,7 +228,7 @@ fn Game.play_to_end(edit self, passage: Passage<Look, Int>) {
 fn playing(passage: Passage<Look, Int>, width: Width, lines: Lines) -> Game {
   var reader = Reader<Look, Int>.new()
   reader.start(in_box(passage, width, lines))
-  Game { reader }
+  Game { reader, box: (width, lines) }
 }
 
 test "however often the game is loaded or the box changed, each letter and cue comes once" (
@@ -234,13 +240,14 @@ test "however often the game is loaded or the box changed, each letter and cue c
   var game = playing(story.passage, 9, 2), furthest = 0
   for move in moves {
     turned = copy game.turned
+    is_same_box = move == :new_box(game.box.0, game.box.1)
     game.make(move, story.passage)
     letters = game.turned + letters_of(game.reader.visible)
     expect story.letters.starts_with(letters)
     furthest = max(furthest, letters.char_count())
     expect game.heard.all(cue => cue <= furthest)
     expect story.cues[game.heard.size..].all(cue => cue >= furthest)
-    if move is :new_box(width, lines) | :load(width, lines) {
+    if not is_same_box and move is :new_box(width, lines) | :load(width, lines) {
       expect game.turned == turned
       expect game.reader.visible.all(glyph => glyph.x + glyph.width <= width and glyph.line < lines)
       expect game.reader.phase is :page_finished or letters.char_count() == furthest
@@ -287,6 +294,12 @@ test "the same box gives the same pages, and leaves a finished one finished" (
     if game.reader.phase is :idle { break }
     if was_finished and game.reader.phase is :typing { turns += 1 }
     before = copy game.reader
+    if not is_load {
+      // A detour through the same box at twice the scale has the passage wrapped afresh.
+      doubled = dialogue.TextBox { width: 2 * width, lines }
+      game.reader.set_box(doubled, (text, style) => 2 * cells(text, style))
+    }
+
     game.make(if is_load { :load(width, lines) } else { :new_box(width, lines) }, passage)
     expect game.reader.visible.first_items(before.visible.size) == before.visible
     expect before.phase is :typing or game.reader.phase is not :typing
@@ -302,12 +315,11 @@ test "the box and widths that a reader already has change nothing, whatever came
   moves: List<Move>,
 ) {
   passage = story_of(pieces, has_choices).passage
-  var game = playing(passage, 9, 2), box = (9, 2)
+  var game = playing(passage, 9, 2)
   for move in moves {
     game.make(move, passage)
-    if move is :new_box(width, lines) | :load(width, lines) { box = (width, lines) }
     before = copy game.reader
-    change_box(edit game.reader, box.0, box.1)
+    change_box(edit game.reader, game.box.0, game.box.1)
     expect game.reader == before
   }
 }

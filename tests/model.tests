@@ -152,6 +152,7 @@ type Model {
   has_reached_end: Bool = false,
   is_recorded: Bool = true,
   box: Text = "",
+  box_size: (Int, Int) = (0, 0),  // Its width and lines.
   clock: Duration = 0s,
   shown: Int = 0,
   seen: Map<Text, Spot> = Map(),
@@ -183,18 +184,18 @@ fn Model.can_skip(self) -> Bool {
 
 fn Model.go(edit self, phase: Phase) { (@phase, @clock) = (phase, 0s) }
 
-fn Model.start(edit self, story: Story, width: Int) {
+fn Model.start(edit self, story: Story, size: (Int, Int)) {
   (@passage, @picked) = (story.passage, none)
-  @lay_out(story.pages.flat_map(page => page), width)
+  @lay_out(story.pages.flat_map(page => page), size)
   @go(:typing)
 }
 
-fn Model.lay_out(edit self, events: [Event], width: Int) {
-  @later_pages = paginate(events, width)
+fn Model.lay_out(edit self, events: [Event], size: (Int, Int)) {
+  (@later_pages, @box_size) = (paginate(events, size.0), size)
   @page = @later_pages.remove(0)
 }
 
-fn Model.carry_on(edit self, width: Int) {
+fn Model.carry_on(edit self, size: (Int, Int)) {
   if @phase is :idle { return }
   events = @played + @page + @later_pages.flat_map(page => page)
   @coming_back += @played.size
@@ -203,7 +204,7 @@ fn Model.carry_on(edit self, width: Int) {
 
   @shown -= characters_in(replace(edit @played, []))
   old_box = replace(edit @box, "")
-  @lay_out(events, width)
+  @lay_out(events, size)
   while @coming_back > 0 and not @page.is_empty() { @play_next() }
   is_full = not @box.is_empty() and characters_in(@page) == @page.size and text_of(@page) == ""
   has_more_text = (@box + text_of(@page)).size > old_box.size
@@ -211,13 +212,13 @@ fn Model.carry_on(edit self, width: Int) {
 }
 
 // Saves the game and loads it in a new reader, with or without the record of what's been seen.
-fn Model.reload(edit self, keeps_record: Bool, width: Int) {
+fn Model.reload(edit self, keeps_record: Bool, size: (Int, Int)) {
   @record()
   if not keeps_record { @seen = Map() }
   (@is_auto, @is_skipping, @is_down, @backlog, @most_shown) = (false, false, false, [], 0)
   @has_reached_end = false
   @is_recorded = @shown - characters_in(@played) <= @characters_seen()
-  @carry_on(width)
+  @carry_on(size)
 }
 
 fn Model.record(edit self) {
@@ -358,7 +359,7 @@ fn call_both(edit reader: Reader<Look, Int>, edit model: Model, edit rng: Rng, s
       script = in_box(story.passage, width, lines)
       if model.phase is :idle {
         reader.start(script)
-        model.start(story, width)
+        model.start(story, (width, lines))
       } else {
         expect reader.start(script) fails Busy {}
       }
@@ -404,7 +405,7 @@ fn call_both(edit reader: Reader<Look, Int>, edit model: Model, edit rng: Rng, s
     21..=24 => expect reader.take_cues() == replace(edit model.cues, [])
     25..=28 => {
       change_box(edit reader, width, lines)
-      model.carry_on(width)
+      if (width, lines) != model.box_size { model.carry_on((width, lines)) }
     }
     29..=30 => if model.passage is none {
       expect reader.bookmark() fails NoBookmark.between_passages
@@ -417,7 +418,7 @@ fn call_both(edit reader: Reader<Look, Int>, edit model: Model, edit rng: Rng, s
         Reader<Look, Int>.new(model.pace, if keeps_record { reader.seen() } else { Seen.new() })
       passage = model.passage else panic("that was checked")
       expect resume(edit reader, saved, passage, width, lines) is :at_bookmark
-      model.reload(keeps_record, width)
+      model.reload(keeps_record, (width, lines))
     }
     else => {
       elapsed = random_time(edit rng)
