@@ -454,3 +454,33 @@ test "a long game goes as the model says" (seed: u64) {
     expect_same(reader, model)
   }
 }
+
+// A long game seldom stops between two pauses in one word, so this stops at every moment in turn.
+test "pauses are waited for as the model says, whenever the game is loaded or the box changed" {
+  var parts = List<Part<Look, Int>>(), page = List<Event>()
+  for char in "abc de".chars {
+    parts.append([:text("{char}"), :pause(20ms), :pause(40ms)])
+    page.append([:character("{char}", 100, :no), :pause(20ms), :pause(40ms)])
+  }
+
+  passage = Passage<Look, Int> { id: "pauses", parts }
+  var reader = Reader<Look, Int>.new(), model = Model { pace: Pace {} }
+  reader.start(in_box(passage, 10))
+  model.start(Story { passage, pages: [page] }, (10, 1))
+  (moment, is_load) = (each(0..=54), each(false, true))
+  for frame in 0..=60 {
+    if frame == moment and is_load {
+      saved = saved_place(reader)
+      reader = Reader<Look, Int>.new(seen: reader.seen())
+      _ = resume(edit reader, saved, passage, 20, 1)
+      model.reload(true, (20, 1))
+    } else if frame == moment {
+      change_box(edit reader, 20, 1)
+      model.carry_on((20, 1))
+    }
+
+    reader.tick(10ms)
+    model.tick(10ms)
+    expect_same(reader, model)
+  }
+}

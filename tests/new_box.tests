@@ -1,4 +1,4 @@
-import dialogue { BadWidth, Pace, Passage, Reader, TextBox }
+import dialogue { BadWidth, Pace, Part, Passage, Reader, TextBox }
 import ./helpers {
   Look, a_match, at_door, at_this, backlog_texts, change_box, door, in_box, lamp, reading, shown,
   thunder, turn,
@@ -190,6 +190,26 @@ test "a pause that had run out isn't repeated, and one that hadn't starts afresh
   expect shown(reader) == "a "
   reader.tick(1ms)
   expect shown(reader) == "a b"
+}
+
+test "a pause just after a word that came back whole is waited for in full" {
+  parts: List<Part<Look, Int>> = [
+    :text("No"),
+    :pause(100ms),
+    :text("body"),
+    :pause(700ms),
+    :text(" came"),
+  ]
+  var reader = Reader<Look, Int>.new()
+  reader.start(in_box(Passage { id: "test", parts }, 18, 2))
+  reader.tick(170ms)
+  expect shown(reader) == "No"
+  change_box(edit reader, 30, 2)
+  expect shown(reader) == "Nobody"
+  reader.tick(729ms)
+  expect shown(reader) == "Nobody"
+  reader.tick(1ms)
+  expect shown(reader) == "Nobody "
 }
 
 test "the remainder skips its pauses, and takes none of its tick's time" {
