@@ -1,6 +1,7 @@
 // Checks where a quote goes and where typing lingers, from the player's side.
 
 import dialogue { Passage, Reader }
+import unicode
 import ./helpers { Look, in_box }
 
 fn saying(text: Str) -> Passage<Look, Int> { Passage { id: "quotes", parts: [:text(text)] } }
@@ -47,4 +48,111 @@ test "it doesn't if a word touches its other side" {
 test "so French needs a no-break space after a quote that opens there" {
   expect pages("dit—«\u{a0}Oui\u{a0}»", 8) == ["dit—", "«\u{a0}Oui\u{a0}»"]
   expect pages("dit—« Oui »", 8) == ["dit—«", "Oui »"]
+}
+
+// What follows writes speech a word at a time, in each language's way. So it knows which word each
+// quote belongs to, and where the lingers are, without reading any text.
+
+// The space before a word may be empty. The linger after it is in milliseconds.
+data Word { space: Text = " ", text: Text, linger: Int = 0 }
+
+table Quotes    | open: Str | close: Str {
+  straight      | "\""      | "\""
+  english       | "“"       | "”"
+  english_inner | "‘"       | "’"
+  german        | "„"       | "“"
+  german_inner  | "‚"       | "‘"
+  book          | "»"       | "«"
+  book_inner    | "›"       | "‹"
+  swiss         | "«"       | "»"
+  swedish       | "”"       | "”"
+}
+
+// How the last word in the quotes ends.
+table Ending | text: Str | linger: Int {
+  bare       | "ja"      | 0
+  comma      | "ja,"     | 120
+  stop       | "ja."     | 300
+  dots       | "ja...?"  | 300
+  dash       | "ja—"     | 120
+  two_dashes | "ja——"    | 120
+  bar        | "ja―"     | 120
+  emoji      | "😀"      | 0
+  skin_tone  | "👍🏽"      | 0
+  heart      | "❤️"      | 0
+  flag       | "🇩🇪"      | 0
+}
+
+data Speech {
+  follows_dash: Bool,
+  quotes: Quotes,
+  inner: Quotes?,
+  trails_in: Bool,
+  ending: Ending,
+  has_comma: Bool,
+}
+
+fn Speech.words(self) -> List<Word> {
+  open = "{@quotes.open}{@inner?.open else ""}{if @trails_in { "..." } else { "" }}"
+  close = "{@inner?.close else ""}{@quotes.close}{if @has_comma { "," } else { "" }}"
+  [
+    if @follows_dash { Word { text: "so—", linger: 120 } } else { Word { text: "so" } },
+    Word { space: if @follows_dash { "" } else { " " }, text: "{open}oh" },
+    Word { text: "{@ending.text}{close}", linger: if @has_comma { 120 } else { @ending.linger } },
+  ]
+}
+
+// Checks that typing lingers just after the words that call for it, and that pages end just between
+// words. In a box that's too narrow for some of them, the others still have to be whole.
+fn expect_as_written(middle: [Word]) {
+  words = [Word { space: "", text: "A" }] + middle + [Word { text: "Z" }]
+  text = words.map(word => word.space + word.text).join("")
+  expect typed(text)
+    == words
+      .map(word => "{word.space}{word.text}{if word.linger > 0 { "<{word.linger}>" } else { "" }}")
+      .join("")
+
+  for width in 2..=16 {
+    drawn = pages(text, width)
+    if words.all(word => unicode.display_width(word.text) <= width) {
+      expect drawn == plain_pages(words, width)
+    }
+
+    var rest = drawn.join("\n")
+    for word in words.filter(word => unicode.display_width(word.text) <= width) {
+      expect rest.contains(word.text)
+      rest = copy rest.cut_text(word.text).1 else panic("that was checked")
+    }
+  }
+}
+
+fn plain_pages(words: [Word], width: Size) -> List<Text> {
+  var rows = List<Text>()
+  for word in words {
+    if edit rows.last() is some(row)
+        and unicode.display_width(row + word.space + word.text) <= width {
+      row += word.space + word.text
+    } else {
+      rows.push(word.text)
+    }
+  }
+
+  rows
+}
+
+test "each kind of quote stays with each kind of word, and the linger comes after it" {
+  speech = Speech {
+    follows_dash: each(false, true),
+    quotes: each(Quotes.all),
+    inner: none,
+    trails_in: false,
+    ending: each(Ending.all),
+    has_comma: false,
+  }
+
+  expect_as_written(speech.words())
+}
+
+test "any two speeches wrap and linger as they were written" (first: Speech, second: Speech) {
+  expect_as_written(first.words() + second.words())
 }
