@@ -15,6 +15,7 @@
 8. Once I've read a passage to its end, I can fast-forward to its end or its choices, whatever is filled in.
 9. Marking text as filled in changes neither how it looks nor when it appears.
 10. Setting the box and widths that I already have changes nothing, however often I do it.
+11. A quote stays with the word that it belongs to, if that word fits the box.
 
 ## Other rules
 - A word is what lies between spaces or after a long dash, with its punctuation, so a hyphenated word is one word. Chinese and Japanese may break between characters, and so may full-width letters, digits and brackets, and emoji.
@@ -26,6 +27,7 @@
 - Typing lingers once after a run of punctuation that ends a word, so not in "3.14". The marks are those that Unicode says end a sentence or a clause, an ellipsis and the long dashes. It doesn't linger at the end of a page. A linger follows the speed of the text after it, but a pause is the same at any speed.
 - A word that's wider than the box starts a new line, and is split after a hyphen or a slash if it has one. The split is fixed before any of it appears.
 - A mark belongs to the word that it touches, so a line may break before the quote in `so—"no"` or `so »nein«`. One that French sets off by a space stays with its word. In Chinese or Japanese, a straight quote stays with both of its neighbors.
+- A word touches a quote if only marks and no-break spaces are between them, and no long dash. An emoji counts as a word. The low quotes `„` and `‚` never close.
 - Blank lines are dropped where text runs on to a new page.
 - A page break with no text before or after it makes no page, and the cues beside it fire on the nearest page. A form feed in the text is a page break.
 - A passage with no text has one empty page, which waits to be turned like any other.

@@ -84,12 +84,15 @@ A `Passage` has an `id`, `parts`, and optionally a `speaker` and `choices`.
 
 Lines break at spaces, after a long dash, and between Chinese or Japanese characters, where punctuation stays with its neighbor. Nothing is hyphenated or reordered for right-to-left scripts, and Thai needs zero-width spaces between its words. A no-break space keeps "Mr. Li" on one line, and stops the typing from lingering on its full stop.
 
-Three kinds of text have no word rule of their own, since the same marks are used the other way too:
+A quote straight after a long dash or an emoji closes that word, as in the German `wollte—“`, unless a word touches its other side, as in `so—“no”`.
+
+Four kinds of text have no word rule of their own, since the same marks are used the other way too:
 
 | Text | What happens | What to write |
 |-|-|-|
 | Wait...what | It's one word, so it's cut anywhere if it's wider than the box. | A zero-width space after the dots: `"Wait...\u{200b}what"` |
 | —Hola | A dash that opens speech may be left at a line's end. | A word joiner after the dash: `"—\u{2060}Hola"` |
+| —« Oui » | The `«` is taken to close the word before it, so it may be left at a line's end. | A no-break space after the opening quote: `"—«\u{a0}Oui »"` |
 | １，０００ | Full-width digits and letters go by the Japanese rule, so a line may break among them, and typing lingers at the comma. | `"1,000"`, or a word joiner between each two characters |
 
 Give those two invisible characters a width of 0, as `unicode.display_width` does.

@@ -11,6 +11,9 @@ pub type Break = allowed | last_resort | avoided
 // A grapheme, such as a letter with its accents or a whole emoji. The offset is in bytes.
 pub data Character { text: Text, offset: Size, kind: Kind, break_before: Break }
 
+const emoji: List<Int> =
+  unicode.property_ranges("Emoji_Presentation") else panic("Unicode has that property")
+
 pub fn split(text: Str) -> List<Character> {
   claim result.flat_map(character => character.text.bytes) == text.bytes
   claim every character in result { character.offset < text.size }
@@ -63,7 +66,9 @@ fn break_between(before: Char, after: Char, text_after: Str) -> Break {
   if is_long_dash(before) and starts_with_word(text_after) { return :allowed }
   if cannot_end_line(before) or cannot_start_line(after) { return :avoided }
   if is_long_dash(before) or is_written_without_spaces(before) or is_written_without_spaces(after) {
-    return :allowed
+    // German closes with the quotes that other languages open with.
+    closes = is_quote(after) and is_dash_or_emoji(before) and not touches_word(text_after)
+    return if closes { :avoided } else { :allowed }
   }
 
   if before is '-' | '\u{2010}' | '–' | '/' { :last_resort } else { :avoided }
@@ -78,8 +83,20 @@ fn starts_with_word(text: Str) -> Bool {
     and not is_written_without_spaces(char)
 }
 
+// Whether a word of any kind, even an emoji, comes after just marks and no-break spaces.
+fn touches_word(text: Str) -> Bool {
+  (_, rest) = unicode.split_prefix_where(text, char => {
+    is_glue(char) or (unicode.is_punctuation_or_symbol(char) and not is_dash_or_emoji(char))
+  })
+
+  rest.decode_char(0) is some((char, _)) and (is_word_char(char) or is_emoji(char))
+}
+
 // Whether the marks at the end of the text close a word. Those in the French l'« open the next.
 fn ends_with_word(text: Str) -> Bool {
+  (quoted, _) = unicode.split_suffix_where(text, is_quote)
+  (_, ending) = unicode.split_suffix_where(quoted, is_dash_or_emoji)
+  if not ending.is_empty() { return true }
   (front, marks) = unicode.split_suffix_where(text, is_mark)
   (_, word) = unicode.split_suffix_where(front, is_word_char)
   not word.is_empty() and not marks.starts_with("'") and not marks.starts_with("’")
@@ -91,6 +108,11 @@ fn is_mark(char: Char) -> Bool {
   unicode.is_punctuation_or_symbol(char)
     and unicode.category(char) is not :dash_punctuation
     and not is_written_without_spaces(char)
+}
+
+// The low quotes, as in „Ja“, aren't here, since they only ever open.
+fn is_quote(char: Char) -> Bool {
+  char is '"' | '\'' or unicode.category(char) is :initial_punctuation | :final_punctuation
 }
 
 fn is_word_char(char: Char) -> Bool {
@@ -127,6 +149,18 @@ fn is_space(char: Char) -> Bool {
 }
 
 pub fn is_long_dash(char: Char) -> Bool { char is '—' | '―' | '⸺' | '⸻' }
+
+fn is_dash_or_emoji(char: Char) -> Bool { is_long_dash(char) or is_emoji(char) }
+
+// The three that are named end an emoji that has several code points, as in ❤️ and 1️⃣.
+fn is_emoji(char: Char) -> Bool {
+  is_in(emoji, char) or char is '\u{fe0f}' | '\u{20e3}' | '\u{e007f}'
+}
+
+// The ranges list the first and last code point of each.
+pub fn is_in(ranges: [Int], char: Char) -> Bool {
+  ranges.chunks(2).any(range => range[0] <= Int(char) <= range[1])
+}
 
 // Chinese, Japanese and emoji are wide, apart from half-width Japanese. So is Korean, but that has
 // spaces between its words.

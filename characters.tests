@@ -57,6 +57,29 @@ test "a mark belongs to the word that it touches" {
   expect marked("我——\"他——。OK") == "我——\"他——。|OK"
 }
 
+test "a quote closes after each emoji" {
+  emojis = all_with("Emoji_Presentation")
+    + ["❤️", "1️⃣", "👩‍⚕️", "🏴\u{e0067}\u{e0062}\u{e0073}\u{e0063}\u{e0074}\u{e007f}"]
+  expect emojis.filter(each => marked("{each}« a") != "{each}« |a") == []
+}
+
+test "a quote opens after a dash or an emoji if any kind of word touches it" {
+  before = each("so—", "😀")
+  for after in [
+    "“no",
+    "“(no",
+    "“-ing",
+    "“雨",
+    "“「雨",
+    "“😀",
+    "“🇩🇪",
+    "«\u{202f}…\u{202f}oui",
+    "„—",
+  ] {
+    expect marked(before + after) == "{before}|{marked(after)}"
+  }
+}
+
 test "each kind of space and line break is known" {
   for char in " \t\u{2000}\u{2006}\u{2008}\u{200b}\u{3000}".chars {
     expect kind_of("{char}") is :space

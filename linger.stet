@@ -1,12 +1,12 @@
 // Decides where typing lingers on punctuation.
 
 import unicode
-import ./characters { is_long_dash }
+import ./characters { is_in, is_long_dash }
 import ./wrap { Measured, Slot }
 
 pub type Linger = clause | sentence
 
-// These list the first and last code point of each range. A sentence's end also ends a clause.
+// A sentence's end also ends a clause.
 const sentence_ends: List<Int> =
   unicode.property_ranges("Sentence_Terminal") else panic("Unicode has that property")
 
@@ -46,8 +46,4 @@ fn owed_after(character: Str, owed: Linger?) -> Linger? {
   if not unicode.is_punctuation_or_symbol(first) { return none }
   if first == '…' or is_in(sentence_ends, first) { return :sentence }
   if is_long_dash(first) or is_in(clause_ends, first) { :clause } else { owed }
-}
-
-fn is_in(ranges: [Int], char: Char) -> Bool {
-  ranges.chunks(2).any(range => range[0] <= Int(char) <= range[1])
 }

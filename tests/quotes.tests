@@ -20,13 +20,13 @@ fn typed(text: Str) -> Text {
   while reader.phase is :typing {
     count = reader.visible.size
     var ticks = 0
-    while reader.visible.size == count {
+    while reader.visible.size == count and reader.phase is :typing {
       reader.tick(30ms)
       ticks += 1
     }
 
     if ticks > 1 { result += "<{30 * (ticks - 1)}>" }
-    result += reader.visible[count].text
+    result += dialogue.plain_text(reader.visible[count..])
   }
 
   result
@@ -154,5 +154,12 @@ test "each kind of quote stays with each kind of word, and the linger comes afte
 }
 
 test "any two speeches wrap and linger as they were written" (first: Speech, second: Speech) {
-  expect_as_written(first.words() + second.words())
+  words = first.words() + second.words()
+  if words.any(word => word.text is "ja’«" | "ja’‹") { return }  // See the next test.
+  expect_as_written(words)
+}
+
+test "an apostrophe and a « after a letter are French, even if they were meant to close" {
+  expect pages("so qu’« il", 8) == ["so", "qu’« il"]
+  expect pages("so ja’« so", 8) == ["so", "ja’« so"]
 }
