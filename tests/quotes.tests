@@ -50,6 +50,22 @@ test "so French needs a no-break space after a quote that opens there" {
   expect pages("dit—« Oui »", 8) == ["dit—«", "Oui »"]
 }
 
+test "a Chinese closing quote stays with its word before a Latin name or a number" {
+  expect pages("“你等一下——”Tom说。", 11) == ["“你等一", "下——”Tom", "说。"]
+  expect pages("“你等一下——”3个人", 11) == ["“你等一", "下——”3个人"]
+  for next in ["Tom说。", "3个人"] {
+    expect typed("“你等一下——”{next}") == "“你等一下——”<120>{next}"
+  }
+}
+
+test "a Chinese word ends after a closing quote, or before an opening one" {
+  expect pages("“你好。”“再见。”", 6) == ["“你", "好。”", "“再", "见。”"]
+  expect typed("“你好。”“再见。”") == "“你好。”<300>“再见。”"
+  expect typed("“你好。”Tom说") == "“你好。”<300>Tom说"
+  expect typed("“好，”Tom说") == "“好，”<120>Tom说"
+  expect typed("嗯……“再见”") == "嗯……<300>“再见”"
+}
+
 // What follows writes speech a word at a time, in each language's way. So it knows which word each
 // quote belongs to, and where the lingers are, without reading any text.
 
