@@ -179,3 +179,77 @@ test "an apostrophe and a « after a letter are French, even if they were meant 
   expect pages("so qu’« il", 8) == ["so", "qu’« il"]
   expect pages("so ja’« so", 8) == ["so", "ja’« so"]
 }
+
+// In Chinese and Japanese, each letter is a word, and no spaces show which way a quote faces.
+table Marks   | text: Str | linger: Int {
+  no_marks    | ""        | 0
+  comma       | "，"      | 120
+  stop        | "。"      | 300
+  dash        | "——"      | 120
+  ellipsis    | "……"      | 300
+  dash_dots   | "——…"     | 300
+  latin_comma | ","       | 120
+  latin_ask   | "?"       | 300
+  dash_ask    | "——?"     | 300
+  bracket     | ")"       | 0
+}
+
+table Letter | text: Str {
+  han        | "好"
+  kana       | "ね"
+  half_width | "ﾈ"
+}
+
+table Opening | text: Str {
+  han         | "你"
+  dots        | "……Tom"
+  name        | "Tom"
+  number      | "3"
+  aside       | "(Tom)"
+  price       | "$5"
+  emoji       | "😀"
+}
+
+table Curly | open: Str | close: Str {
+  double    | "“"       | "”"
+  single    | "‘"       | "’"
+  nested    | "“‘"      | "’”"
+}
+
+// The quotes hold an opening and a letter with its marks. More marks may follow them, and then
+// either some other words or the next line.
+data Line {
+  quotes: Curly,
+  opening: Opening,
+  letter: Letter,
+  inside: Marks,
+  outside: Marks,
+  next: Opening?,
+}
+
+fn Line.words(self) -> List<Word> {
+  var words: List<Word> = [
+    Word { space: "", text: "{@quotes.open}{@opening.text}" },
+    Word {
+      space: "",
+      text: "{@letter.text}{@inside.text}{@quotes.close}{@outside.text}",
+      linger: if @outside.linger > 0 { @outside.linger } else { @inside.linger },
+    },
+  ]
+
+  // Marks that have no quote on either side could belong to either word, so none are written.
+  if @next is some(next) and next is not :dots and @outside is not (:dash_dots | :dash_ask) {
+    words.append([Word { space: "", text: next.text }, Word { space: "", text: "说" }])
+  }
+
+  words
+}
+
+test "any Chinese lines wrap and linger as they were written" (
+  lead: Marks,
+  first: Line,
+  second: Line,
+) {
+  said = Word { text: "说{lead.text}", linger: lead.linger }
+  expect_as_written([said] + first.words() + second.words())
+}
