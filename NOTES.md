@@ -28,6 +28,7 @@
 - A word that's wider than the box starts a new line, and is split after a hyphen or a slash if it has one. The split is fixed before any of it appears.
 - A mark belongs to the word that it touches, so a line may break before the quote in `so—"no"` or `so »nein«`. One that French sets off by a space stays with its word. In Chinese or Japanese, a straight quote stays with both of its neighbors.
 - A word touches a quote if only marks and no-break spaces are between them, and no long dash. An emoji counts as a word. The low quotes `„` and `‚` never close.
+- For the rule on curly quotes, a full-width mark, letter or digit counts as a Chinese or Japanese character, so `Tom。”“Ann` has two words. An emoji counts as neither that nor a mark. No word ends between two opening marks, as in `（“` or `“‘`.
 - Blank lines are dropped where text runs on to a new page.
 - A page break with no text before or after it makes no page, and the cues beside it fire on the nearest page. A form feed in the text is a page break.
 - A passage with no text has one empty page, which waits to be turned like any other.

@@ -84,7 +84,7 @@ A `Passage` has an `id`, `parts`, and optionally a `speaker` and `choices`.
 
 Lines break at spaces, after a long dash, and between Chinese or Japanese characters, where punctuation stays with its neighbor. Nothing is hyphenated or reordered for right-to-left scripts, and Thai needs zero-width spaces between its words. A no-break space keeps "Mr. Li" on one line, and stops the typing from lingering on its full stop.
 
-A quote straight after a long dash or an emoji closes that word, as in the German `wollte—“`, unless a word touches its other side, as in `so—“no”`.
+After a Chinese or Japanese character, with only marks between, `”` and `’` close and `“` and `‘` open, whatever follows. A word ends after the closing quote and any marks that stay with it, or before the opening one. Elsewhere, a quote straight after a long dash or an emoji closes that word, as in the German `wollte—“`, unless a word touches its other side, as in `so—“no”`.
 
 Four kinds of text have no word rule of their own, since the same marks are used the other way too:
 

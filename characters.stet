@@ -11,6 +11,13 @@ pub type Break = allowed | last_resort | avoided
 // A grapheme, such as a letter with its accents or a whole emoji. The offset is in bytes.
 pub data Character { text: Text, offset: Size, kind: Kind, break_before: Break }
 
+// What the text so far ends with. Chinese and Japanese have no spaces to show which way a curly
+// quote faces, so that's fixed after one of their characters.
+type Ending =
+  | cjk         // A Chinese or Japanese character, and any marks after it.
+  | cjk_closed  // The same, and last a closing quote with any marks that stay with it.
+  | other
+
 const emoji: List<Int> =
   unicode.property_ranges("Emoji_Presentation") else panic("Unicode has that property")
 
@@ -24,6 +31,7 @@ pub fn split(text: Str) -> List<Character> {
 
   var characters = List<Character>(), offset = 0, follows_space = false
   var last_letter: (Char, Size)? = none  // It's kept with the offset of its end.
+  var ending: Ending = :other
   for grapheme in unicode.graphemes(text) {
     invariant offset <= text.size and _rest.rest.bytes == text.bytes[offset..]
     invariant characters.flat_map(character => character.text.bytes) == text.bytes[..offset]
@@ -34,7 +42,7 @@ pub fn split(text: Str) -> List<Character> {
       if follows_space {
         break_at_space(text[..end], text[offset..])
       } else {
-        break_between(last, first, text[offset..])
+        break_between(ending, last, first, text[offset..])
       }
     } else {
       :avoided
@@ -44,11 +52,24 @@ pub fn split(text: Str) -> List<Character> {
     offset += grapheme.size
     follows_space = kind is :space
     if kind is :letter { last_letter = (first, offset) }
+    ending = if kind is :letter { ending.with_next(grapheme, first, break_before) } else { :other }
   }
 
   // A proof can't see this, since it depends on the iterator's private state.
   if offset != text.size { panic("the graphemes reach the end of the text") }
   characters
+}
+
+fn Ending.with_next(self, letter: Str, first: Char, break_before: Break) -> Ending {
+  is_wide = is_written_without_spaces(first)
+  if self is :other and not is_wide { return :other }
+  if not unicode.is_punctuation_or_symbol(first) {
+    return if is_wide { :cjk } else { :other }
+  }
+
+  if letter.chars.any(is_emoji) { return :other }
+  stays_closed = self is :cjk_closed and break_before is not :allowed and not cannot_end_line(first)
+  if stays_closed or closes_in_cjk(first) { :cjk_closed } else { :cjk }
 }
 
 // French puts a space between a word and some of its punctuation. The same marks may touch a word
@@ -60,11 +81,15 @@ fn break_at_space(before: Str, after: Str) -> Break {
   if opens or closes { :last_resort } else { :allowed }
 }
 
-fn break_between(before: Char, after: Char, text_after: Str) -> Break {
+fn break_between(ending: Ending, before: Char, after: Char, text_after: Str) -> Break {
   // A space that has a combining mark is drawn, but it still parts two words.
   if is_space(after) { return :allowed }
-  if is_long_dash(before) and starts_with_word(text_after) { return :allowed }
+  if is_long_dash(before) and starts_with_word(text_after) {
+    if ending is :other or not ends_at_curly_quote(text_after) { return :allowed }
+  }
+
   if cannot_end_line(before) or cannot_start_line(after) { return :avoided }
+  if ending is :cjk_closed or (ending is :cjk and opens_in_cjk(after)) { return :allowed }
   if is_long_dash(before) or is_written_without_spaces(before) or is_written_without_spaces(after) {
     // German closes with the quotes that other languages open with.
     closes = is_quote(after) and is_dash_or_emoji(before) and not touches_word(text_after)
@@ -82,6 +107,19 @@ fn starts_with_word(text: Str) -> Bool {
     and is_word_char(char)
     and not is_written_without_spaces(char)
 }
+
+// Whether the marks that come next are the rest of a Chinese or Japanese word, as in 下——?”Tom.
+fn ends_at_curly_quote(text: Str) -> Bool {
+  (marks, rest) = unicode.split_prefix_where(text, char => {
+    is_mark(char) and not opens_in_cjk(char) and not closes_in_cjk(char)
+  })
+
+  (next, _) = rest.decode_char(0) else return false
+  closes_in_cjk(next) or (opens_in_cjk(next) and not marks.chars.any(cannot_end_line))
+}
+
+fn opens_in_cjk(char: Char) -> Bool { char is '“' | '‘' }
+fn closes_in_cjk(char: Char) -> Bool { char is '”' | '’' }
 
 // Whether a word of any kind, even an emoji, comes after just marks and no-break spaces.
 fn touches_word(text: Str) -> Bool {

@@ -80,6 +80,27 @@ test "a quote opens after a dash or an emoji if any kind of word touches it" {
   }
 }
 
+test "after Chinese, a curly quote faces one way whatever follows" {
+  expect marked("雨——“ a") == "雨——|“ |a"
+  expect marked("雨’tis") == "雨’|tis"
+  expect marked("Tom。”“Ann") == "Tom。”|“Ann"
+}
+
+test "only marks may come between the Chinese and such a quote" {
+  expect marked("雨a’s") == "雨|a’s"
+  expect marked("雨 ’tis") == "雨 |’tis"
+  expect marked("雨\n’tis") == "雨\n’tis"
+  expect marked("雨😀”a") == "雨|😀”a"
+  expect marked("雨”\u{2060}a") == "雨”\u{2060}a"
+}
+
+test "a bracket or a straight quote beside such a quote keeps its own rule" {
+  expect marked("雨（“a”）") == "雨|（“a”）"
+  expect marked("雨”\"a\"") == "雨”\"a\""
+  expect marked("雨——\"‘a") == "雨——|\"‘a"
+  expect marked("雨——\"”a") == "雨——\"”|a"
+}
+
 test "each kind of space and line break is known" {
   for char in " \t\u{2000}\u{2006}\u{2008}\u{200b}\u{3000}".chars {
     expect kind_of("{char}") is :space
