@@ -66,6 +66,19 @@ test "a Chinese word ends after a closing quote, or before an opening one" {
   expect typed("嗯……“再见”") == "嗯……<300>“再见”"
 }
 
+test "typing lingers once after French punctuation, whatever spaces set it off" {
+  space = each(" ", "\u{a0}", "\u{202f}")
+  for speech in ["« Oui. »", "« Oui ! »", "Quoi... ?"] {
+    spaced = speech.replace(" ", space)
+    expect typed("{spaced} Puis") == "{spaced}<300> Puis"
+  }
+}
+
+test "a German opening quote or a name isn't part of the punctuation before it" {
+  expect typed("Er ging. »Nein« sagte sie") == "Er ging.<300> »Nein« sagte sie"
+  expect typed("Mr.\u{a0}Li came") == "Mr.\u{a0}Li came"
+}
+
 // What follows writes speech a word at a time, in each language's way. So it knows which word each
 // quote belongs to, and where the lingers are, without reading any text.
 
