@@ -266,3 +266,47 @@ test "any Chinese lines wrap and linger as they were written" (
   said = Word { text: "说{lead.text}", linger: lead.linger }
   expect_as_written([said] + first.words() + second.words())
 }
+
+// French sets some marks off by a space, which writers and their tools type in several ways.
+table Space | text: Str {
+  plain     | " "
+  no_break  | "\u{a0}"
+  narrow    | "\u{202f}"
+  figure    | "\u{2007}"
+  thin      | "\u{2009}"
+  doubled   | "  "
+  mixed     | "\u{a0} "
+}
+
+table French  | text: Str | is_set_off: Bool | linger: Int {
+  stop        | "."       | false            | 300
+  dots        | "…"       | false            | 300
+  comma       | ","       | false            | 120
+  dash        | "—"       | false            | 120
+  bracket     | ")"       | false            | 0
+  exclamation | "!"       | true             | 300
+  question    | "?"       | true             | 300
+  colon       | ":"       | true             | 120
+  semicolon   | ";"       | true             | 120
+  quote       | "»"       | true             | 0
+  inner_quote | "›"       | true             | 0
+}
+
+// The last mark that calls for a linger decides how long it is.
+fn french_word(opening: Space?, marks: [(Space, French)]) -> Word {
+  var word = Word { text: if opening is some(space) { "«{space.text}oui" } else { "oui" } }
+  for (space, mark) in marks {
+    word.text += if mark.is_set_off { space.text + mark.text } else { copy mark.text }
+    if mark.linger > 0 { word.linger = mark.linger }
+  }
+
+  word
+}
+
+test "any French wraps and lingers as it was written" (
+  words: List<(Space?, List<(Space, French)>)>,
+) {
+  expect_as_written(
+    words.first_items(3).map(((opening, marks)) => french_word(opening, marks.first_items(4)))
+  )
+}
