@@ -16,6 +16,7 @@
 9. Marking text as filled in changes neither how it looks nor when it appears.
 10. Setting the box and widths that I already have changes nothing, however often I do it.
 11. A quote stays with the word that it belongs to, if that word fits the box.
+12. Typing lingers at most once for the punctuation that ends a word, and never before its closing quote.
 
 ## Other rules
 - A word is what lies between spaces or after a long dash, with its punctuation, so a hyphenated word is one word. Chinese and Japanese may break between characters, and so may full-width letters, digits and brackets, and emoji.
@@ -24,9 +25,9 @@
 - A press is ignored for 150 ms after a page is finished, and choices open after 400 ms with no press. Each early press makes the choices wait again. A press at open choices is ignored unless it names one of them.
 - Time that's left over in a tick is dropped when a page is finished or turned, or fast-forward stops. So no one frame, however long, both finishes a page and turns it.
 - A space or a line break at the end of a line has no glyph, and takes no time.
-- Typing lingers once after a run of punctuation that ends a word, so not in "3.14". The marks are those that Unicode says end a sentence or a clause, an ellipsis and the long dashes. It doesn't linger at the end of a page. A linger follows the speed of the text after it, but a pause is the same at any speed.
+- Typing lingers once after a run of punctuation that ends a word, so not in "3.14". The marks are those that Unicode says end a sentence or a clause, an ellipsis and the long dashes, and the last of them decides for how long. It doesn't linger at the end of a page. A linger follows the speed of the text after it, but a pause is the same at any speed.
 - A word that's wider than the box starts a new line, and is split after a hyphen or a slash if it has one. The split is fixed before any of it appears.
-- A mark belongs to the word that it touches, so a line may break before the quote in `so—"no"` or `so »nein«`. One that French sets off by a space stays with its word. In Chinese or Japanese, a straight quote stays with both of its neighbors.
+- A mark belongs to the word that it touches, so a line may break before the quote in `so—"no"` or `so »nein«`. One that French sets off by a space stays with its word. Those that close are `!`, `?`, `:`, `;`, `»` and `›`, and a `«` after an apostrophe opens, as in `qu’« il`. In Chinese or Japanese, a straight quote stays with both of its neighbors.
 - A word touches a quote if only marks and no-break spaces are between them, and no long dash. An emoji counts as a word. The low quotes `„` and `‚` never close.
 - For the rule on curly quotes, a full-width mark, letter or digit counts as a Chinese or Japanese character, so `Tom。”“Ann` has two words. An emoji counts as neither that nor a mark. No word ends between two opening marks, as in `（“` or `“‘`.
 - Blank lines are dropped where text runs on to a new page.

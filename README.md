@@ -82,7 +82,7 @@ A `Passage` has an `id`, `parts`, and optionally a `speaker` and `choices`.
 
 `Script.new(passage, box, width_of)` wraps it. `width_of` is given each character (a grapheme) and its style, and returns a whole number in the same unit as the box's width. For fractions of a pixel, use a smaller unit. It fails with `BadWidth` if a width is negative or more than the box's. `script.pages()` shows the result, for a preview or a check of your translations.
 
-Lines break at spaces, after a long dash, and between Chinese or Japanese characters, where punctuation stays with its neighbor. Nothing is hyphenated or reordered for right-to-left scripts, and Thai needs zero-width spaces between its words. A no-break space keeps "Mr. Li" on one line, and stops the typing from lingering on its full stop.
+Lines break at spaces, after a long dash, and between Chinese or Japanese characters, where punctuation stays with its neighbor. Nothing is hyphenated or reordered for right-to-left scripts, and Thai needs zero-width spaces between its words. A no-break space keeps "Mr. Li" on one line, and stops the typing from lingering on its full stop. A closing mark that French sets off by a space, plain or no-break, is part of its word's punctuation, so `« Oui ! »` lingers once, after the `»`.
 
 After a Chinese or Japanese character, with only marks between, `”` and `’` close and `“` and `‘` open, whatever follows. A word ends after the closing quote and any marks that stay with it, or before the opening one. Elsewhere, a quote straight after a long dash or an emoji closes that word, as in the German `wollte—“`, unless a word touches its other side, as in `so—“no”`.
 

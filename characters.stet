@@ -9,7 +9,14 @@ pub type Kind = letter | space | line_break | page_break
 pub type Break = allowed | last_resort | avoided
 
 // A grapheme, such as a letter with its accents or a whole emoji. The offset is in bytes.
-pub data Character { text: Text, offset: Size, kind: Kind, break_before: Break }
+pub data Character {
+  text: Text,
+  offset: Size,
+  kind: Kind,
+  break_before: Break,
+  // Whether it's a space, plain or no-break, that French puts before a closing mark.
+  sets_off_mark: Bool,
+}
 
 // What the text so far ends with. Chinese and Japanese have no spaces to show which way a curly
 // quote faces, so that's fixed after one of their characters.
@@ -31,7 +38,7 @@ pub fn split(text: Str) -> List<Character> {
 
   var characters = List<Character>(), offset = 0, follows_space = false
   var last_letter: (Char, Size)? = none  // It's kept with the offset of its end.
-  var ending: Ending = :other
+  var ending: Ending = :other, is_in_gap = false, sets_off_mark = false
   for grapheme in unicode.graphemes(text) {
     invariant offset <= text.size and _rest.rest.bytes == text.bytes[offset..]
     invariant characters.flat_map(character => character.text.bytes) == text.bytes[..offset]
@@ -48,7 +55,16 @@ pub fn split(text: Str) -> List<Character> {
       :avoided
     }
 
-    characters.push(Character { text: grapheme, offset, kind, break_before })
+    // A run of spaces is only searched from its first, or a long one would be slow.
+    was_in_gap = replace(edit is_in_gap, is_any_space(first))
+    if not is_in_gap {
+      sets_off_mark = false
+    } else if not was_in_gap {
+      (_, after_gap) = unicode.split_prefix_where(text[offset..], is_any_space)
+      sets_off_mark = starts_with_closing_mark(after_gap)
+    }
+
+    characters.push(Character { text: grapheme, offset, kind, break_before, sets_off_mark })
     offset += grapheme.size
     follows_space = kind is :space
     if kind is :letter { last_letter = (first, offset) }
@@ -74,11 +90,15 @@ fn Ending.with_next(self, letter: Str, first: Char, break_before: Break) -> Endi
 
 // French puts a space between a word and some of its punctuation. The same marks may touch a word
 // on their other side, as in the German »Ja«, and then they belong to that one.
-fn break_at_space(before: Str, after: Str) -> Break {
+fn break_at_space(text_before: Str, text_after: Str) -> Break {
+  (before, _) = unicode.split_suffix_where(text_before, is_no_break_space)
+  (_, after) = unicode.split_prefix_where(text_after, is_no_break_space)
   opens = ["«", "‹"].any(mark => before.ends_with(mark)) and not ends_with_word(before)
-  closes = ["!", "?", ":", ";", "»", "›"].any(mark => after.starts_with(mark))
-    and not starts_with_word(after)
-  if opens or closes { :last_resort } else { :allowed }
+  if opens or starts_with_closing_mark(after) { :last_resort } else { :allowed }
+}
+
+fn starts_with_closing_mark(text: Str) -> Bool {
+  ["!", "?", ":", ";", "»", "›"].any(mark => text.starts_with(mark)) and not starts_with_word(text)
 }
 
 fn break_between(ending: Ending, before: Char, after: Char, text_after: Str) -> Break {
@@ -178,7 +198,11 @@ fn cannot_start_line(char: Char) -> Bool {
 }
 
 // The no-break spaces and the word joiner.
-fn is_glue(char: Char) -> Bool { char is '\u{a0}' | '\u{2007}' | '\u{202f}' | '\u{2060}' }
+fn is_glue(char: Char) -> Bool { is_no_break_space(char) or char == '\u{2060}' }
+
+fn is_no_break_space(char: Char) -> Bool { char is '\u{a0}' | '\u{2007}' | '\u{202f}' }
+
+fn is_any_space(char: Char) -> Bool { is_space(char) or is_no_break_space(char) }
 
 // The no-break spaces aren't here, since they're part of a word.
 fn is_space(char: Char) -> Bool {

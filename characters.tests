@@ -118,6 +118,7 @@ test "a no-break space or a word joiner holds even Japanese together" {
 test "French punctuation stays with its word, across a space" {
   for mark in "!?:;»›".chars { expect marked("a {mark}") == "a ~{mark}" }
   for mark in "«‹".chars { expect marked("{mark} a") == "{mark} ~a" }
+  expect marked("«\u{a0} a \u{a0}»") == "«\u{a0} ~a ~\u{a0}»"
 }
 
 test "a word may be split after each kind of hyphen, or a slash" {

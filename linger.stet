@@ -14,7 +14,8 @@ const clause_ends: List<Int> =
   unicode.property_ranges("Terminal_Punctuation") else panic("Unicode has that property")
 
 // Returns the linger that comes before each character. One comes where a word with punctuation
-// ends, so "3.14" has none, and "Wait...!" has one, after any closing quote.
+// ends, so "3.14" has none, and "Wait...!" has one, after any closing quote. A space that sets off
+// a mark, as in "Quoi... ?", doesn't interrupt the punctuation.
 //
 // A linger needs a glyph on each side of it, on the same page. One after a page's last glyph would
 // swallow a press, by "finishing" a page that already looked finished.
@@ -25,7 +26,8 @@ pub fn find(text: [Measured], slots: [Slot]) -> List<Linger?> {
   var owed: Linger? = none, unconfirmed: (Size, Linger)? = none
   for at, each in text {
     character = each.character
-    ends_word = character.kind is not :letter or character.break_before is :allowed
+    ends_word = not character.sets_off_mark
+      and (character.kind is not :letter or character.break_before is :allowed)
     if ends_word and owed.take() is some(linger) { unconfirmed = (at, linger) }
     if slots[at].place is not none and unconfirmed.take() is some((before, linger)) {
       lingers[before] = linger
@@ -33,7 +35,7 @@ pub fn find(text: [Measured], slots: [Slot]) -> List<Linger?> {
 
     if slots[at].ends_page {
       (owed, unconfirmed) = (none, none)
-    } else if slots[at].place is not none {
+    } else if slots[at].place is not none and not character.sets_off_mark {
       owed = owed_after(character.text, owed)
     }
   }

@@ -37,6 +37,18 @@ test "it lingers at the end of a line, but not of a page" {
   expect marked("雨。傘", 2, 1) == "雨。傘"
 }
 
+test "French punctuation lingers once, even if a narrow box splits it" {
+  expect marked("Oui. » Puis", 4, 3) == "Oui. »<s> Puis"
+  expect marked("Oui. \u{a0}» Puis") == "Oui. \u{a0}»<s> Puis"
+  expect marked("Oui. » Puis", 4, 1) == "Oui. » Puis"
+}
+
+test "a mark isn't set off by a line break, or if it touches the next word" {
+  expect marked("Oui.\n» Puis") == "Oui.<s>\n» Puis"
+  expect marked("Hi! :D ok") == "Hi!<s> :D ok"
+  expect marked("Mr.\u{a0}»Li« ok") == "Mr.\u{a0}»Li« ok"
+}
+
 test "it lingers on each mark that ends a sentence or a clause" {
   for mark in ".!?…‼⁉。．！？؟۔।॥".chars { expect marked("a{mark} b") == "a{mark}<s> b" }
   for mark in ",;:—、，；：،؛".chars { expect marked("a{mark} b") == "a{mark}<c> b" }

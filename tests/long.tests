@@ -11,7 +11,8 @@ test "a long run of marks or spaces is laid out in one pass" {
   set_time_limit(120s)
   text = " ".repeat(50_000)
     + each("", "雨")
-    + each("—\"", "« ", "a« ", " »", "\"", "—“", "😀“", "🇩🇪« ", "雨——”", ",“").repeat(50_000)
+    + each("—\"", "« ", "a« ", " »", "\"", "—“", "😀“", "🇩🇪« ", "雨——”", ",“", "\u{a0}", "\u{a0} ")
+      .repeat(50_000)
   pages = in_box(Passage { id: "marks", parts: [:text(text)] }, 40).pages()
   drawn = pages.map(page => dialogue.plain_text(page)).join("")
   expect drawn.replace(" ", "") == text.replace(" ", "")

@@ -276,6 +276,7 @@ table Space | text: Str {
   thin      | "\u{2009}"
   doubled   | "  "
   mixed     | "\u{a0} "
+  reversed  | " \u{a0}"
 }
 
 table French  | text: Str | is_set_off: Bool | linger: Int {
