@@ -219,9 +219,10 @@ fn is_emoji(char: Char) -> Bool {
   is_in(emoji, char) or char is '\u{fe0f}' | '\u{20e3}' | '\u{e007f}'
 }
 
-// The ranges list the first and last code point of each.
+// The ranges are in order, and each is listed by its first and last code point.
 pub fn is_in(ranges: [Int], char: Char) -> Bool {
-  ranges.chunks(2).any(range => range[0] <= Int(char) <= range[1])
+  at = ranges.partition_point(bound => bound < Int(char))
+  at % 2 == 1 or ranges.get(at) == Int(char)
 }
 
 // Chinese, Japanese and emoji are wide, apart from half-width Japanese. So is Korean, but that has
