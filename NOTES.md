@@ -1,8 +1,7 @@
 # Notes
 
 ## Open questions about the spec
-- **How much is seen if I left partway through a value?** Here it's as much as was shown, as with any text. With another value, fast-forward goes as many bytes into that, and stops before its last character at the latest. Running through the whole piece would skip text that I've never had, if the value is the same.
-- **Should a bookmark keep its place when a value has changed?** Here it doesn't, since the ticket only makes such passages the same for what has been seen. The passage starts from its top, as with any other change of words, and fast-forward runs through what had been read.
+- **Does `。` count as a Chinese character for the rule on curly quotes?** Here it does, as any full-width mark, letter or digit does. Otherwise a sentence that ends in a Latin name, as in `“我叫Tom。”“你好。”`, would still be missed.
 
 ## Rules that must always hold
 1. Every cue fires exactly once and in order, whether I read the text or skip it.
@@ -27,9 +26,9 @@
 - A space or a line break at the end of a line has no glyph, and takes no time.
 - Typing lingers once after a run of punctuation that ends a word, so not in "3.14". The marks are those that Unicode says end a sentence or a clause, an ellipsis and the long dashes, and the last of them decides for how long. It doesn't linger at the end of a page. A linger follows the speed of the text after it, but a pause is the same at any speed.
 - A word that's wider than the box starts a new line, and is split after a hyphen or a slash if it has one. The split is fixed before any of it appears.
-- A mark belongs to the word that it touches, so a line may break before the quote in `so—"no"` or `so »nein«`. One that French sets off by a space stays with its word. Those that close are `!`, `?`, `:`, `;`, `»` and `›`, and a `«` after an apostrophe opens, as in `qu’« il`. In Chinese or Japanese, a straight quote stays with both of its neighbors.
+- A mark belongs to the word that it touches, so a line may break before the quote in `so—"no"` or `so »nein«`. One that French sets off by a space stays with its word. Those that close are `!`, `?`, `:`, `;`, `»` and `›`, unless a word touches them that isn't Chinese, Japanese or an emoji. A `«` after an apostrophe opens, as in `qu’« il`. In Chinese or Japanese, a straight quote stays with both of its neighbors.
 - A word touches a quote if only marks and no-break spaces are between them, and no long dash. An emoji counts as a word. The low quotes `„` and `‚` never close.
-- For the rule on curly quotes, a full-width mark, letter or digit counts as a Chinese or Japanese character, so `Tom。”“Ann` has two words. An emoji counts as neither that nor a mark. No word ends between two opening marks, as in `（“` or `“‘`.
+- For the rule on curly quotes, an emoji is neither a Chinese character nor a mark. No word ends between two opening marks, as in `（“` or `“‘`.
 - Blank lines are dropped where text runs on to a new page.
 - A page break with no text before or after it makes no page, and the cues beside it fire on the nearest page. A form feed in the text is a page break.
 - A passage with no text has one empty page, which waits to be turned like any other.
@@ -42,8 +41,9 @@
 ### Text that's filled in
 - A new value isn't new text. A passage is unseen again if it has another number of filled-in pieces, or has one at another place among its words, even an empty one.
 - A piece is seen once all of one of its values has been in the box. An empty one is seen once the character after it has, or the last page is finished.
+- A value that was cut short is seen as far as it was shown, as any text is. With another value, fast-forward goes as many bytes into that, and stops before its last character at the latest.
 - The record has one entry for a passage, whatever is filled in, and holds none of the values.
-- A bookmark goes by the words as they're shown, values and all. So marking a piece doesn't lose its place.
+- A bookmark goes by the words as they're shown, values and all. So marking a piece doesn't lose its place, but if a value has changed, the passage starts from its top.
 
 ### Carrying on, from a bookmark or in a new box
 - The widths have changed if any of the passage's characters has another, even one on a page that has been turned. Those of other characters don't count.

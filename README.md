@@ -149,7 +149,7 @@ have 1500 coins.
 - The id, the speaker and the other words still have to be the same, with as many pieces at the same places. So marking a piece, or taking its mark away, makes the passage unseen. If you have no value, keep the piece, as `:filled("")`.
 - Fast-forward runs through any value of a piece that has been seen, so don't mark text that the player has to read.
 - The record has one entry for the passage, and none of the values.
-- A bookmark goes by the words as they were shown. Resume with the same values, or the passage starts from its top.
+- A bookmark goes by the words as they were shown. Resume with the same values, or the passage starts from its top. So save the values that the passage started with, since its own cues may change them, as when one gives the player coins.
 
 ## The reader
 
@@ -303,9 +303,9 @@ Fast-forward goes by the record of what's been seen, which `seen()` returns. The
 
 ## What's only tested
 
-Wrapping is compared with a plain model, and so are long games with generated passages, paces, calls, loads and changes of box.
+Wrapping is compared with a plain model, and so are long games with generated passages, paces, calls, loads and changes of box. Quotes and lingering are checked on speech that's written a word at a time, with English, German, French and Chinese punctuation.
 
-- Where a word begins, that lines and pages are filled, and where a word that's wider than the box is split.
+- Where a word begins, which word a quote belongs to, that lines and pages are filled, and where a word that's wider than the box is split.
 - Where one character ends and the next begins, which spaces get a glyph, and each glyph's style and width.
 - The timing of the typing: speeds, pauses, lingering, and that each cue falls due at its place in the text.
 - How much comes back after a load or a change, and so what's in the remainder: the rest of a word, the pauses that are skipped, and whether the page is finished. That the same box gives the same pages.
