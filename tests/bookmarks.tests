@@ -76,6 +76,29 @@ test "cues are told apart by their order, wherever a patch has moved them" {
   expect reader.take_cues() == [9]
 }
 
+test "after a patch that adds a cue, only the old passage leaves out the cue that was taken" {
+  passage = Passage<Look, Int> {
+    id: "test",
+    parts: [:text("Take this"), :cue(1), :text(" and go on.")],
+  }
+
+  var reader = Reader<Look, Int>.new()
+  reader.start(in_box(passage, 30, 2))
+  reader.tick(300ms)
+  expect reader.take_cues() == [1]
+  saved = saved_place(reader)
+
+  patched = Passage { ..passage, parts: passage.parts + [:cue(2)] }
+  reader = Reader<Look, Int>.new()
+  expect resume(edit reader, saved, patched, 30) fails BadBookmark.different_cue_count
+  reader.start(in_box(patched, 30, 2))
+  expect reader.press() is :finished_page and reader.take_cues() == [1, 2]
+
+  reader = Reader<Look, Int>.new()
+  expect resume(edit reader, saved, passage, 30) is :at_bookmark
+  expect reader.press() is :finished_page and reader.take_cues() == []
+}
+
 test "a finished page stays finished if a patch has added a pause to it" {
   var reader = reading([:text("Hello")])
   _ = reader.press()
@@ -119,6 +142,24 @@ test "a place that can't be in the passage is refused" {
   expect reader == Reader<Look, Int>.new()
 }
 
+test "a page can't start where only spaces are left" {
+  passage = Passage<Look, Int> { id: "test", parts: [:text("Hi there   ")] }
+  var reader = Reader<Look, Int>.new()
+  reader.start(in_box(passage, 30, 2))
+  place = each(7, 8, 9)
+  saved = json.decode<Bookmark>(
+    json.encode(reader.bookmark())
+      .replace(`"page_start":0,"characters":0`, "\"page_start\":{place},\"characters\":{place}")
+  )
+  reader = Reader<Look, Int>.new()
+  if place == 7 {
+    expect resume(edit reader, saved, passage, 30) is :at_bookmark
+    expect reader.press() is :finished_page and shown(reader) == "e"
+  } else {
+    expect resume(edit reader, saved, passage, 30) fails BadBookmark.impossible_place
+  }
+}
+
 test "there's no bookmark between passages, or until a cue that's due has been taken" {
   expect Reader<Look, Int>.new().bookmark() fails NoBookmark.between_passages
   var reader = at_door(18)
@@ -150,6 +191,20 @@ test "resuming keeps the settings, a held button, the backlog and cues that are 
   expect reader.pace.per_character == 5ms and reader.auto_advance and reader.picked is none
   expect reader.set_button(true) is :ignored and reader.backlog.size == 1
   expect reader.take_cues() == [thunder, a_match, lamp]
+}
+
+test "a new reader that's told of a held button before it resumes doesn't take it for a press" {
+  passage = Passage<Look, Int> { id: "test", parts: [:text("Hello there")] }
+  var reader = Reader<Look, Int>.new()
+  reader.start(in_box(passage, 30, 2))
+  reader.tick(60ms)
+  saved = saved_place(reader)
+  reader = Reader<Look, Int>.new()
+  _ = reader.set_button(true)
+  expect resume(edit reader, saved, passage, 30) is :at_bookmark and shown(reader) == "Hello"
+  expect reader.set_button(true) is :ignored
+  _ = reader.set_button(false)
+  expect reader.set_button(true) is :finished_page
 }
 
 test "a bookmark makes nothing skippable, not even the pages before it" {

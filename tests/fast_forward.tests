@@ -156,3 +156,13 @@ test "it stops at choices, even ones that have been seen" {
   fast_forward(edit reader)
   expect shown(reader) == "third" and reader.phase is :before_choices
 }
+
+test "fast-forward runs through a passage with no text, even one that has never been played" {
+  var reader = Reader<Look, Int>.new()
+  reader.set_fast_forward(true)
+  reader.start(in_box(Passage { id: "scene", parts: [:cue(1), :pause(5s), :cue(2)] }, 30, 2))
+  reader.tick(0ms)
+  expect reader.take_cues() == [1, 2] and reader.phase is :page_finished and shown(reader) == ""
+  reader.tick(50ms)
+  expect reader.phase is :idle and reader.is_fast_forwarding
+}

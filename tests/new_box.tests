@@ -97,6 +97,21 @@ test "a game may give the same box on every frame" {
   expect reader.press(0) == :picked(0)
 }
 
+test "typing stands still while the box keeps changing" {
+  var reader = Reader<Look, Int>.new()
+  reader.start(in_box(Passage { id: "test", parts: [:text("Hello there")] }, 30, 2))
+  for frame in 0..100 {
+    change_box(edit reader, if frame % 2 == 0 { 31 } else { 30 }, 2)
+    reader.tick(16ms)
+    expect shown(reader) == ""
+  }
+
+  reader.tick(13ms)
+  expect shown(reader) == ""
+  reader.tick(1ms)
+  expect shown(reader) == "H"
+}
+
 test "any other box or widths are a change, even if the lines stay the same" {
   (width, lines, each_width) = each((31, 2, 1), (30, 3, 1), (30, 2, 2))
   var reader = at_hello()
@@ -117,6 +132,15 @@ test "so is a new width for just one character, even one that's on a page that h
   reader.set_box(TextBox { width: 18, lines: 2 }, (text, _) => if text == wider { 2 } else { 1 })
   reader.tick(29ms)
   expect shown(reader) == "this"
+}
+
+test "a new width for just the last character is a change" {
+  var reader = Reader<Look, Int>.new()
+  reader.start(in_box(Passage { id: "test", parts: [:text("Hello there!")] }, 30, 2))
+  reader.tick(70ms)
+  expect shown(reader) == "He"
+  reader.set_box(TextBox { width: 30, lines: 2 }, (text, _) => if text == "!" { 2 } else { 1 })
+  expect shown(reader) == "Hello"
 }
 
 test "the new widths are used, with each character's style" {

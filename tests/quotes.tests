@@ -66,6 +66,11 @@ test "a Chinese word ends after a closing quote, or before an opening one" {
   expect typed("嗯……“再见”") == "嗯……<300>“再见”"
 }
 
+test "a full-width full stop counts as Chinese, even after a Latin name" {
+  expect pages("“我叫Tom。”“你好。”", 8) == ["“我叫", "Tom。”", "“你好。”"]
+  expect typed("“我叫Tom。”“你好。”") == "“我叫Tom。”<300>“你好。”"
+}
+
 test "typing lingers once after French punctuation, whatever spaces set it off" {
   space = each(" ", "\u{a0}", "\u{202f}")
   for speech in ["« Oui. »", "« Oui ! »", "Quoi... ?"] {
@@ -77,6 +82,19 @@ test "typing lingers once after French punctuation, whatever spaces set it off" 
 test "a German opening quote or a name isn't part of the punctuation before it" {
   expect typed("Er ging. »Nein« sagte sie") == "Er ging.<300> »Nein« sagte sie"
   expect typed("Mr.\u{a0}Li came") == "Mr.\u{a0}Li came"
+}
+
+test "a » between a space and an emoji is taken as French, but a low quote opens there" {
+  expect pages("Er ging. »😀«", 10) == ["Er ging. »", "😀«"]
+  expect typed("Er ging. »😀«") == "Er ging. »<300>😀«"
+  expect pages("Er ging. „😀“", 10) == ["Er ging.", "„😀“"]
+  expect typed("Er ging. „😀“") == "Er ging.<300> „😀“"
+}
+
+test "some marks that translations use don't linger, and a line may begin with some" {
+  for mark in ["⋯⋯", "‥‥", "・・・", "──", "♪"] { expect typed("嗯{mark}好") == "嗯{mark}好" }
+  for mark in ["⋯⋯", "──", "♪"] { expect pages("ありがとう{mark}", 10) == ["ありがとう", mark] }
+  expect typed("ありがとう♪") == "ありがとう♪"
 }
 
 // What follows writes speech a word at a time, in each language's way. So it knows which word each
