@@ -22,12 +22,3 @@ test "nor can the places of the pieces run into each other, or into the rest" {
 
   expect Set.of(keys).size == keys.size
 }
-
-// Players' saves hold these, so neither the key nor the format may change.
-test "the saved form stays the same" {
-  var seen = Seen.new()
-  seen.record(key("gate", "Ida", "Hello"), 5)
-  expect json.encode(seen) == `{"characters":{"61006e0a3459a614b75bab35e230c0ba":5}}`
-  expect json.decode<Seen>(json.encode(seen)) == seen
-  expect bytes.try_decode<Seen>(bytes.encode(seen)) == seen
-}

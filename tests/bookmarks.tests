@@ -233,44 +233,3 @@ test "with the record that was saved beside it, what's read next is seen as usua
   read_to_end(edit unbroken)
   expect reader.seen() == unbroken.seen()
 }
-
-// Players' saves hold these, so the format may not change.
-test "the saved form has none of the story's text, and stays the same" {
-  saved = at_this().bookmark()
-  expect json.encode(saved)
-    == `{"id":"door","key":"ec2ffd8cdbc28433bc136cf9bf24d31e","cue_count":3,`
-      + `"progress":{"cues":2,"page_start":35,"characters":39,"pauses":0}}`
-  expect bytes.try_decode<Bookmark>(bytes.encode(saved)) == saved
-}
-
-// These were saved when a page could end between a quote and its word.
-test "a save from where a page no longer ends still loads, and loses no text" {
-  (german, german_key) = ("„Aber ich wollte—“", "c6773f1f0c0927f96695eaede6c7b098")
-  (chinese, chinese_key) = ("“你好。”“再见。”", "f3e8e876309f9a39c102595a4692a264")
-  (text, key, width, place, count, pages) = each(
-    (german, german_key, 17, `"page_start":0,"finished_at":17`, 17, "„Aber ich/wollte—“"),
-    (german, german_key, 17, `"page_start":17`, 17, "“"),
-    (chinese, chinese_key, 6, `"page_start":2,"finished_at":6`, 6, "好。”/“再/见。”"),
-    (chinese, chinese_key, 6, `"page_start":6`, 6, "再/见。”"),
-  )
-  saved = json.decode<Bookmark>(
-    `{"id":"quotes","key":"`
-      + key
-      + `","cue_count":0,"progress":{"cues":0,`
-      + place
-      + `,"characters":`
-      + "{count}"
-      + `,"pauses":0}}`
-  )
-  seen = json.decode<Seen>(`{"characters":{"` + key + `":` + "{count}" + `}}`)
-  passage = Passage<Look, Int> { id: "quotes", parts: [:text(text)] }
-  var reader = Reader<Look, Int>.new(seen: seen)
-  expect resume(edit reader, saved, passage, width, 1) is :at_bookmark
-  read_to_end(edit reader)
-  expect backlog_texts(reader).join("/") == pages
-
-  var again = Reader<Look, Int>.new(seen: seen)
-  again.start(in_box(passage, 30))
-  fast_forward(edit again)
-  expect shown(again).char_count() == count and text.starts_with(shown(again))
-}

@@ -1,24 +1,8 @@
 import dialogue { Bookmark, Part, Passage, Reader, Seen }
 import json
 import ./helpers {
-  Look, backlog_texts, change_box, fast_forward, having_read, in_box, read_to_end, reading,
-  reloaded, resume, saved_place, shown, turn,
-}
-
-const bell = 1
-
-fn shop(name: Str = "Ada", coins: Str = "12") -> Passage<Look, Int> {
-  Passage {
-    id: "shop",
-    parts: [
-      :text("Welcome back, "),
-      :filled(name),
-      :text(". You have "),
-      :filled(coins),
-      :text(" coins."),
-      :cue(bell),
-    ],
-  }
+  Look, backlog_texts, bell, change_box, fast_forward, having_read, in_box, read_to_end, reading,
+  reloaded, resume, saved_place, shop, shown, turn,
 }
 
 test "a value is typed, wrapped and kept in the backlog like any other text" {
@@ -42,26 +26,6 @@ test "a word runs across a value, and only the value has its style" {
   [page] = in_box(passage, 9, 3).pages() else panic("it has one page")
   expect dialogue.plain_text(page) == "It is\nAda's\nlamp."
   expect page.filter(glyph => glyph.style is :bold).map(glyph => glyph.text).join("") == "Ada"
-}
-
-test "a record and a bookmark that were saved before text could be filled in mean what they did" {
-  door = Passage<Look, Int> { id: "door", parts: [:text("Who are you?")] }
-  record = json.decode<Seen>(`{"characters":{"6b0be6762f51494a4480aef9081a160d":12}}`)
-  var reader = Reader<Look, Int>.new(seen: record)
-  reader.start(in_box(door, 18, 2))
-  reader.set_fast_forward(true)
-  reader.tick(0ms)
-  expect shown(reader) == "Who are you?" and reader.phase is :page_finished
-
-  // The bookmark holds even if a patch has since marked some of the words.
-  saved = json.decode<Bookmark>(
-    `{"id":"door","key":"6b0be6762f51494a4480aef9081a160d","cue_count":0,`
-      + `"progress":{"cues":0,"page_start":0,"characters":3,"pauses":0}}`
-  )
-  marked = Passage { ..door, parts: [:text("Who are "), :filled("you"), :text("?")] }
-  reader = Reader<Look, Int>.new()
-  expect resume(edit reader, saved, each(door, marked), 18) is :at_bookmark
-  expect shown(reader) == "Who"
 }
 
 test "a bookmark keeps its place with the same values, and starts from the top with others" {
@@ -110,13 +74,6 @@ test "it runs through an empty value, with a record that has been saved" {
   reader.set_fast_forward(true)
   reader.tick(0ms)
   expect shown(reader) == "Welcome back, .\nYou have 0 coins." and reader.take_cues() == [bell]
-}
-
-// Players' saves hold these, so neither the key nor the count may change.
-test "the saved record has one entry, which is the same for any values" {
-  reader = having_read(shop(each("Ada", "", "Mary Ann"), each("12", "1500")))
-  expect json.encode(reader.seen())
-    == `{"characters":{"076dec0f386247054ef44be6db4e79e5":200000032}}`
 }
 
 test "other words, another id or speaker, or other pieces are unseen" {

@@ -78,6 +78,22 @@ pub fn at_this() -> Reader<Look, Int> {
   reader
 }
 
+pub const bell = 1
+
+pub fn shop(name: Str = "Ada", coins: Str = "12") -> Passage<Look, Int> {
+  Passage {
+    id: "shop",
+    parts: [
+      :text("Welcome back, "),
+      :filled(name),
+      :text(". You have "),
+      :filled(coins),
+      :text(" coins."),
+      :cue(bell),
+    ],
+  }
+}
+
 pub fn resume(
   edit reader: Reader<Look, Int>,
   saved: Bookmark,
