@@ -1,9 +1,8 @@
-import bytes
-import dialogue { BadBookmark, BadWidth, Bookmark, Busy, NoBookmark, Pace, Passage, Reader, Seen }
+import dialogue { BadBookmark, BadWidth, Bookmark, Busy, NoBookmark, Pace, Passage, Reader }
 import json
 import ./helpers {
-  Look, a_match, at_door, at_this, backlog_texts, change_box, door, fast_forward, in_box, lamp,
-  read_to_end, reading, resume, saved_place, shown, thunder, turn,
+  Look, a_match, at_door, at_this, backlog_texts, change_box, door, in_box, lamp, read_to_end,
+  reading, resume, saved_place, shown, started, thunder, turn,
 }
 
 fn resumed(saved: Bookmark, passage: Passage<Look, Int>, width: Size) -> Reader<Look, Int> {
@@ -82,8 +81,7 @@ test "after a patch that adds a cue, only the old passage leaves out the cue tha
     parts: [:text("Take this"), :cue(1), :text(" and go on.")],
   }
 
-  var reader = Reader<Look, Int>.new()
-  reader.start(in_box(passage, 30, 2))
+  var reader = started(passage, 30, 2)
   reader.tick(300ms)
   expect reader.take_cues() == [1]
   saved = saved_place(reader)
@@ -144,8 +142,7 @@ test "a place that can't be in the passage is refused" {
 
 test "a page can't start where only spaces are left" {
   passage = Passage<Look, Int> { id: "test", parts: [:text("Hi there   ")] }
-  var reader = Reader<Look, Int>.new()
-  reader.start(in_box(passage, 30, 2))
+  var reader = started(passage, 30, 2)
   place = each(7, 8, 9)
   saved = json.decode<Bookmark>(
     json.encode(reader.bookmark())
@@ -195,8 +192,7 @@ test "resuming keeps the settings, a held button, the backlog and cues that are 
 
 test "a new reader that's told of a held button before it resumes doesn't take it for a press" {
   passage = Passage<Look, Int> { id: "test", parts: [:text("Hello there")] }
-  var reader = Reader<Look, Int>.new()
-  reader.start(in_box(passage, 30, 2))
+  var reader = started(passage, 30, 2)
   reader.tick(60ms)
   saved = saved_place(reader)
   reader = Reader<Look, Int>.new()

@@ -1,5 +1,7 @@
 import dialogue { Pace, Part, Passage, Reader }
-import ./helpers { Look, backlog_texts, fast_forward, having_read, in_box, reloaded, shown }
+import ./helpers {
+  Look, backlog_texts, fast_forward, having_read, in_box, reloaded, shown, started,
+}
 
 fn story() -> Passage<Look, Int> {
   Passage {
@@ -48,8 +50,7 @@ test "a press that finishes or turns a seen page leaves it on" {
 }
 
 test "a press that shows unseen text stops it, so that the page waits to be read" {
-  var reader = Reader<Look, Int>.new()
-  reader.start(in_box(story()))
+  var reader = started(story())
   reader.tick(120ms)
   reader.close()
   reader.start(in_box(story()))
@@ -107,8 +108,7 @@ test "a word that changes in any kind of part makes the passage unseen" {
 }
 
 test "it stops at the very character, even in a box of another size" {
-  var reader = Reader<Look, Int>.new()
-  reader.start(in_box(story()))
+  var reader = started(story())
   reader.tick(120ms)
   reader = reloaded(reader)
   reader.start(in_box(story(), 40))
@@ -119,8 +119,7 @@ test "it stops at the very character, even in a box of another size" {
 }
 
 test "it leaves the pause and the cue that lead in to an unseen page" {
-  var reader = Reader<Look, Int>.new()
-  reader.start(in_box(story()))
+  var reader = started(story())
   _ = reader.press()
   reader = reloaded(reader)
   reader.start(in_box(story()))
@@ -132,8 +131,7 @@ test "it leaves the pause and the cue that lead in to an unseen page" {
 }
 
 test "holding it over new text neither hurries that nor turns the page" {
-  var reader = Reader<Look, Int>.new()
-  reader.start(in_box(story()))
+  var reader = started(story())
   for frame in 1..=100 {
     reader.set_fast_forward(true)
     reader.tick(30ms)
@@ -142,8 +140,7 @@ test "holding it over new text neither hurries that nor turns the page" {
 }
 
 test "the text of a closed passage is still unseen" {
-  var reader = Reader<Look, Int>.new()
-  reader.start(in_box(story()))
+  var reader = started(story())
   reader.close()
   reader.start(in_box(story()))
   expect not reader.can_fast_forward()

@@ -1,13 +1,11 @@
-import dialogue { Bookmark, Part, Passage, Reader, Seen }
-import json
+import dialogue { Part, Passage, Reader }
 import ./helpers {
   Look, backlog_texts, bell, change_box, fast_forward, having_read, in_box, read_to_end, reading,
-  reloaded, resume, saved_place, shop, shown, turn,
+  reloaded, resume, saved_place, shop, shown, started, turn,
 }
 
 test "a value is typed, wrapped and kept in the backlog like any other text" {
-  var reader = Reader<Look, Int>.new()
-  reader.start(in_box(shop(), 18, 2))
+  var reader = started(shop(), 18, 2)
   reader.tick(570ms)
   expect shown(reader) == "Welcome back, A" and not reader.can_fast_forward()
   expect reader.press() is :finished_page and reader.take_cues() == [bell]
@@ -29,8 +27,7 @@ test "a word runs across a value, and only the value has its style" {
 }
 
 test "a bookmark keeps its place with the same values, and starts from the top with others" {
-  var reader = Reader<Look, Int>.new()
-  reader.start(in_box(shop(), 18, 1))
+  var reader = started(shop(), 18, 1)
   _ = reader.press()
   turn(edit reader)
   reader.tick(300ms)
@@ -47,8 +44,7 @@ test "a bookmark keeps its place with the same values, and starts from the top w
 }
 
 fn after_shop() -> Reader<Look, Int> {
-  var reader = Reader<Look, Int>.new()
-  reader.start(in_box(shop(), 18, 2))
+  var reader = started(shop(), 18, 2)
   read_to_end(edit reader)
   _ = reader.take_cues()
   reader

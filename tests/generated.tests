@@ -2,7 +2,8 @@
 
 import dialogue { Glyph, Pace, Part, Passage, Reader, Script }
 import ./helpers {
-  Look, cells, change_box, fast_forward, in_box, reloaded, read_to_end, resume, saved_place,
+  Look, cells, change_box, fast_forward, in_box, read_to_end, reloaded, resume, saved_place,
+  started,
 }
 
 type Short = Int where 1 <= it <= 7
@@ -73,6 +74,14 @@ fn letters_so_far(reader: Reader<Look, Int>) -> Text {
   letters_of(reader.backlog.flat_map(page => page.glyphs) + reader.visible)
 }
 
+// Returns a new game that has fast-forwarded as far as it can, given all that a reader has shown.
+fn skimmed(passage: Passage<Look, Int>, earlier: Reader<Look, Int>) -> Reader<Look, Int> {
+  var again = reloaded(earlier)
+  again.start(in_box(passage, 7, 2))
+  fast_forward(edit again)
+  again
+}
+
 test "pages have every letter in order, side by side, and none is empty" (
   pieces: List<Piece>,
   width: Width,
@@ -107,10 +116,8 @@ test "a word that fits the box is on one line" (words: List<(Short, Short)>, wid
 }
 
 test "the frame rate doesn't change what's typed by when" (pieces: List<Piece>, frames: List<u8>) {
-  var smooth = Reader<Look, Int>.new(), jerky = Reader<Look, Int>.new()
-  script = in_box(story_of(pieces).passage, 12, 3)
-  smooth.start(script)
-  jerky.start(script)
+  passage = story_of(pieces).passage
+  var smooth = started(passage, 12, 3), jerky = started(passage, 12, 3)
   for frame in frames {
     for _ in 0..=frame { smooth.tick(1ms) }
     jerky.tick((Int(frame) + 1) * 1ms)
@@ -184,11 +191,7 @@ test "the rules hold however a passage is played and replayed" (
     expect heard + reader.take_cues() == story.cues
 
     // Fast-forward gets exactly as far as the player ever has.
-    var again = Reader<Look, Int>.new(seen: reader.seen())
-    again.start(in_box(story.passage, 7, 2))
-    again.set_fast_forward(true)
-    while again.is_fast_forwarding and again.phase is not :idle { again.tick(1s) }
-    expect letters_so_far(again).size == furthest
+    expect letters_so_far(skimmed(story.passage, reader)).size == furthest
   }
 }
 
@@ -226,9 +229,7 @@ fn Game.play_to_end(edit self, passage: Passage<Look, Int>) {
 }
 
 fn playing(passage: Passage<Look, Int>, width: Width, lines: Lines) -> Game {
-  var reader = Reader<Look, Int>.new()
-  reader.start(in_box(passage, width, lines))
-  Game { reader, box: (width, lines) }
+  Game { reader: started(passage, width, lines), box: (width, lines) }
 }
 
 test "however often the game is loaded or the box changed, each letter and cue comes once" (
@@ -254,11 +255,7 @@ test "however often the game is loaded or the box changed, each letter and cue c
     }
 
     // Fast-forward would get exactly as far as the player has.
-    var again = Reader<Look, Int>.new(seen: game.reader.seen())
-    again.start(in_box(story.passage, 7, 2))
-    again.set_fast_forward(true)
-    while again.is_fast_forwarding and again.phase is not :idle { again.tick(1s) }
-    expect letters_so_far(again).char_count() == furthest
+    expect letters_so_far(skimmed(story.passage, game.reader)).char_count() == furthest
   }
 
   game.play_to_end(story.passage)
@@ -413,10 +410,7 @@ test "a passage that was read across loads and changes of box can be skipped wit
   var game = playing(first, 9, 2)
   for move in moves { game.make(move, first) }
   game.play_to_end(first)
-  var again = reloaded(game.reader)
-  again.start(in_box(revalued(pieces, false), 7, 2))
-  fast_forward(edit again)
-  expect again.phase is :idle
+  expect skimmed(revalued(pieces, false), game.reader).phase is :idle
 }
 
 test "with other values, fast-forward gets through just the other words that were shown" (
@@ -425,13 +419,9 @@ test "with other values, fast-forward gets through just the other words that wer
 ) {
   // Only the values are bold.
   (first, second) = (revalued(pieces, true), revalued(pieces, false))
-  var reader = Reader<Look, Int>.new()
-  reader.start(in_box(first, showing.width, showing.lines))
+  var reader = started(first, showing.width, showing.lines)
   for action in showing.actions { act(edit reader, action) }
-  var again = reloaded(reader)
-  again.start(in_box(second, 7, 2))
-  fast_forward(edit again)
-  expect plain_letters(again) == plain_letters(reader)
+  expect plain_letters(skimmed(second, reader)) == plain_letters(reader)
 }
 
 fn revalued(pieces: [(Piece, Value)], is_first: Bool) -> Passage<Look, Int> {

@@ -9,11 +9,26 @@ pub fn in_box(passage: Passage<Look, Int>, width: Size = 10, lines: Size = 1) ->
   Script.new(passage, TextBox { width, lines }, cells)
 }
 
-// Returns a reader that has just started on these parts, with 10 characters to a page.
-pub fn reading(parts: List<Part<Look, Int>>, choices: List<Text> = []) -> Reader<Look, Int> {
-  var reader = Reader<Look, Int>.new()
-  reader.start(in_box(Passage { id: "test", parts, choices }))
+// Returns a reader that has just started on a passage, for a player who has seen this much.
+pub fn started(
+  passage: Passage<Look, Int>,
+  width: Size = 10,
+  lines: Size = 1,
+  seen: Seen = Seen.new(),
+) -> Reader<Look, Int> {
+  var reader = Reader<Look, Int>.new(seen: seen)
+  reader.start(in_box(passage, width, lines))
   reader
+}
+
+// Returns a reader that has just started on a passage with these parts.
+pub fn reading(
+  parts: List<Part<Look, Int>>,
+  choices: List<Text> = [],
+  width: Size = 10,
+  lines: Size = 1,
+) -> Reader<Look, Int> {
+  started(Passage { id: "test", parts, choices }, width, lines)
 }
 
 pub fn shown(reader: Reader<Look, Int>) -> Text { dialogue.plain_text(reader.visible) }
@@ -62,11 +77,7 @@ pub fn door(last_word: Str = "lamp") -> Passage<Look, Int> {
 }
 
 // Returns a reader that has just started on the door passage, in a box with two lines.
-pub fn at_door(width: Size) -> Reader<Look, Int> {
-  var reader = Reader<Look, Int>.new()
-  reader.start(in_box(door(), width, 2))
-  reader
-}
+pub fn at_door(width: Size) -> Reader<Look, Int> { started(door(), width, 2) }
 
 // Returns a reader that has typed "this" on the second page, and whose cues have been taken.
 pub fn at_this() -> Reader<Look, Int> {
@@ -115,8 +126,7 @@ pub fn reloaded(reader: Reader<Look, Int>) -> Reader<Look, Int> {
 }
 
 pub fn having_read(passage: Passage<Look, Int>) -> Reader<Look, Int> {
-  var reader = Reader<Look, Int>.new()
-  reader.start(in_box(passage))
+  var reader = started(passage)
   read_to_end(edit reader)
   reloaded(reader)
 }

@@ -4,7 +4,26 @@
 import dialogue { Part, Passage, Reader }
 import ./helpers {
   Look, backlog_texts, change_box, fast_forward, having_read, in_box, read_to_end, resume,
-  saved_place,
+  saved_place, started,
+}
+
+// Returns a passage that has that many pairs of parts.
+fn alternating(
+  count: Size,
+  first: Part<Look, Int>,
+  second: fn(Int) -> Part<Look, Int>,
+) -> Passage<Look, Int> {
+  var parts = List<Part<Look, Int>>()
+  for number in 0..count { parts.append([first, second(number)]) }
+  Passage { id: "long", parts }
+}
+
+fn with_cues(count: Size, text: Str) -> Passage<Look, Int> {
+  alternating(count, :text(text), number => :cue(number))
+}
+
+fn roll_call(count: Size, name: Str) -> Passage<Look, Int> {
+  alternating(count, :filled(name), _ => :text(", "))
 }
 
 test "a long run of marks or spaces is laid out in one pass" {
@@ -22,25 +41,14 @@ test "a very long passage keeps all of its letters and cues, and can then be ski
   set_time_limit(120s)
   count = 70_000
   text = each("to, ", "a", "a-", "雨")
-  parts = List<Part<Look, Int>>.filled_by(2 * count, at => if at % 2 == 0 {
-    :text(text)
-  } else {
-    :cue(at / 2)
-  })
-
-  script = in_box(Passage { id: "long", parts }, 40)
+  script = in_box(with_cues(count, text), 40)
   var reader = Reader<Look, Int>.new()
   for is_replay in [false, true] {
     reader.trim_backlog(0)
     reader.start(script)
     reader.set_fast_forward(true)
     expect reader.is_fast_forwarding == is_replay
-    if is_replay {
-      while reader.is_fast_forwarding and reader.phase is not :idle { reader.tick(1s) }
-    } else {
-      read_to_end(edit reader)
-    }
-
+    if is_replay { fast_forward(edit reader) } else { read_to_end(edit reader) }
     expect backlog_texts(reader).join("").replace(" ", "") == text.trim().repeat(count)
     expect reader.take_cues() == List.filled_by(count, at => at)
   }
@@ -50,15 +58,8 @@ test "a very long page comes back over many pages, after a change and a load" {
   set_time_limit(120s)
   count = 70_000
   text = each("to, ", "a")
-  parts = List<Part<Look, Int>>.filled_by(2 * count, at => if at % 2 == 0 {
-    :text(text)
-  } else {
-    :cue(at / 2)
-  })
-
-  passage = Passage<Look, Int> { id: "long", parts }
-  var reader = Reader<Look, Int>.new()
-  reader.start(in_box(passage, 40, count))
+  passage = with_cues(count, text)
+  var reader = started(passage, 40, count)
   _ = reader.press()
   change_box(edit reader, 30, 1)
   expect reader.take_cues().size == count
@@ -78,14 +79,4 @@ test "very many pieces, or one very long value, can be skipped with other values
   fast_forward(edit reader)
   expect reader.phase is :idle
   expect backlog_texts(reader).join("").replace(" ", "") == "{value},".repeat(count)
-}
-
-fn roll_call(count: Size, name: Str) -> Passage<Look, Int> {
-  parts = List<Part<Look, Int>>.filled_by(2 * count, at => if at % 2 == 0 {
-    :filled(name)
-  } else {
-    :text(", ")
-  })
-
-  Passage { id: "long", parts }
 }

@@ -5,7 +5,7 @@
 import dialogue { Busy, NoBookmark, Pace, Part, Passage, Phase, Press, Reader, Seen }
 import json
 import random { Rng }
-import ./helpers { Look, change_box, in_box, resume, saved_place, shown }
+import ./helpers { Look, change_box, in_box, resume, saved_place, shown, started }
 
 type Linger = no | clause | sentence
 
@@ -464,8 +464,7 @@ test "pauses are waited for as the model says, whenever the game is loaded or th
   }
 
   passage = Passage<Look, Int> { id: "pauses", parts }
-  var reader = Reader<Look, Int>.new(), model = Model { pace: Pace {} }
-  reader.start(in_box(passage, 10))
+  var reader = started(passage, 10), model = Model { pace: Pace {} }
   model.start(Story { passage, pages: [page] }, (10, 1))
   (moment, is_load) = (each(0..=54), each(false, true))
   for frame in 0..=60 {

@@ -75,12 +75,7 @@ test "between passages it does nothing" {
   expect reader == before
 }
 
-fn at_hello() -> Reader<Look, Int> {
-  passage = Passage<Look, Int> { id: "test", parts: [:text("Hello there")], choices: ["Yes", "No"] }
-  var reader = Reader<Look, Int>.new()
-  reader.start(in_box(passage, 30, 2))
-  reader
-}
+fn at_hello() -> Reader<Look, Int> { reading([:text("Hello there")], ["Yes", "No"], 30, 2) }
 
 test "a game may give the same box on every frame" {
   var reader = at_hello()
@@ -98,8 +93,7 @@ test "a game may give the same box on every frame" {
 }
 
 test "typing stands still while the box keeps changing" {
-  var reader = Reader<Look, Int>.new()
-  reader.start(in_box(Passage { id: "test", parts: [:text("Hello there")] }, 30, 2))
+  var reader = reading([:text("Hello there")], width: 30, lines: 2)
   for frame in 0..100 {
     change_box(edit reader, if frame % 2 == 0 { 31 } else { 30 }, 2)
     reader.tick(16ms)
@@ -135,8 +129,7 @@ test "so is a new width for just one character, even one that's on a page that h
 }
 
 test "a new width for just the last character is a change" {
-  var reader = Reader<Look, Int>.new()
-  reader.start(in_box(Passage { id: "test", parts: [:text("Hello there!")] }, 30, 2))
+  var reader = reading([:text("Hello there!")], width: 30, lines: 2)
   reader.tick(70ms)
   expect shown(reader) == "He"
   reader.set_box(TextBox { width: 30, lines: 2 }, (text, _) => if text == "!" { 2 } else { 1 })
@@ -180,8 +173,7 @@ test "a word ends where a line may break" {
     ("ab\ncd", 1, "ab"),
     ("ab\ncd", 2, "ab"),
   )
-  var reader = Reader<Look, Int>.new()
-  reader.start(in_box(Passage { id: "test", parts: [:text(text)] }, 12, 2))
+  var reader = reading([:text(text)], width: 12, lines: 2)
   reader.tick(30ms * typed)
   change_box(edit reader, 20, 2)
   expect shown(reader) == expected
@@ -224,8 +216,7 @@ test "a pause just after a word that came back whole is waited for in full" {
     :pause(700ms),
     :text(" came"),
   ]
-  var reader = Reader<Look, Int>.new()
-  reader.start(in_box(Passage { id: "test", parts }, 18, 2))
+  var reader = reading(parts, width: 18, lines: 2)
   reader.tick(170ms)
   expect shown(reader) == "No"
   change_box(edit reader, 30, 2)
@@ -256,8 +247,7 @@ test "another change remembers the remainder, on either side of the turn" {
 }
 
 test "a finished page stays finished, even if a pause has moved on to it" {
-  var reader = Reader<Look, Int>.new()
-  reader.start(in_box(Passage { id: "test", parts: [:text("ab\n"), :pause(9s), :text("  cd")] }))
+  var reader = reading([:text("ab\n"), :pause(9s), :text("  cd")])
   _ = reader.press()
   change_box(edit reader, 3, 1)
   expect shown(reader) == "ab" and reader.phase is :page_finished

@@ -2,7 +2,7 @@
 
 import dialogue { Passage, Reader }
 import unicode
-import ./helpers { Look, in_box }
+import ./helpers { Look, in_box, started }
 
 fn saying(text: Str) -> Passage<Look, Int> { Passage { id: "quotes", parts: [:text(text)] } }
 
@@ -15,8 +15,7 @@ fn pages(text: Str, width: Size, lines: Size = 1) -> List<Text> {
 
 // Types the text on one line, and returns it with the milliseconds of each linger, as in <300>.
 fn typed(text: Str) -> Text {
-  var reader = Reader<Look, Int>.new(), result = ""
-  reader.start(in_box(saying(text), max(80, 2 * text.size), 3))
+  var reader = started(saying(text), max(80, 2 * text.size), 3), result = ""
   while reader.phase is :typing {
     count = reader.visible.size
     var ticks = 0

@@ -6,6 +6,7 @@ import dialogue { Bookmark, Passage, Reader, Seen }
 import json
 import ./helpers {
   Look, at_this, backlog_texts, fast_forward, having_read, in_box, read_to_end, resume, shop, shown,
+  started,
 }
 
 test "a passage is recorded under the key of its id, speaker and words" {
@@ -16,8 +17,7 @@ test "a passage is recorded under the key of its id, speaker and words" {
     choices: ["Hi"],
   }
 
-  var reader = Reader<Look, Int>.new()
-  reader.start(in_box(passage, 9))
+  var reader = started(passage, 9)
   _ = reader.press()
   seen = reader.seen()
   expect json.encode(seen) == `{"characters":{"61006e0a3459a614b75bab35e230c0ba":5}}`
@@ -47,8 +47,7 @@ test "a saved bookmark has none of the story's text" {
 test "a record and a bookmark that were saved before text could be filled in mean what they did" {
   door = Passage<Look, Int> { id: "door", parts: [:text("Who are you?")] }
   record = json.decode<Seen>(`{"characters":{"6b0be6762f51494a4480aef9081a160d":12}}`)
-  var reader = Reader<Look, Int>.new(seen: record)
-  reader.start(in_box(door, 18, 2))
+  var reader = started(door, 18, 2, seen: record)
   reader.set_fast_forward(true)
   reader.tick(0ms)
   expect shown(reader) == "Who are you?" and reader.phase is :page_finished
@@ -90,8 +89,7 @@ test "a save from where a page no longer ends still loads, and loses no text" {
   read_to_end(edit reader)
   expect backlog_texts(reader).join("/") == pages
 
-  var again = Reader<Look, Int>.new(seen: seen)
-  again.start(in_box(passage, 30))
+  var again = started(passage, 30, seen: seen)
   fast_forward(edit again)
   expect shown(again).char_count() == count and text.starts_with(shown(again))
 }
