@@ -16,6 +16,12 @@ type Event = character(Text, Int, Linger) | wrapped(Int, Linger) | pause(Duratio
 // Where a character is, whatever is filled in: the index of its part, and its number in that.
 type Spot = (Int, Int)
 
+// Every value's last character has this number, which is more than any value's length.
+const end_of_value = 99
+
+// This comes after every part, even an empty one at the very end.
+const end_of_passage: Spot = (Int.max_value(), 0)
+
 const values: List<Text> = ["", "v", "v w", "v v w"]
 
 data Story { passage: Passage<Look, Int>, pages: List<List<Event>> }
@@ -86,9 +92,8 @@ fn spots_of(passage: Passage<Look, Int>) -> List<Spot> {
   for index, part in passage.parts {
     match part {
       :text(text) | :styled(_, text) => for number in 1..=text.size { spots.push((index, number)) }
-      // Every value ends at the same spot.
       :filled(value) | :styled_filled(_, value) => for number in 1..=value.size {
-        spots.push((index, if number == value.size { 99 } else { number }))
+        spots.push((index, if number == value.size { end_of_value } else { number }))
       }
       :page_break => spots.push((index, 1))
       else => {}
@@ -222,7 +227,12 @@ fn Model.reload(edit self, keeps_record: Bool, size: (Int, Int)) {
 }
 
 fn Model.record(edit self) {
-  reached: Spot = if @has_reached_end { (99, 0) } else { @spots().get(@most_shown - 1) else (0, 0) }
+  reached: Spot = if @has_reached_end {
+    end_of_passage
+  } else {
+    @spots().get(@most_shown - 1) else (0, 0)
+  }
+
   if @is_recorded and reached > @last_seen() { @seen[@id()] = reached }
 }
 
@@ -340,6 +350,25 @@ fn random_pace(edit rng: Rng) -> Pace {
 
 const answers: List<Text> = ["Yes", "No", "Why?"]
 
+// What a game may do next, and how often it does that.
+table Call         | weight: Size {
+  start            | 6
+  press            | 4
+  set_button       | 4
+  set_fast_forward | 2
+  set_auto_advance | 1
+  set_pace         | 1
+  trim_backlog     | 1
+  close            | 1
+  load_record      | 1
+  take_cues        | 4
+  set_box          | 4
+  load_bookmark    | 2
+  tick             | 15
+}
+
+const calls: List<Call> = Call.all.flat_map(call => List.filled(call.weight, call))
+
 fn call_both(edit reader: Reader<Look, Int>, edit model: Model, edit rng: Rng, seeds: [u64]) {
   highlighted = [none, some(-1), some(0), some(1), some(2)][rng.below(5)]
   is_on = rng.below(2) == 0
@@ -351,8 +380,8 @@ fn call_both(edit reader: Reader<Look, Int>, edit model: Model, edit rng: Rng, s
     (30 + rng.below(9), 1 + rng.below(2))
   }
 
-  match rng.below(46) {
-    0..=5 => {
+  match calls[rng.below(calls.size)] {
+    :start => {
       number = rng.below(seeds.size)
       var story = random_story("scene {number}", seeds[number], edit rng)
       if is_on { story.passage.choices = copy answers[rng.below(3)..] }
@@ -364,8 +393,8 @@ fn call_both(edit reader: Reader<Look, Int>, edit model: Model, edit rng: Rng, s
         expect reader.start(script) fails Busy {}
       }
     }
-    6..=9 => expect reader.press(highlighted) == model.press(highlighted)
-    10..=13 => {
+    :press => expect reader.press(highlighted) == model.press(highlighted)
+    :set_button => {
       expected: Press = if is_on and not model.is_down {
         model.press(highlighted)
       } else {
@@ -375,39 +404,39 @@ fn call_both(edit reader: Reader<Look, Int>, edit model: Model, edit rng: Rng, s
       model.is_down = is_on
       expect reader.set_button(is_on, highlighted) == expected
     }
-    14..=15 => {
+    :set_fast_forward => {
       reader.set_fast_forward(is_on)
       model.is_skipping = is_on
     }
-    16 => {
+    :set_auto_advance => {
       reader.set_auto_advance(is_on)
       model.is_auto = is_on
     }
-    17 => {
+    :set_pace => {
       model.pace = random_pace(edit rng)
       reader.set_pace(model.pace)
     }
-    18 => {
+    :trim_backlog => {
       keep = rng.below(4)
       reader.trim_backlog(keep)
       model.backlog = copy model.backlog.last_items(keep)
     }
-    19 => {
+    :close => {
       reader.close()
       model.close()
     }
-    20 if is_on => {
+    :load_record if is_on => {
       // The game is saved, perhaps partway through a passage, and loaded again.
       reader = Reader<Look, Int>.new(model.pace, json.decode<Seen>(json.encode(reader.seen())))
       model.close()
       model = Model { pace: model.pace, seen: model.seen }
     }
-    21..=24 => expect reader.take_cues() == replace(edit model.cues, [])
-    25..=28 => {
+    :take_cues => expect reader.take_cues() == replace(edit model.cues, [])
+    :set_box => {
       change_box(edit reader, width, lines)
       if (width, lines) != model.box_size { model.carry_on((width, lines)) }
     }
-    29..=30 => if model.passage is none {
+    :load_bookmark => if model.passage is none {
       expect reader.bookmark() fails NoBookmark.between_passages
     } else if not model.cues.is_empty() {
       expect reader.bookmark() fails NoBookmark.cue_not_taken
@@ -420,7 +449,8 @@ fn call_both(edit reader: Reader<Look, Int>, edit model: Model, edit rng: Rng, s
       expect resume(edit reader, saved, passage, width, lines) is :at_bookmark
       model.reload(keeps_record, (width, lines))
     }
-    else => {
+    // Half of the draws of :load_record only let time pass.
+    :tick | :load_record => {
       elapsed = random_time(edit rng)
       reader.tick(elapsed)
       model.tick(elapsed)
