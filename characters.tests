@@ -86,7 +86,7 @@ test "after Chinese, a curly quote faces one way whatever follows" {
   expect marked("Tom。”“Ann") == "Tom。”|“Ann"
 }
 
-test "only marks may come between the Chinese and such a quote" {
+test "the Chinese rule on curly quotes holds across marks, and across nothing else" {
   expect marked("雨a’s") == "雨|a’s"
   expect marked("雨 ’tis") == "雨 |’tis"
   expect marked("雨\n’tis") == "雨\n’tis"
@@ -94,7 +94,7 @@ test "only marks may come between the Chinese and such a quote" {
   expect marked("雨”\u{2060}a") == "雨”\u{2060}a"
 }
 
-test "a bracket or a straight quote beside such a quote keeps its own rule" {
+test "a bracket or a straight quote beside a Chinese curly quote keeps its own rule" {
   expect marked("雨（“a”）") == "雨|（“a”）"
   expect marked("雨”\"a\"") == "雨”\"a\""
   expect marked("雨——\"‘a") == "雨——|\"‘a"

@@ -14,24 +14,24 @@ fn marked(text: Str, width: Size = 80, lines: Size = 2) -> Text {
   result
 }
 
-test "it lingers after clauses and sentences" {
+test "typing lingers after clauses and sentences" {
   expect marked("Oh, you. Sit—now") == "Oh,<c> you.<s> Sit—<c>now"
   expect marked("So—\"no\"") == "So—<c>\"no\""
   expect marked("雨、だ。傘") == "雨、<c>だ。<s>傘"
 }
 
-test "it lingers once for a run of punctuation, after a closing quote" {
+test "typing lingers once for a run of punctuation, after a closing quote" {
   expect marked("\"Wait...!\" she said") == "\"Wait...!\"<s> she said"
   expect marked("「雨。」傘") == "「雨。」<s>傘"
 }
 
-test "it doesn't linger inside a number or a name" {
+test "typing doesn't linger inside a number or a name" {
   for text in ["3.14 or 1,000 at 9:30 on example.com today", "Mr.\u{a0}Li came"] {
     expect marked(text) == text
   }
 }
 
-test "it lingers at the end of a line, but not of a page" {
+test "typing lingers at the end of a line, but not of a page" {
   expect marked("One. Two. Six.  ", 4) == "One.<s> Two. Six.  "
   expect marked("One.\n\u{c}Two") == "One.\n\u{c}Two"
   expect marked("雨。傘", 2, 1) == "雨。傘"
@@ -49,25 +49,25 @@ test "a mark isn't set off by a line break, or if it touches the next word" {
   expect marked("Mr.\u{a0}»Li« ok") == "Mr.\u{a0}»Li« ok"
 }
 
-test "it lingers on each mark that ends a sentence or a clause" {
+test "typing lingers on each mark that ends a sentence or a clause" {
   for mark in ".!?…‼⁉。．！？؟۔।॥".chars { expect marked("a{mark} b") == "a{mark}<s> b" }
   for mark in ",;:—、，；：،؛".chars { expect marked("a{mark} b") == "a{mark}<c> b" }
   for mark in "-)\"%".chars { expect marked("a{mark} b") == "a{mark} b" }
 }
 
-test "it lingers on the rarer marks too" {
+test "typing lingers on rare, half-width and Armenian marks" {
   expect marked("何⁈だ――ﾊｲ｡ﾏﾀ､ﾈ") == "何⁈<s>だ――<c>ﾊｲ｡<s>ﾏﾀ､<c>ﾈ"
   expect marked("Այո։ Ոչ") == "Այո։<s> Ոչ"
 }
 
-test "it lingers on each mark that Unicode says ends a sentence or a clause" {
+test "typing lingers on each mark that Unicode says ends a sentence or a clause" {
   sentence_ends = all_with("Sentence_Terminal")
   expect all_with("Terminal_Punctuation").filter(mark => {
     marked("a{mark} b") != "a{mark}{if sentence_ends.has(mark) { "<s>" } else { "<c>" }} b"
   }) == []
 }
 
-test "it lingers in a full-width number, unless that has word joiners" {
+test "typing lingers in a full-width number, unless that has word joiners" {
   expect marked("１，０") == "１，<c>０"
   expect marked("１\u{2060}，\u{2060}０") == "１\u{2060}，\u{2060}０"
 }

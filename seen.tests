@@ -10,7 +10,7 @@ test "the parts of a key can't run into each other" {
     == 4
 }
 
-test "nor can the places of the pieces run into each other, or into the rest" {
+test "the places of the pieces in a key can't run into each other, or into the words" {
   keys = [
     entry_key("", "", Wording { text: "", places: [] }),
     entry_key("", "", Wording { text: "", places: [0] }),

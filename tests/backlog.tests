@@ -11,7 +11,7 @@ test "the backlog has the pages that have left the box, and none that's still to
   expect backlog_texts(reader) == ["first page"]
 }
 
-test "it keeps speakers, styles and choices" {
+test "the backlog keeps speakers, styles and choices" {
   var reader = reading([:text("Hello")])
   read_to_end(edit reader)
   reader.start(in_box(Passage {
@@ -28,7 +28,7 @@ test "it keeps speakers, styles and choices" {
   expect reader.backlog[2].glyphs.all(glyph => glyph.style is :bold)
 }
 
-test "it keeps the choice that was picked" {
+test "the backlog keeps the choice that was picked" {
   var reader = reading([:text("Which way?")], ["North", "East", "West"])
   (position, choice) = each((0, "North"), (1, "East"), (2, "West"))
   for _ in 0..2 { reader.tick(1s) }

@@ -36,7 +36,7 @@ test "choices that were open come back, and have to open again" {
   expect reader.press(0) == :picked(0) and reader.take_cues() == []
 }
 
-test "in a smaller box, they wait for the last page" {
+test "choices that were open wait for the last page, if the game is loaded in a smaller box" {
   var reader = resumed(at_open_choices(), door(), 18)
   expect shown(reader) == "Nobody comes here\nin a storm. Take" and reader.phase is :page_finished
   expect reader.choices().is_empty()
@@ -45,7 +45,7 @@ test "in a smaller box, they wait for the last page" {
   expect reader.choices() == ["Yes", "No"] and reader.take_cues() == []
 }
 
-test "other words or another speaker start from the top, still without those cues" {
+test "other words or another speaker start from the top, without the cues that were taken" {
   var reader = Reader<Look, Int>.new()
   patched = each(door("lantern"), Passage { ..door(), speaker: "Ida" })
   expect resume(edit reader, saved_place(at_this()), patched, 18) is :from_top
@@ -54,7 +54,7 @@ test "other words or another speaker start from the top, still without those cue
   expect reader.take_cues() == [lamp] and backlog_texts(reader)[0].starts_with("Nobody")
 }
 
-test "a save or a change before those cues are reached again still leaves them out" {
+test "taken cues stay out of a passage that began again, even after another save or box" {
   var reader = Reader<Look, Int>.new()
   _ = resume(edit reader, saved_place(at_this()), door("lantern"), 18)
   change_box(edit reader, 10, 2)
@@ -214,13 +214,13 @@ test "a bookmark makes nothing skippable, not even the pages before it" {
   expect not reader.can_fast_forward()
 }
 
-test "nor does it make a remainder seen that this player hasn't been shown" {
+test "a bookmark doesn't make a remainder seen that this player hasn't been shown" {
   var reader = resumed(at_open_choices(), door(), 18), honest = at_door(18)
   _ = honest.press()
   expect reader.seen() == honest.seen()
 }
 
-test "with the record that was saved beside it, what's read next is seen as usual" {
+test "what's read after a bookmark is seen as usual, if the record was saved beside it" {
   var reader = Reader<Look, Int>.new(seen: at_this().seen())
   _ = resume(edit reader, saved_place(at_this()), door(), 18)
   expect not reader.can_fast_forward()

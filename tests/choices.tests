@@ -43,7 +43,7 @@ test "a long frame can't both finish the page and open the choices" {
   expect reader.press(0) is :ignored
 }
 
-test "with no guard, the choices still wait for another frame" {
+test "with a choice guard of 0, the choices wait for another frame" {
   var reader = asking()
   reader.set_pace(Pace { choice_guard: 0s })
   expect reader.press(0) is :finished_page and reader.press(0) is :ignored

@@ -25,7 +25,7 @@ test "seen text goes by a page at a time, with all of its cues" {
   expect backlog_texts(reader) == ["first page", "second one", "third"]
 }
 
-test "the pace says how long each page stays" {
+test "the pace says how long fast-forward shows each page" {
   var reader = having_read(story())
   stay = each(5ms, 700ms)
   reader.set_pace(Pace { fast_forward_per_page: stay })
@@ -38,7 +38,7 @@ test "the pace says how long each page stays" {
   expect shown(reader) == ""
 }
 
-test "a press that finishes or turns a seen page leaves it on" {
+test "a press that finishes or turns a seen page leaves fast-forward on" {
   var reader = having_read(story())
   reader.set_pace(Pace { press_guard: 0s })
   reader.start(in_box(story()))
@@ -49,7 +49,7 @@ test "a press that finishes or turns a seen page leaves it on" {
   }
 }
 
-test "a press that shows unseen text stops it, so that the page waits to be read" {
+test "a press that shows unseen text stops fast-forward, so that the page waits to be read" {
   var reader = started(story())
   reader.tick(120ms)
   reader.close()
@@ -60,7 +60,7 @@ test "a press that shows unseen text stops it, so that the page waits to be read
   expect shown(reader) == "first page" and not reader.is_fast_forwarding
 }
 
-test "it goes on into a seen passage, and stops at any that's different" {
+test "fast-forward goes on into a seen passage, and stops at any that's different" {
   var reader = having_read(story())
   reader.set_fast_forward(true)
   reader.start(in_box(story()))
@@ -107,7 +107,7 @@ test "a word that changes in any kind of part makes the passage unseen" {
   expect not reader.can_fast_forward()
 }
 
-test "it stops at the very character, even in a box of another size" {
+test "fast-forward stops at the first unseen character, even in a box of another size" {
   var reader = started(story())
   reader.tick(120ms)
   reader = reloaded(reader)
@@ -118,7 +118,7 @@ test "it stops at the very character, even in a box of another size" {
   expect shown(reader) == "first"
 }
 
-test "it leaves the pause and the cue that lead in to an unseen page" {
+test "fast-forward leaves the pause and the cue that lead in to an unseen page" {
   var reader = started(story())
   _ = reader.press()
   reader = reloaded(reader)
@@ -130,7 +130,7 @@ test "it leaves the pause and the cue that lead in to an unseen page" {
     and reader.take_cues() == [1]
 }
 
-test "holding it over new text neither hurries that nor turns the page" {
+test "holding fast-forward over new text neither hurries that nor turns the page" {
   var reader = started(story())
   for frame in 1..=100 {
     reader.set_fast_forward(true)
@@ -146,7 +146,7 @@ test "the text of a closed passage is still unseen" {
   expect not reader.can_fast_forward()
 }
 
-test "it stops at choices, even ones that have been seen" {
+test "fast-forward stops at choices, even ones that have been seen" {
   asking = Passage { ..story(), choices: ["Yes"] }
   var reader = having_read(asking)
   reader.start(in_box(asking))

@@ -64,7 +64,7 @@ test "fast-forward runs through new values, and the record stays as it was" {
   expect reader.seen() == after_shop().seen()
 }
 
-test "it runs through an empty value, with a record that has been saved" {
+test "fast-forward runs through an empty value, with a record that has been saved" {
   var reader = reloaded(after_shop())
   reader.start(in_box(shop("", "0"), 18, 2))
   reader.set_fast_forward(true)
@@ -116,7 +116,7 @@ fn skippable(reader: Reader<Look, Int>, parts: List<Part<Look, Int>>) -> Text {
 
 fn greeting(name: Str) -> List<Part<Look, Int>> { [:text("Hi "), :filled(name), :text(", go")] }
 
-test "it stops at the same place among the other words" {
+test "fast-forward stops at the same place among the other words, whatever is filled in" {
   (typed, expected) = each((0, ""), (3, "Hi "), (6, "Hi NAME"), (7, "Hi NAME,"))
   var reader = reading(greeting("Ada"))
   reader.tick(30ms * typed)
@@ -124,7 +124,7 @@ test "it stops at the same place among the other words" {
   expect skippable(reader, greeting(name)) == expected.replace("NAME", name)
 }
 
-test "if a value was cut short, it goes as far into the next, but never to its end" {
+test "if a value was cut short, fast-forward goes as far into another, but never to its end" {
   var reader = reading(greeting("Barty"))
   reader.tick(210ms)
   expect shown(reader) == "Hi Bart"
@@ -140,7 +140,7 @@ test "an empty piece is seen once the character after it is" {
   expect skippable(reader, greeting("Ada")) == "Hi Ada,"
 }
 
-test "one at the very end is seen once the last page is finished, even if there's no other text" {
+test "an empty piece at the very end is seen once the last page is finished, even an empty page" {
   front = each("", "Hi")
   var reader = reading([:text(front), :pause(1s), :filled("")])
   reader.tick(60ms)

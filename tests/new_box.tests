@@ -46,7 +46,7 @@ test "a page that has been turned doesn't come back" {
     == ["Nobody comes here\nin a storm. Take", "this and light the lamp."]
 }
 
-test "nor does it when none of the next has appeared" {
+test "a page that has been turned doesn't come back, even if none of the next has appeared" {
   var reader = at_door(18)
   _ = reader.press()
   turn(edit reader)
@@ -67,7 +67,7 @@ test "a box that's too narrow is refused, and a cue that's waiting outlasts a ch
   expect reader.take_cues() == [thunder]
 }
 
-test "between passages it does nothing" {
+test "a change of box between passages does nothing" {
   var reader = at_door(18)
   reader.close()
   before = copy reader
@@ -119,7 +119,7 @@ test "any other box or widths are a change, even if the lines stay the same" {
   expect shown(reader) == "Hello "
 }
 
-test "so is a new width for just one character, even one that's on a page that has been turned" {
+test "a new width for just one character is a change, even on a page that has been turned" {
   wider = each("N", " ", "p")
   var reader = at_this()
   reader.tick(29ms)
@@ -236,7 +236,7 @@ test "the remainder skips its pauses, and takes none of its tick's time" {
   expect shown(reader) == "b c"
 }
 
-test "another change remembers the remainder, on either side of the turn" {
+test "a second change of box remembers the first one's remainder, on either side of the turn" {
   var reader = at_door(18)
   _ = reader.press()
   change_box(edit reader, 10, 2)
@@ -276,7 +276,7 @@ test "a passage with no text keeps its phase" {
   expect reader.phase == phase
 }
 
-test "the waits for a press and for automatic advance start afresh" {
+test "a change of box starts the waits for a press and for automatic advance afresh" {
   var reader = reading([:text("Hello")])
   reader.set_pace(Pace { auto_per_glyph: 0s })
   reader.set_auto_advance(true)
@@ -290,7 +290,7 @@ test "the waits for a press and for automatic advance start afresh" {
   expect reader.phase is :idle
 }
 
-test "open choices close again, and wait for a held button to come up" {
+test "a change of box closes open choices, which then wait for a held button to come up" {
   var reader = reading([:text("Tea?")], ["Yes"])
   _ = reader.press()
   reader.tick(400ms)

@@ -39,12 +39,12 @@ test "a quote straight after a long dash or an emoji closes that word" {
   expect typed("„Ich wollte—“ sagte er") == "„Ich wollte—“<120> sagte er"
 }
 
-test "it doesn't if a word touches its other side" {
+test "a quote after a long dash opens if a word touches its other side" {
   expect pages("so—“no”", 5, 2) == ["so—/“no”"]
   expect pages("so—’tis", 5, 2) == ["so—/’tis"]
 }
 
-test "so French needs a no-break space after a quote that opens there" {
+test "a French quote that opens straight after a long dash needs a no-break space after it" {
   expect pages("dit—«\u{a0}Oui\u{a0}»", 8) == ["dit—", "«\u{a0}Oui\u{a0}»"]
   expect pages("dit—« Oui »", 8) == ["dit—«", "Oui »"]
 }
@@ -201,7 +201,9 @@ test "each kind of quote stays with each kind of word, and the linger comes afte
 
 test "any two speeches wrap and linger as they were written" (first: Speech, second: Speech) {
   words = first.words() + second.words()
-  if words.any(word => word.text is "ja’«" | "ja’‹") { return }  // See the next test.
+
+  // These are read as the French qu’«, which has a test of its own.
+  if words.any(word => word.text is "ja’«" | "ja’‹") { return }
   expect_as_written(words)
 }
 

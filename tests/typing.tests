@@ -45,7 +45,7 @@ test "a press finishes the page, and fires that page's cues only" {
   expect shown(reader) == "a" and reader.take_cues() == [1, 2]
 }
 
-test "the next presses turn the page and end the passage" {
+test "presses finish and turn each page, and then end the passage" {
   var reader = reading([:text("first page second")])
   for page in ["first page", "second"] {
     expect reader.press() is :finished_page and shown(reader) == page
