@@ -1,6 +1,11 @@
 // Splits text into the characters that a reader sees, and finds where a line may break.
 
 import unicode
+import ./char_classes {
+  cannot_end_line, cannot_start_line, closes_in_cjk, is_any_space, is_dash_or_emoji, is_emoji,
+  is_glue, is_long_dash, is_mark, is_no_break_space, is_quote, is_space, is_word_char,
+  is_written_without_spaces, opens_in_cjk,
+}
 
 pub type Kind = letter | space | line_break | page_break
 
@@ -24,9 +29,6 @@ type Ending =
   | cjk         // A Chinese or Japanese character, and any marks after it.
   | cjk_closed  // The same, and last a closing quote with any marks that stay with it.
   | other
-
-const emoji: List<Int> =
-  unicode.property_ranges("Emoji_Presentation") else panic("Unicode has that property")
 
 pub fn split(text: Str) -> List<Character> {
   claim result.flat_map(character => character.text.bytes) == text.bytes
@@ -138,9 +140,6 @@ fn ends_at_curly_quote(text: Str) -> Bool {
   closes_in_cjk(next) or (opens_in_cjk(next) and not marks.chars.any(cannot_end_line))
 }
 
-fn opens_in_cjk(char: Char) -> Bool { char is '“' | '‘' }
-fn closes_in_cjk(char: Char) -> Bool { char is '”' | '’' }
-
 // Whether a word of any kind, even an emoji, comes after just marks and no-break spaces.
 fn touches_word(text: Str) -> Bool {
   (_, rest) = unicode.split_prefix_where(text, char => {
@@ -158,77 +157,6 @@ fn ends_with_word(text: Str) -> Bool {
   (front, marks) = unicode.split_suffix_where(text, is_mark)
   (_, word) = unicode.split_suffix_where(front, is_word_char)
   not word.is_empty() and not marks.starts_with("'") and not marks.starts_with("’")
-}
-
-// Punctuation that could be at either end of a word. A line may break at a dash, or at a Chinese or
-// Japanese mark, so a search for a word stops there.
-fn is_mark(char: Char) -> Bool {
-  unicode.is_punctuation_or_symbol(char)
-    and unicode.category(char) is not :dash_punctuation
-    and not is_written_without_spaces(char)
-}
-
-// The low quotes, as in „Ja“, aren't here, since they only ever open.
-fn is_quote(char: Char) -> Bool {
-  char is '"' | '\'' or unicode.category(char) is :initial_punctuation | :final_punctuation
-}
-
-fn is_word_char(char: Char) -> Bool {
-  unicode.is_letter(char)
-    or unicode.is_digit(char)
-    or unicode.category(char) is :nonspacing_mark | :spacing_mark
-}
-
-// In Chinese or Japanese, a straight quote may be opening or closing, so it stays with both of its
-// neighbors.
-fn cannot_end_line(char: Char) -> Bool {
-  is_glue(char)
-    or char is '"' | '\''
-    or unicode.category(char) is :open_punctuation | :initial_punctuation
-}
-
-// Japanese doesn't start a line with a small kana, or with a mark that lengthens or repeats a
-// sound.
-fn cannot_start_line(char: Char) -> Bool {
-  is_glue(char)
-    or unicode.category(char) is :close_punctuation | :final_punctuation | :other_punctuation
-      | :dash_punctuation
-    or "ぁぃぅぇぉっゃゅょゎァィゥェォッャュョヮヵヶーゝゞヽヾ々～".chars.any(each => each == char)
-    or char is 'ｧ'..='ｰ'
-}
-
-// The no-break spaces and the word joiner.
-fn is_glue(char: Char) -> Bool { is_no_break_space(char) or char == '\u{2060}' }
-
-fn is_no_break_space(char: Char) -> Bool { char is '\u{a0}' | '\u{2007}' | '\u{202f}' }
-
-fn is_any_space(char: Char) -> Bool { is_space(char) or is_no_break_space(char) }
-
-// The no-break spaces aren't here, since they're part of a word.
-fn is_space(char: Char) -> Bool {
-  char is ' ' | '\t' | '\u{1680}' | '\u{2000}'..='\u{2006}' | '\u{2008}'..='\u{200b}' | '\u{205f}'
-    | '\u{3000}'
-}
-
-pub fn is_long_dash(char: Char) -> Bool { char is '—' | '―' | '⸺' | '⸻' }
-
-fn is_dash_or_emoji(char: Char) -> Bool { is_long_dash(char) or is_emoji(char) }
-
-// The three that are named end an emoji that has several code points, as in ❤️ and 1️⃣.
-fn is_emoji(char: Char) -> Bool {
-  is_in(emoji, char) or char is '\u{fe0f}' | '\u{20e3}' | '\u{e007f}'
-}
-
-// The ranges are in order, and each is listed by its first and last code point.
-pub fn is_in(ranges: [Int], char: Char) -> Bool {
-  at = ranges.partition_point(bound => bound < Int(char))
-  at % 2 == 1 or ranges.get(at) == Int(char)
-}
-
-// Chinese, Japanese and emoji are wide, apart from half-width Japanese. So is Korean, but that has
-// spaces between its words.
-fn is_written_without_spaces(char: Char) -> Bool {
-  (unicode.char_width(char) == 2 and unicode.script(char) is not :hangul) or char is '｡'..='ﾟ'
 }
 
 fn kind_of(grapheme: Str) -> Kind {

@@ -1,7 +1,7 @@
 // Decides where typing lingers on punctuation.
 
 import unicode
-import ./characters { is_in, is_long_dash }
+import ./char_classes { is_in, is_long_dash }
 import ./wrap { Measured, Slot }
 
 pub type Linger = clause | sentence
