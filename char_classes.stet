@@ -7,10 +7,16 @@ const emoji: List<Int> =
 
 // Punctuation that could be at either end of a word. A line may break at a dash, or at a Chinese or
 // Japanese mark, so a search for a word stops there.
-pub fn is_mark(char: Char) -> Bool {
+pub fn is_edge_mark(char: Char) -> Bool {
   unicode.is_punctuation_or_symbol(char)
     and unicode.category(char) is not :dash_punctuation
     and not is_written_without_spaces(char)
+}
+
+// What may come between a quote and the word that it opens, as in “-ing or “「雨. Unlike an edge
+// mark, it may be a short dash, a full-width mark or a no-break space, but never an emoji.
+pub fn may_follow_opening_quote(char: Char) -> Bool {
+  is_glue(char) or (unicode.is_punctuation_or_symbol(char) and not is_dash_or_emoji(char))
 }
 
 // The low quotes, as in „Ja“, aren't here, since they only ever open.
@@ -43,7 +49,7 @@ pub fn cannot_start_line(char: Char) -> Bool {
 }
 
 // The no-break spaces and the word joiner.
-pub fn is_glue(char: Char) -> Bool { is_no_break_space(char) or char == '\u{2060}' }
+fn is_glue(char: Char) -> Bool { is_no_break_space(char) or char == '\u{2060}' }
 
 pub fn is_no_break_space(char: Char) -> Bool { char is '\u{a0}' | '\u{2007}' | '\u{202f}' }
 
@@ -54,6 +60,8 @@ pub fn is_space(char: Char) -> Bool {
   char is ' ' | '\t' | '\u{1680}' | '\u{2000}'..='\u{2006}' | '\u{2008}'..='\u{200b}' | '\u{205f}'
     | '\u{3000}'
 }
+
+pub fn is_hyphen_or_slash(char: Char) -> Bool { char is '-' | '\u{2010}' | '–' | '/' }
 
 pub fn is_long_dash(char: Char) -> Bool { char is '—' | '―' | '⸺' | '⸻' }
 
