@@ -7,6 +7,7 @@ pub module
 
 import ./bookmark
 import ./characters { Character }
+import ./measured
 import ./pace
 import ./passage { cues_from }
 import ./progress { Progress }
@@ -24,7 +25,7 @@ pub type Part<Style: Owned + Copy, Cue: Owned + Copy> = passage.Part<Style, Cue>
 pub type Passage<Style: Owned + Copy, Cue: Owned + Copy> = passage.Passage<Style, Cue>
 pub type Script<Style: Owned + Copy, Cue: Owned + Copy> = script.Script<Style, Cue>
 pub type Glyph<Style: Owned + Copy> = script.Glyph<Style>
-pub type BadWidth = script.BadWidth
+pub type BadWidth = measured.BadWidth
 pub type TextBox = wrap.TextBox
 pub type Pace = pace.Pace
 pub type Seen = seen.Seen
@@ -631,7 +632,7 @@ fn Reader.carry_on(
   }
 
   rest = Script.rest_of(passage, reached.page_start, reached.cues, box, width_of)
-  whole = reached.with_whole_word(characters.split(passage.words()))
+  whole = reached.with_whole_word(rest.text)
   (restored_steps, stays_finished) =
     (whole.restored_steps(rest.steps), whole.stays_finished(rest.steps))
   @restore(rest, restored_steps, stays_finished)

@@ -2,7 +2,8 @@
 
 import unicode
 import ./char_classes { is_in, is_long_dash }
-import ./wrap { Measured, Slot }
+import ./measured { Measured }
+import ./wrap { Slot }
 
 pub type Linger = clause | sentence
 

@@ -4,7 +4,7 @@ import ./wrap { TextBox }
 
 // Returns the text with <s> at each sentence's linger, and <c> at each clause's.
 fn marked(text: Str, width: Size = 80, lines: Size = 2) -> Text {
-  measured = characters.split(text).map(character => Measured { character, width: 1 })
+  measured = characters.split(text).map(character => Measured { character, width: 1, part: 0 })
   var result = ""
   for at, linger in find(measured, wrap.wrap(measured, TextBox { width, lines })) {
     if linger is some(kind) { result += "<{kind.name[..1]}>" }

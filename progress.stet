@@ -1,6 +1,7 @@
 // Carries the player's place in a passage from one layout of it to another.
 
 import ./characters { Character }
+import ./measured { Measured }
 import ./passage { cues_from }
 import ./script {
   Script, Step, Typed, characters_in, counts_agree, cues_in, draws_the_rest, glyphs_in,
@@ -85,13 +86,14 @@ pub fn Progress.is_possible_in(self, text: [Character]) -> Bool {
 }
 
 // A word that has begun to appear may move to another line in a new box, so it comes back whole.
-pub fn Progress.with_whole_word(self, text: [Character]) -> Progress {
-  last_drawn = text[@page_start..@characters].last_where(each => each.kind is not :space)
-  if last_drawn?.kind is not some(:letter) { return self }
+pub fn Progress.with_whole_word(self, text: [Measured]) -> Progress {
+  last_drawn = text[@page_start..@characters].last_where(each => each.character.kind is not :space)
+  if last_drawn?.character.kind is not some(:letter) { return self }
   var whole = self
   for at in @characters..text.size {
-    if text[at].kind is :line_break | :page_break or text[at].break_before is :allowed { break }
-    if text[at].kind is :letter { (whole.characters, whole.pauses) = (at + 1, 0) }
+    character = text[at].character
+    if character.kind is :line_break | :page_break or character.break_before is :allowed { break }
+    if character.kind is :letter { (whole.characters, whole.pauses) = (at + 1, 0) }
   }
 
   whole

@@ -2,10 +2,11 @@
 
 import ./characters { Character, is_white_space }
 import ./linger { Linger }
+import ./measured { BadWidth, Measured, follows_parts, measure, width_in }
 import ./passage { Part, Passage, Percent, Wait, cues_from, cues_of }
 import ./ruler { Ruler }
 import ./seen
-import ./wrap { Measured, Slot, TextBox }
+import ./wrap { Slot, TextBox }
 
 // A character to draw. Its left edge is at x, and the page's first line is 0.
 pub data Glyph<Style: Owned + Copy> { text: Text, style: Style?, x: Size, line: Size, width: Size }
@@ -27,10 +28,9 @@ pub type Script<Style: Owned + Copy, Cue: Owned + Copy> {
   pub readonly choices: List<Text>,
   // This is kept so that it can be wrapped again for another box.
   internal readonly passage: Passage<Style, Cue>,
-  // The box that it was wrapped for, and what `measure` returned.
+  // The box that it was wrapped for, and all of the passage's characters with their widths there.
   box: TextBox,
-  text: List<Measured>,
-  owners: List<Size>,
+  internal readonly text: List<Measured>,
   // Where the first page begins. The characters before it have steps, but no glyphs.
   internal readonly first_character: Size,
   // A bookmark's place holds for as long as this stays the same.
@@ -39,15 +39,6 @@ pub type Script<Style: Owned + Copy, Cue: Owned + Copy> {
   internal readonly seen_key: Text,
   internal readonly ruler: Ruler,
   internal readonly steps: List<Step<Style, Cue>>,
-}
-
-// A character's width was negative, or more than the box's, so no line could hold it.
-pub data BadWidth { character: Text, width: Int, box_width: Size }
-
-BadWidth is Shown {
-  fn text(self) -> Text {
-    "\"{@character}\" has a width of {@width}, which isn't from 0 to the box's {@box_width}"
-  }
 }
 
 // Wraps a passage into pages. width_of is given each character, and its style if it has one.
@@ -134,8 +125,8 @@ internal fn Script.rest_of(
   words = passage.words()
   split = characters.split(words)
   seen_ruler = ruler.of(passage.parts, split)
-  (text, owners) = measure(passage.parts, split, box.width, width_of)
-  steps = to_steps(passage.parts, text, owners, box, first_character, first_cue)
+  text = measure(passage.parts, split, box.width, width_of)
+  steps = to_steps(passage.parts, text, box, first_character, first_cue)
   Script {
     id: passage.id,
     speaker: passage.speaker,
@@ -143,7 +134,6 @@ internal fn Script.rest_of(
     passage,
     box,
     text,
-    owners,
     first_character,
     words_key: seen.key(passage.id, passage.speaker, words),
     seen_key: seen.entry_key(passage.id, passage.speaker, passage.wording()),
@@ -160,7 +150,6 @@ internal fn Script.empty() -> Script<Style, Cue> {
     passage: Passage { id: "", parts: [] },
     box: TextBox { width: 0, lines: 1 },
     text: [],
-    owners: [],
     first_character: 0,
     words_key: "",
     seen_key: "",
@@ -172,7 +161,7 @@ internal fn Script.empty() -> Script<Style, Cue> {
 // Whether it already has this box, and this width for each of its characters.
 internal fn Script.is_wrapped_for(self, box: TextBox, width_of: fn(Str, Style?) -> Int) -> Bool {
   box == @box and every at in 0..@text.size {
-    @text[at].width == width_in(@passage.parts[@owners[at]], @text[at].character, width_of)
+    @text[at].width == width_in(@passage.parts[@text[at].part], @text[at].character, width_of)
   }
 }
 
@@ -245,85 +234,14 @@ pub fn plain_text<Style: Owned + Copy>(glyphs: [Glyph<Style>]) -> Text {
   text
 }
 
-// Returns the characters with their widths, and for each one the index of the part that it begins
-// in. They come from the parts' joined text, since one may run across several parts.
-fn measure<Style: Owned + Copy, Cue: Owned + Copy>(
-  parts: [Part<Style, Cue>],
-  take split: List<Character>,
-  box_width: Size,
-  width_of: fn(Str, Style?) -> Int,
-) -> (List<Measured>, List<Size>) {
-  spec is_of_parts = (every character in old split {
-    character.offset < parts.sum(part => part.added_text().size)
-  }) and every i in 1..(old split).size { (old split)[i - 1].offset < (old split)[i].offset }
-
-  claim if succeeds {
-    result.0.map(each => each.character) == old split and result.1.size == result.0.size
-  }
-
-  claim if succeeds and is_of_parts { are_owners(result.1, parts) }
-  claim if succeeds {
-    every at in 0..result.0.size {
-      result.1[at] < parts.size
-        and result.0[at].width == width_in(parts[result.1[at]], result.0[at].character, width_of)
-    }
-  }
-
-  var size = 0, part_ends = List<Size>()
-  for at, part in parts {
-    invariant size == parts[..at].sum(each => each.added_text().size) and part_ends.size == at
-    invariant size == if at == 0 { 0 } else { part_ends[at - 1] }
-    invariant every i in 0..at {
-      part_ends[i] == parts[i].added_text().size + if i == 0 { 0 } else { part_ends[i - 1] }
-    }
-
-    invariant every i in 0..at {
-      every j in 0..i { part_ends[j] <= part_ends[i] }
-    }
-
-    size += part.added_text().size
-    part_ends.push(size)
-  }
-
-  var text = List<Measured>(), owners = List<Size>()
-  for at, character in take split {
-    invariant if at > 0 and owners[at - 1] > 0 {
-      part_ends[owners[at - 1] - 1] <= (old split)[at - 1].offset
-    }
-
-    owner = part_ends.partition_point(end => end <= character.offset)
-    width = width_in(parts[owner], character, width_of)
-    if not (0 <= width <= box_width) {
-      fail BadWidth { character: character.text, width, box_width }
-    }
-
-    text.push(Measured { character, width })
-    owners.push(owner)
-  }
-
-  (text, owners)
-}
-
-fn width_in<Style: Owned + Copy, Cue: Owned + Copy>(
-  part: Part<Style, Cue>,
-  character: Character,
-  width_of: fn(Str, Style?) -> Int,
-) -> Int {
-  match character.kind {
-    :letter | :space => width_of(character.text, part.style())
-    :line_break | :page_break => 0
-  }
-}
-
 fn to_steps<Style: Owned + Copy, Cue: Owned + Copy>(
   parts: [Part<Style, Cue>],
   text: [Measured],
-  owners: [Size],
   box: TextBox,
   first_character: Size,
   first_cue: Size,
 ) -> List<Step<Style, Cue>> {
-  spec is_measured = owners.size == text.size and are_owners(owners, parts) and every each in text {
+  spec is_measured = follows_parts(text, parts) and every each in text {
     (each.character.kind is not :letter) == is_white_space(each.character.text)
   }
 
@@ -349,7 +267,7 @@ fn to_steps<Style: Owned + Copy, Cue: Owned + Copy>(
     invariant characters_in(steps) == next and pages_end_beyond(steps, first_character)
     invariant has_no_overlap(steps) and leaves_room(steps, slots, next)
     invariant if is_measured {
-      (next == text.size or owners[next] >= index)
+      (next == text.size or text[next].part >= index)
         and types_out(steps, text[..next].map(each => each.character), first_character)
     }
 
@@ -360,12 +278,12 @@ fn to_steps<Style: Owned + Copy, Cue: Owned + Copy>(
         if next_cue >= first_cue { steps.push(:cue(cue)) }
         next_cue += 1
       }
-      else => while next < text.size and owners[next] == index {
+      else => while next < text.size and text[next].part == index {
         invariant 0 <= next <= text.size
         invariant identical(cues_in(steps), cues_from(parts[..index], first_cue))
         invariant characters_in(steps) == next and pages_end_beyond(steps, first_character)
         invariant has_no_overlap(steps) and leaves_room(steps, slots, next)
-        invariant if is_measured { next == text.size or owners[next] >= index }
+        invariant if is_measured { next == text.size or text[next].part >= index }
         invariant if is_measured {
           types_out(steps, text[..next].map(each => each.character), first_character)
         }
@@ -576,14 +494,4 @@ pub spec fn letters_in(text: [Character]) -> [Text] {
 
 pub spec fn letters_drawn<Style: Owned + Copy>(glyphs: [Glyph<Style>]) -> [Text] {
   glyphs.filter_map(glyph => if is_white_space(glyph.text) { none } else { some(glyph.text) })
-}
-
-// Whether these are the indexes of parts that have text, in order.
-spec fn are_owners<Style: Owned + Copy, Cue: Owned + Copy>(
-  owners: [Size],
-  parts: [Part<Style, Cue>],
-) -> Bool {
-  (every owner in owners {
-    owner < parts.size and parts[owner] is not (:speed(_) | :pause(_) | :cue(_))
-  }) and every i in 1..owners.size { owners[i - 1] <= owners[i] }
 }

@@ -1,11 +1,9 @@
 // Decides, before any of it is shown, on which page and line each character goes.
 
-import ./characters { Character }
+import ./measured { Measured }
 
 // The width is in whatever unit the characters are measured in, such as pixels or terminal cells.
 pub data TextBox { width: Size, lines: Size } where lines >= 1
-
-pub data Measured { character: Character, width: Size }
 
 // Where a character's left edge is on its page. Both count from 0.
 pub data Place { x: Size, line: Size }

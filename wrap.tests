@@ -5,7 +5,7 @@ import ./unicode_tables { all_with }
 // Returns the pages, with | between lines and # between pages.
 fn wrapped(text: Str, width: Size, lines: Size) -> Text {
   measured = characters.split(text)
-    .map(character => Measured { character, width: unicode.display_width(character.text) })
+    .map(character => Measured { character, width: unicode.display_width(character.text), part: 0 })
 
   var drawn = "", line = 0
   for at, slot in wrap(measured, TextBox { width, lines }) {
@@ -219,7 +219,7 @@ test "wrapping from the start of any page gives the same pages from there on" (
   lines: Lines,
 ) {
   text = characters.split(keys.map(key => key.text).join(""))
-    .map(character => Measured { character, width: cells(character.text) })
+    .map(character => Measured { character, width: cells(character.text), part: 0 })
 
   box = TextBox { width, lines }
   slots = wrap(text, box)
