@@ -3,7 +3,7 @@
 import bytes { Bytes }
 import json { Json }
 import ./characters
-import ./passage { Passage }
+import ./passage { Passage, count_cues }
 import ./progress { Progress }
 import ./seen
 
@@ -58,7 +58,7 @@ internal fn Bookmark.find_in<Style: Owned + Copy, Cue: Owned + Copy>(
   passage: Passage<Style, Cue>,
 ) -> (Progress, Resumed) fails BadBookmark {
   if @id != passage.id { fail :different_id }
-  if @cue_count != passage.cue_count() { fail :different_cue_count }
+  if @cue_count != count_cues(passage.parts) { fail :different_cue_count }
   if @progress.cues > @cue_count { fail :impossible_place }
   words = passage.words()
   if @key != seen.key(passage.id, passage.speaker, words) {

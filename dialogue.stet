@@ -9,7 +9,7 @@ import ./bookmark
 import ./characters { Character }
 import ./measured
 import ./pace
-import ./passage { cues_from }
+import ./passage { count_cues, cues_from }
 import ./progress { Progress }
 import ./ruler { Ruler }
 import ./script {
@@ -239,21 +239,21 @@ pub fn Reader.start(edit self, take script: Script<Style, Cue>) fails Busy {
 // Returns the player's place, for saving. Take the cues that are due and act on them first, since
 // those that have been taken never fire again.
 pub fn Reader.bookmark(self) -> Bookmark fails NoBookmark {
-  spec text = characters.split(@script.passage.words())
+  spec text = characters.split(@script.passage().words())
 
   claim fails == (@phase is :idle or not @due.is_empty())
   claim if succeeds { result.id == @script.id and result.key == @script.words_key }
 
   // It leaves just the cues that haven't been taken, and the letters that haven't left the box.
   claim if succeeds and @is_valid() and @script.is_laid_out(text) {
-    identical(cues_from(@script.passage.parts, result.progress.cues), @cues_to_come())
+    identical(cues_from(@script.parts, result.progress.cues), @cues_to_come())
       and result.progress.page_start <= text.size
       and letters_in(text[result.progress.page_start..]) == @letters_to_come()
   }
 
   if @phase is :idle { fail :between_passages }
   if not @due.is_empty() { fail :cue_not_taken }
-  Bookmark.new(@script.id, @script.words_key, @script.passage.cue_count(), @progress())
+  Bookmark.new(@script.id, @script.words_key, count_cues(@script.parts), @progress())
 }
 
 // Begins a passage at a bookmark, in any box, without the cues that had been taken.
@@ -269,7 +269,7 @@ pub fn Reader.resume(
 
   claim if fails { identical(self, old self) }
   claim if succeeds {
-    old @phase is :idle and saved.id == passage.id and saved.cue_count == passage.cue_count()
+    old @phase is :idle and saved.id == passage.id and saved.cue_count == count_cues(passage.parts)
   }
 
   claim if succeeds { (result is :at_bookmark) == is_same and @picked is none }
@@ -301,7 +301,7 @@ pub fn Reader.resume(
 // What had appeared of that page comes back at once. This does nothing between passages, or if the
 // passage already has this box and these widths.
 pub fn Reader.set_box(edit self, box: TextBox, width_of: fn(Str, Style?) -> Int) fails BadWidth {
-  spec passage = old @script.passage
+  spec passage = (old @script).passage()
   spec text = characters.split(passage.words())
   spec key = seen.entry_key(passage.id, passage.speaker, passage.wording())
   spec seen_ruler = ruler.of(passage.parts, text)
@@ -333,7 +333,7 @@ pub fn Reader.set_box(edit self, box: TextBox, width_of: fn(Str, Style?) -> Int)
 
   if @phase is :idle or @script.is_wrapped_for(box, width_of) { return }
   shown = @most_shown()
-  @carry_on(@script.passage, @progress(), box, width_of)
+  @carry_on(@script.passage(), @progress(), box, width_of)
   proof draws_the_rest(@script.steps, text, @script.first_character, 0)
   @shown_earlier = shown
 }
@@ -820,7 +820,7 @@ spec fn Reader.has_typed_since(self, before: Reader<Style, Cue>) -> Bool {
 
 // Whether it's on the first page of a new layout of this passage, and each wait has begun afresh.
 spec fn Reader.has_carried_on(self, passage: Passage<Style, Cue>, box: TextBox) -> Bool {
-  identical(@script.passage, passage)
+  identical(@script.passage(), passage)
     and @pages_turned() == 0
     and @waited == 0s
     and @phase is :typing | :page_finished | :before_choices
@@ -864,7 +864,7 @@ internal spec fn Reader.letters_to_come(self) -> [Text] {
 
 // Whether the reader has a layout of this passage, which has these characters.
 internal spec fn Reader.is_showing(self, passage: Passage<Style, Cue>, text: [Character]) -> Bool {
-  identical(@script.passage, passage) and @script.is_laid_out(text)
+  identical(@script.passage(), passage) and @script.is_laid_out(text)
 }
 
 internal spec fn Reader.has_box(self, box: TextBox, width_of: fn(Str, Style?) -> Int) -> Bool {

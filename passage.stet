@@ -53,10 +53,10 @@ internal fn Passage.wording(self) -> Wording {
   Wording { text, places }
 }
 
-internal fn Passage.cue_count(self) -> Size {
-  claim result == cues_of(@parts).size
+internal fn count_cues<Style: Owned + Copy, Cue: Owned + Copy>(parts: [Part<Style, Cue>]) -> Size {
+  claim result == cues_of(parts).size
 
-  @parts.count(part => part is :cue(_))
+  parts.count(part => part is :cue(_))
 }
 
 // The text that a part adds. A page break is a form feed, so that it also ends a word.

@@ -2,7 +2,7 @@
 
 import ./characters { Character }
 import ./measured { Measured }
-import ./passage { cues_from }
+import ./passage { count_cues, cues_from }
 import ./script {
   Script, Step, Typed, characters_in, counts_agree, cues_in, draws_the_rest, glyphs_in,
   last_page_begins, last_page_in, letters_drawn, letters_in,
@@ -35,11 +35,11 @@ pub fn of<Style: Owned + Copy, Cue: Owned + Copy>(
   restored_steps: Size,
   is_finished: Bool,
 ) -> Progress {
-  spec text = characters.split(script.passage.words())
+  spec text = characters.split(script.passage().words())
 
   // The passage's cues and letters from there on are just those that haven't been passed.
   claim if script.is_laid_out(text) {
-    identical(cues_from(script.passage.parts, result.cues), cues_in(script.steps[next_step..]))
+    identical(cues_from(script.parts, result.cues), cues_in(script.steps[next_step..]))
   }
 
   claim if script.is_laid_out(text) {
@@ -67,7 +67,7 @@ pub fn of<Style: Owned + Copy, Cue: Owned + Copy>(
   prove identical(cues_in(script.steps), cues_in(taken) + cues_in(script.steps[next_step..]))
 
   Progress {
-    cues: script.passage.cue_count() - script.steps[next_step..].count(step => step is :cue(_)),
+    cues: count_cues(script.parts) - script.steps[next_step..].count(step => step is :cue(_)),
     page_start: if last_turn is some(at) {
       count_characters(taken[..at])
     } else {

@@ -26,8 +26,8 @@ pub type Script<Style: Owned + Copy, Cue: Owned + Copy> {
   pub readonly id: Text,
   pub readonly speaker: Text,
   pub readonly choices: List<Text>,
-  // This is kept so that it can be wrapped again for another box.
-  internal readonly passage: Passage<Style, Cue>,
+  // With the three above, these make up its passage, so that it can be wrapped for another box.
+  internal readonly parts: List<Part<Style, Cue>>,
   // The box that it was wrapped for, and all of the passage's characters with their widths there.
   box: TextBox,
   internal readonly text: List<Measured>,
@@ -82,7 +82,7 @@ pub fn Script.new(
   }
 
   claim if succeeds {
-    identical(result.passage, passage)
+    identical(result.passage(), passage)
       and result.first_character == 0
       and result.is_laid_out(characters.split(passage.words()))
   }
@@ -101,7 +101,7 @@ internal fn Script.rest_of(
   width_of: fn(Str, Style?) -> Int,
 ) -> Script<Style, Cue> fails BadWidth {
   claim if succeeds {
-    identical(result.passage, passage)
+    identical(result.passage(), passage)
       and result.first_character == first_character
       and result.words_key == seen.key(passage.id, passage.speaker, passage.words())
       and result.seen_key == seen.entry_key(passage.id, passage.speaker, passage.wording())
@@ -131,7 +131,7 @@ internal fn Script.rest_of(
     id: passage.id,
     speaker: passage.speaker,
     choices: passage.choices,
-    passage,
+    parts: passage.parts,
     box,
     text,
     first_character,
@@ -147,7 +147,7 @@ internal fn Script.empty() -> Script<Style, Cue> {
     id: "",
     speaker: "",
     choices: [],
-    passage: Passage { id: "", parts: [] },
+    parts: [],
     box: TextBox { width: 0, lines: 1 },
     text: [],
     first_character: 0,
@@ -158,10 +158,15 @@ internal fn Script.empty() -> Script<Style, Cue> {
   }
 }
 
+// Returns a copy of the passage that it was made from.
+internal fn Script.passage(self) -> Passage<Style, Cue> {
+  Passage { id: @id, speaker: @speaker, parts: @parts, choices: @choices }
+}
+
 // Whether it already has this box, and this width for each of its characters.
 internal fn Script.is_wrapped_for(self, box: TextBox, width_of: fn(Str, Style?) -> Int) -> Bool {
   box == @box and every at in 0..@text.size {
-    @text[at].width == width_in(@passage.parts[@text[at].part], @text[at].character, width_of)
+    @text[at].width == width_in(@parts[@text[at].part], @text[at].character, width_of)
   }
 }
 
@@ -347,10 +352,7 @@ spec fn types_out<Style: Owned + Copy, Cue: Owned + Copy>(
 
 // Whether the steps are the rest of the script's own passage, which has these characters.
 internal spec fn Script.is_laid_out(self, text: [Character]) -> Bool {
-  @id == @passage.id
-    and @speaker == @passage.speaker
-    and @choices == @passage.choices
-    and identical(cues_in(@steps), cues_of(@passage.parts).last_items(cues_in(@steps).size))
+  identical(cues_in(@steps), cues_of(@parts).last_items(cues_in(@steps).size))
     and @first_character <= text.size
     and types_out(@steps, text, @first_character)
     and pages_end_beyond(@steps, @first_character)
