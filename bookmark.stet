@@ -3,16 +3,16 @@
 import bytes { Bytes }
 import json { Json }
 import ./characters
+import ./keys
 import ./passage { Passage, count_cues }
 import ./progress { Progress }
-import ./seen
 
 // It has only an id, a hash and counts, so it can be saved whatever the styles and cues are.
 pub type Bookmark {
   // The id of the passage to resume.
   pub readonly id: Text,
-  // The hash of its id, speaker and words. Those include the values that are filled in, since its
-  // place is a count of their characters too.
+  // The passage's words key. That covers the values that are filled in, since the place is a count
+  // of their characters too. Saves have this field's name.
   internal readonly key: Text,
   internal readonly cue_count: Size,
   internal readonly progress: Progress,
@@ -61,7 +61,7 @@ internal fn Bookmark.find_in<Style: Owned + Copy, Cue: Owned + Copy>(
   if @cue_count != count_cues(passage.parts) { fail :different_cue_count }
   if @progress.cues > @cue_count { fail :impossible_place }
   words = passage.words()
-  if @key != seen.key(passage.id, passage.speaker, words) {
+  if @key != keys.words_key(passage.id, passage.speaker, words) {
     return (progress.at_top(@progress.cues), :from_top)
   }
 

@@ -7,6 +7,7 @@ pub module
 
 import ./bookmark
 import ./characters { Character }
+import ./keys
 import ./measured
 import ./pace
 import ./passage { count_cues, cues_from }
@@ -265,7 +266,7 @@ pub fn Reader.resume(
   width_of: fn(Str, Style?) -> Int,
 ) -> Resumed fails Busy | BadBookmark | BadWidth {
   spec text = characters.split(passage.words())
-  spec is_same = saved.key == seen.key(passage.id, passage.speaker, passage.words())
+  spec is_same = saved.key == keys.words_key(passage.id, passage.speaker, passage.words())
 
   claim if fails { identical(self, old self) }
   claim if succeeds {
@@ -276,8 +277,8 @@ pub fn Reader.resume(
   claim if succeeds { @has_box(box, width_of) }
   claim if succeeds { @has_carried_on(passage, box) and @script.is_laid_out(text) }
   claim if succeeds {
-    @script.words_key == seen.key(passage.id, passage.speaker, passage.words())
-      and @script.seen_key == seen.entry_key(passage.id, passage.speaker, passage.wording())
+    @script.words_key == keys.words_key(passage.id, passage.speaker, passage.words())
+      and @script.seen_key == keys.seen_key(passage.id, passage.speaker, passage.wording())
       and identical(@script.ruler, ruler.of(passage.parts, text))
   }
 
@@ -303,7 +304,7 @@ pub fn Reader.resume(
 pub fn Reader.set_box(edit self, box: TextBox, width_of: fn(Str, Style?) -> Int) fails BadWidth {
   spec passage = (old @script).passage()
   spec text = characters.split(passage.words())
-  spec key = seen.entry_key(passage.id, passage.speaker, passage.wording())
+  spec key = keys.seen_key(passage.id, passage.speaker, passage.wording())
   spec seen_ruler = ruler.of(passage.parts, text)
   spec is_change = old @phase is not :idle and not (old self).has_box(box, width_of)
 
@@ -316,7 +317,7 @@ pub fn Reader.set_box(edit self, box: TextBox, width_of: fn(Str, Style?) -> Int)
       and @script.is_laid_out(text)
       and @script.seen_key == key
       and identical(@script.ruler, seen_ruler)
-      and @script.words_key == seen.key(passage.id, passage.speaker, passage.words())
+      and @script.words_key == keys.words_key(passage.id, passage.speaker, passage.words())
   }
 
   // No cue or letter is lost or repeated, and nothing that has been seen is forgotten.
@@ -612,8 +613,8 @@ fn Reader.carry_on(
   claim if fails { identical(self, old self) }
   claim if succeeds { @has_carried_on(passage, box) and @script.is_laid_out(text) }
   claim if succeeds {
-    @script.words_key == seen.key(passage.id, passage.speaker, passage.words())
-      and @script.seen_key == seen.entry_key(passage.id, passage.speaker, passage.wording())
+    @script.words_key == keys.words_key(passage.id, passage.speaker, passage.words())
+      and @script.seen_key == keys.seen_key(passage.id, passage.speaker, passage.wording())
       and identical(@script.ruler, ruler.of(passage.parts, text))
   }
 

@@ -1,7 +1,5 @@
 // What a developer writes: one speaker's turn, with all that happens while it's typed.
 
-import ./seen { Wording }
-
 pub type Wait = Duration where it >= 0s
 
 // A speed as a share of the player's own, so 50 is half as fast and 200 is twice as fast.
@@ -26,6 +24,9 @@ pub data Passage<Style: Owned + Copy, Cue: Owned + Copy> {
   // If there are any, they're offered with the last page, and picking one ends the passage.
   choices: List<Text> = [],
 }
+
+// The words that a passage has whatever is filled in, and the offset of each piece among them.
+pub data Wording { text: Text, places: List<Size> }
 
 // All of a passage's text, without its styles.
 internal fn Passage.words(self) -> Text {

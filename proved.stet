@@ -2,9 +2,9 @@
 
 import ./characters
 import ./dialogue { Glyph, Pace, Passage, Reader, Script, TextBox, Wait }
+import ./keys
 import ./passage { cues_of, other_words_in, places_in }
 import ./ruler { other_words_stay_unseen, others_shown }
-import ./seen
 import ./script { glyphs_in, letters_drawn, letters_in }
 
 // All that a game can do while a passage is being shown, apart from loading or changing the box.
@@ -231,7 +231,7 @@ pub fn pages_turned(
 
   claim if succeeds and reader.phase is :idle { letters_drawn(result) == letters_in(text) }
 
-  spec key = seen.key(passage.id, passage.speaker, passage.words())
+  spec key = keys.words_key(passage.id, passage.speaker, passage.words())
   var turned = List<Glyph<Int>>()
   reader.start(Script.new(passage, box, in_bytes))
   for move in moves {

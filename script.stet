@@ -1,11 +1,11 @@
 // Lays a passage out in advance, as a list of steps that only have to be played in order.
 
 import ./characters { Character, is_white_space }
+import ./keys
 import ./linger { Linger }
 import ./measured { BadWidth, Measured, follows_parts, measure, width_in }
 import ./passage { Part, Passage, Percent, Wait, cues_from, cues_of }
 import ./ruler { Ruler }
-import ./seen
 import ./wrap { Slot, TextBox }
 
 // A character to draw. Its left edge is at x, and the page's first line is 0.
@@ -56,8 +56,8 @@ pub fn Script.new(
   // Nothing else is in the keys, so new styles, cues or choices leave a passage seen, and so do new
   // values.
   claim if succeeds {
-    result.words_key == seen.key(passage.id, passage.speaker, passage.words())
-      and result.seen_key == seen.entry_key(passage.id, passage.speaker, passage.wording())
+    result.words_key == keys.words_key(passage.id, passage.speaker, passage.words())
+      and result.seen_key == keys.seen_key(passage.id, passage.speaker, passage.wording())
       and identical(result.ruler, ruler.of(passage.parts, characters.split(passage.words())))
   }
 
@@ -103,8 +103,8 @@ internal fn Script.rest_of(
   claim if succeeds {
     identical(result.passage(), passage)
       and result.first_character == first_character
-      and result.words_key == seen.key(passage.id, passage.speaker, passage.words())
-      and result.seen_key == seen.entry_key(passage.id, passage.speaker, passage.wording())
+      and result.words_key == keys.words_key(passage.id, passage.speaker, passage.words())
+      and result.seen_key == keys.seen_key(passage.id, passage.speaker, passage.wording())
       and identical(result.ruler, ruler.of(passage.parts, characters.split(passage.words())))
   }
 
@@ -122,8 +122,8 @@ internal fn Script.rest_of(
     every step in result.steps { stays_inside(step, box) }
   }
 
-  words = passage.words()
-  split = characters.split(words)
+  split = characters.split(passage.words())
+  (words_key, seen_key) = keys.of(passage)
   seen_ruler = ruler.of(passage.parts, split)
   text = measure(passage.parts, split, box.width, width_of)
   steps = to_steps(passage.parts, text, box, first_character, first_cue)
@@ -135,8 +135,8 @@ internal fn Script.rest_of(
     box,
     text,
     first_character,
-    words_key: seen.key(passage.id, passage.speaker, words),
-    seen_key: seen.entry_key(passage.id, passage.speaker, passage.wording()),
+    words_key,
+    seen_key,
     ruler: seen_ruler,
     steps,
   }

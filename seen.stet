@@ -1,9 +1,7 @@
 // Remembers how much of each passage the player has been shown.
 
 import bytes { Bytes }
-import codec
 import json { Json }
-import sha256
 
 // Save this with the game. It counts text and not pages, so it holds for any box or font.
 pub type Seen { characters: Map<Text, Size> = Map() }
@@ -11,33 +9,15 @@ pub type Seen { characters: Map<Text, Size> = Map() }
 pub Seen is Json, Bytes
 
 pub fn Seen.new() -> Seen {
-  claim every passage: Text { result.count(passage) == 0 }
+  claim every key: Text { result.count(key) == 0 }
 
   Seen {}
 }
 
-// The words that a passage has whatever is filled in, and the offset of each piece among them.
-pub data Wording { text: Text, places: List<Size> }
+// How much has been seen from the start of the passage with this seen key. ruler.stet says what's
+// counted.
+internal fn Seen.count(self, key: Str) -> Size { @characters.get(key) else 0 }
 
-// The words are part of the key, so a passage that has been rewritten is unseen. They're hashed so
-// that a save doesn't have to hold the whole story.
-internal fn key(id: Str, speaker: Str, text: Str) -> Text {
-  hash("{id.size}:{id}{speaker.size}:{speaker}{text}")
-}
-
-// The key of a passage's entry. What `key` hashes begins with a digit, so no passage that has a
-// piece filled in shares an entry with one that has none.
-internal fn entry_key(id: Str, speaker: Str, wording: Wording) -> Text {
-  if wording.places.is_empty() { return key(id, speaker, wording.text) }
-  places = wording.places.map(place => "{place}").join(",")
-  hash("@{places}:{id.size}:{id}{speaker.size}:{speaker}{wording.text}")
-}
-
-fn hash(text: Str) -> Text { codec.hex(sha256.sha256(text)[..16]) }
-
-// How much has been seen from the passage's start. ruler.stet says what's counted.
-internal fn Seen.count(self, passage: Str) -> Size { @characters.get(passage) else 0 }
-
-internal fn Seen.record(edit self, passage: Str, count: Size) {
-  if count > @count(passage) { @characters[passage] = count }
+internal fn Seen.record(edit self, key: Str, count: Size) {
+  if count > @count(key) { @characters[key] = count }
 }
