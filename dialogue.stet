@@ -274,14 +274,8 @@ pub fn Reader.resume(
   }
 
   claim if succeeds { (result is :at_bookmark) == is_same and @picked is none }
-  claim if succeeds { @has_box(box, width_of) }
-  claim if succeeds { @has_carried_on(passage, box) and @script.is_laid_out(text) }
-  claim if succeeds {
-    @script.words_key == keys.words_key(passage.id, passage.speaker, passage.words())
-      and @script.seen_key == keys.seen_key(passage.id, passage.speaker, passage.wording())
-      and identical(@script.ruler, ruler.of(passage.parts, text))
-  }
-
+  claim if succeeds { @is_showing(passage, text) and @script.has_keys_of(passage) }
+  claim if succeeds { @has_begun_afresh(box) and @has_box(box, width_of) }
   claim if succeeds {
     identical(@cues_to_come(), old @due + cues_from(passage.parts, saved.progress.cues))
   }
@@ -304,21 +298,13 @@ pub fn Reader.resume(
 pub fn Reader.set_box(edit self, box: TextBox, width_of: fn(Str, Style?) -> Int) fails BadWidth {
   spec passage = (old @script).passage()
   spec text = characters.split(passage.words())
-  spec key = keys.seen_key(passage.id, passage.speaker, passage.wording())
-  spec seen_ruler = ruler.of(passage.parts, text)
   spec is_change = old @phase is not :idle and not (old self).has_box(box, width_of)
 
   claim if fails or not is_change { identical(self, old self) }
   claim if not is_change { succeeds }
   claim identical(@backlog, old @backlog) and (if (old self).is_valid() { @picked == old @picked })
-  claim if succeeds and is_change {
-    @has_carried_on(passage, box)
-      and @has_box(box, width_of)
-      and @script.is_laid_out(text)
-      and @script.seen_key == key
-      and identical(@script.ruler, seen_ruler)
-      and @script.words_key == keys.words_key(passage.id, passage.speaker, passage.words())
-  }
+  claim if succeeds and is_change { @is_showing(passage, text) and @script.has_keys_of(passage) }
+  claim if succeeds and is_change { @has_begun_afresh(box) and @has_box(box, width_of) }
 
   // No cue or letter is lost or repeated, and nothing that has been seen is forgotten.
   claim if (old self).is_valid() and (old @script).is_laid_out(text) {
@@ -327,8 +313,8 @@ pub fn Reader.set_box(edit self, box: TextBox, width_of: fn(Str, Style?) -> Int)
   }
 
   claim if (old self).is_valid()
-      and old @script.seen_key == key
-      and identical(old @script.ruler, seen_ruler) {
+      and old @script.seen_key == @script.seen_key
+      and identical(old @script.ruler, @script.ruler) {
     @has_recorded_since(old self)
   }
 
@@ -611,14 +597,9 @@ fn Reader.carry_on(
   spec text = characters.split(passage.words())
 
   claim if fails { identical(self, old self) }
-  claim if succeeds { @has_carried_on(passage, box) and @script.is_laid_out(text) }
-  claim if succeeds {
-    @script.words_key == keys.words_key(passage.id, passage.speaker, passage.words())
-      and @script.seen_key == keys.seen_key(passage.id, passage.speaker, passage.wording())
-      and identical(@script.ruler, ruler.of(passage.parts, text))
-  }
-
-  claim if succeeds { @is_valid() and @picked is none and @has_box(box, width_of) }
+  claim if succeeds { @is_showing(passage, text) and @script.has_keys_of(passage) }
+  claim if succeeds { @has_begun_afresh(box) and @has_box(box, width_of) }
+  claim if succeeds { @is_valid() and @picked is none }
   claim if succeeds {
     @is_fast_forwarding == (old @is_fast_forwarding and @can_fast_forward())
   }
@@ -819,10 +800,10 @@ spec fn Reader.has_typed_since(self, before: Reader<Style, Cue>) -> Bool {
     })
 }
 
-// Whether it's on the first page of a new layout of this passage, and each wait has begun afresh.
-spec fn Reader.has_carried_on(self, passage: Passage<Style, Cue>, box: TextBox) -> Bool {
-  identical(@script.passage(), passage)
-    and @pages_turned() == 0
+// Whether it's on the first page of a layout that's inside this box, and each wait has begun
+// afresh.
+spec fn Reader.has_begun_afresh(self, box: TextBox) -> Bool {
+  @pages_turned() == 0
     and @waited == 0s
     and @phase is :typing | :page_finished | :before_choices
     and every step in @script.steps { stays_inside(step, box) }
@@ -865,7 +846,7 @@ internal spec fn Reader.letters_to_come(self) -> [Text] {
 
 // Whether the reader has a layout of this passage, which has these characters.
 internal spec fn Reader.is_showing(self, passage: Passage<Style, Cue>, text: [Character]) -> Bool {
-  identical(@script.passage(), passage) and @script.is_laid_out(text)
+  @script.is_layout_of(passage, text)
 }
 
 internal spec fn Reader.has_box(self, box: TextBox, width_of: fn(Str, Style?) -> Int) -> Bool {

@@ -47,48 +47,24 @@ pub fn Script.new(
   box: TextBox,
   width_of: fn(Str, Style?) -> Int,
 ) -> Script<Style, Cue> fails BadWidth {
+  spec text = characters.split(passage.words())
+
   claim if succeeds {
-    result.id == passage.id
-      and result.speaker == passage.speaker
-      and result.choices == passage.choices
+    result.is_layout_of(passage, text) and result.first_character == 0
   }
 
-  // Nothing else is in the keys, so new styles, cues or choices leave a passage seen, and so do new
-  // values.
+  claim if succeeds { result.has_keys_of(passage) }
   claim if succeeds {
-    result.words_key == keys.words_key(passage.id, passage.speaker, passage.words())
-      and result.seen_key == keys.seen_key(passage.id, passage.speaker, passage.wording())
-      and identical(result.ruler, ruler.of(passage.parts, characters.split(passage.words())))
+    result.is_wrapped_for(box, width_of) and has_tidy_pages(result.steps, box)
   }
 
   claim if succeeds { identical(cues_in(result.steps), cues_of(passage.parts)) }
-  claim if succeeds { pages_end_after_characters(result.steps) }
 
   // Each letter of the passage gets a glyph, once and in order.
-  claim if succeeds {
-    letters_drawn(glyphs_in(result.steps)) == letters_in(characters.split(passage.words()))
-  }
-
-  // Each character has one step, even if it isn't drawn. So a count of those that have been seen
-  // means the same text in any box.
-  claim if succeeds {
-    types_out(result.steps, characters.split(passage.words()), 0)
-  }
-
-  claim if succeeds { result.is_wrapped_for(box, width_of) }
-  claim if succeeds { has_no_overlap(result.steps) }
-  claim if succeeds {
-    every step in result.steps { stays_inside(step, box) }
-  }
-
-  claim if succeeds {
-    identical(result.passage(), passage)
-      and result.first_character == 0
-      and result.is_laid_out(characters.split(passage.words()))
-  }
+  claim if succeeds { letters_drawn(glyphs_in(result.steps)) == letters_in(text) }
 
   script = Script.rest_of(passage, 0, 0, box, width_of)
-  proof draws_the_rest(script.steps, characters.split(passage.words()), 0, 0)
+  proof draws_the_rest(script.steps, text, 0, 0)
   script
 }
 
@@ -101,25 +77,17 @@ internal fn Script.rest_of(
   width_of: fn(Str, Style?) -> Int,
 ) -> Script<Style, Cue> fails BadWidth {
   claim if succeeds {
-    identical(result.passage(), passage)
+    result.is_layout_of(passage, characters.split(passage.words()))
       and result.first_character == first_character
-      and result.words_key == keys.words_key(passage.id, passage.speaker, passage.words())
-      and result.seen_key == keys.seen_key(passage.id, passage.speaker, passage.wording())
-      and identical(result.ruler, ruler.of(passage.parts, characters.split(passage.words())))
+  }
+
+  claim if succeeds { result.has_keys_of(passage) }
+  claim if succeeds {
+    result.is_wrapped_for(box, width_of) and has_tidy_pages(result.steps, box)
   }
 
   claim if succeeds {
     identical(cues_in(result.steps), cues_from(passage.parts, first_cue))
-  }
-
-  claim if succeeds { result.is_wrapped_for(box, width_of) }
-  claim if succeeds { result.is_laid_out(characters.split(passage.words())) }
-  claim if succeeds {
-    pages_end_after_characters(result.steps) and has_no_overlap(result.steps)
-  }
-
-  claim if succeeds {
-    every step in result.steps { stays_inside(step, box) }
   }
 
   split = characters.split(passage.words())
@@ -257,10 +225,7 @@ fn to_steps<Style: Owned + Copy, Cue: Owned + Copy>(
   }
 
   claim pages_end_beyond(result, first_character)
-
-  claim has_no_overlap(result)
-  claim pages_end_after_characters(result)
-  claim every step in result { stays_inside(step, box) }
+  claim has_tidy_pages(result, box)
 
   slots = wrap.wrap(text, box, first_character)
   lingers = linger.find(text, slots)
@@ -334,7 +299,8 @@ spec fn typed_in<Style: Owned + Copy, Cue: Owned + Copy>(
 }
 
 // Whether the steps type just these characters. They draw none before the first, and from there on
-// leave none but white space undrawn.
+// leave none but white space undrawn. Each has one step, even if it isn't drawn, so a count of
+// those that have been seen means the same text in any box.
 spec fn types_out<Style: Owned + Copy, Cue: Owned + Copy>(
   steps: [Step<Style, Cue>],
   text: [Character],
@@ -356,6 +322,32 @@ internal spec fn Script.is_laid_out(self, text: [Character]) -> Bool {
     and @first_character <= text.size
     and types_out(@steps, text, @first_character)
     and pages_end_beyond(@steps, @first_character)
+}
+
+internal spec fn Script.is_layout_of(
+  self,
+  passage: Passage<Style, Cue>,
+  text: [Character],
+) -> Bool {
+  identical(@passage(), passage) and @is_laid_out(text)
+}
+
+// Whether its keys and its ruler are this passage's. Nothing else is in the keys, so new styles,
+// cues or choices leave a passage seen, and so do new values.
+internal spec fn Script.has_keys_of(self, passage: Passage<Style, Cue>) -> Bool {
+  @words_key == keys.words_key(passage.id, passage.speaker, passage.words())
+    and @seen_key == keys.seen_key(passage.id, passage.speaker, passage.wording())
+    and identical(@ruler, ruler.of(passage.parts, characters.split(passage.words())))
+}
+
+// Whether every glyph is inside the box and clear of the others, and pages end after characters.
+spec fn has_tidy_pages<Style: Owned + Copy, Cue: Owned + Copy>(
+  steps: [Step<Style, Cue>],
+  box: TextBox,
+) -> Bool {
+  (every step in steps { stays_inside(step, box) })
+    and has_no_overlap(steps)
+    and pages_end_after_characters(steps)
 }
 
 spec fn pages_end_beyond<Style: Owned + Copy, Cue: Owned + Copy>(
