@@ -232,7 +232,7 @@ pub fn Reader.start(edit self, take script: Script<Style, Cue>) fails Busy {
   }
 
   if @phase is not :idle { fail Busy {} }
-  @load(script)
+  @set_script(script)
   @shown_earlier = 0
   @enter(:typing)
 }
@@ -286,7 +286,7 @@ pub fn Reader.resume(
 
   if @phase is not :idle { fail Busy {} }
   (reached, resumed) = saved.find_in(passage)
-  @carry_on(passage, reached, box, width_of)
+  @rewrap_from(passage, reached, box, width_of)
   proof draws_the_rest(@script.steps, text, reached.page_start, 0)
   @shown_earlier = 0
   resumed
@@ -320,7 +320,7 @@ pub fn Reader.set_box(edit self, box: TextBox, width_of: fn(Str, Style?) -> Int)
 
   if @phase is :idle or @script.is_wrapped_for(box, width_of) { return }
   shown = @most_shown()
-  @carry_on(@script.passage(), @progress(), box, width_of)
+  @rewrap_from(@script.passage(), @progress(), box, width_of)
   proof draws_the_rest(@script.steps, text, @script.first_character, 0)
   @shown_earlier = shown
 }
@@ -576,7 +576,8 @@ pub fn Reader.speaker(self) -> Str { @script.speaker }
 // Returns the glyphs of one page as plain text, with a line break between their lines.
 pub fn plain_text<Style: Owned + Copy>(glyphs: [Glyph<Style>]) -> Text { script.plain_text(glyphs) }
 
-fn Reader.load(edit self, take script: Script<Style, Cue>) {
+// Takes a script from its first step, and works out how far fast-forward may go in it.
+fn Reader.set_script(edit self, take script: Script<Style, Cue>) {
   @seen_steps = script.seen_steps(script.ruler.characters_seen(@seen_before.count(script.seen_key)))
   (@characters_shown, @next_step, @restored_steps) = (0, 0, 0)
   (@script, @picked) = (script, none)
@@ -586,8 +587,9 @@ fn Reader.progress(self) -> Progress {
   progress.of(@script, @next_step, @restored_steps, is_finished: @phase is not :typing)
 }
 
-// Lays the rest of the passage out, and brings back what had appeared.
-fn Reader.carry_on(
+// What `resume` and `set_box` share. It wraps the passage from the page that had been reached, and
+// then brings back what had appeared of that.
+fn Reader.rewrap_from(
   edit self,
   passage: Passage<Style, Cue>,
   reached: Progress,
@@ -617,11 +619,16 @@ fn Reader.carry_on(
   whole = reached.with_whole_word(rest.text)
   (restored_steps, stays_finished) =
     (whole.restored_steps(rest.steps), whole.stays_finished(rest.steps))
-  @restore(rest, restored_steps, stays_finished)
+  @bring_back_page(rest, restored_steps, stays_finished)
 }
 
 // Begins a script with the steps on its first page that had already appeared.
-fn Reader.restore(edit self, take script: Script<Style, Cue>, steps: Size, stays_finished: Bool) {
+fn Reader.bring_back_page(
+  edit self,
+  take script: Script<Style, Cue>,
+  steps: Size,
+  stays_finished: Bool,
+) {
   claim identical(@script, old script) and @is_valid() and @picked is none
   claim @pages_turned() == 0 and @waited == 0s
   claim @phase is :typing | :page_finished | :before_choices
@@ -629,7 +636,7 @@ fn Reader.restore(edit self, take script: Script<Style, Cue>, steps: Size, stays
   claim identical(@cues_to_come(), old @due + cues_in(@script.steps))
   claim identical(@visible + glyphs_in(@script.steps[@next_step..]), glyphs_in(@script.steps))
 
-  @load(script)
+  @set_script(script)
   @restored_steps = steps
   @visible.clear()
   spec empty = self
@@ -855,7 +862,7 @@ internal spec fn Reader.has_box(self, box: TextBox, width_of: fn(Str, Style?) ->
 
 internal spec fn Reader.count_seen(self, key: Text) -> Int { @seen_before.count(key) }
 
-internal spec fn Reader.has_key(self, key: Text) -> Bool { @script.words_key == key }
+internal spec fn Reader.has_words_key(self, key: Text) -> Bool { @script.words_key == key }
 
 internal spec fn Reader.is_playing(self, script: Script<Style, Cue>) -> Bool {
   identical(@script, script)

@@ -214,7 +214,7 @@ pub fn cues_saved(passage: Passage<Int, Int>, box: TextBox, moves: [Move]) -> Li
 
 // However often the same passage is loaded or the box changed, the pages that have been turned and
 // what's still to come have each letter once and in order. This returns those pages' glyphs.
-pub fn pages_turned(
+pub fn glyphs_turned(
   edit reader: Reader<Int, Int>,
   passage: Passage<Int, Int>,
   box: TextBox,
@@ -237,7 +237,7 @@ pub fn pages_turned(
   for move in moves {
     invariant reader.is_valid()
     invariant reader.phase is :idle or reader.is_showing(passage, text)
-    invariant reader.phase is :idle or reader.has_key(key)
+    invariant reader.phase is :idle or reader.has_words_key(key)
     invariant letters_drawn(turned) + letters_drawn(reader.all_glyphs()) == letters_in(text)
 
     spec before = reader
