@@ -38,14 +38,19 @@ pub fn cannot_end_line(char: Char) -> Bool {
     or unicode.category(char) is :open_punctuation | :initial_punctuation
 }
 
-// Japanese doesn't start a line with a small kana, or with a mark that lengthens or repeats a
-// sound.
 pub fn cannot_start_line(char: Char) -> Bool {
   is_glue(char)
     or unicode.category(char) is :close_punctuation | :final_punctuation | :other_punctuation
       | :dash_punctuation
-    or "ぁぃぅぇぉっゃゅょゎァィゥェォッャュョヮヵヶーゝゞヽヾ々～".chars.any(each => each == char)
-    or char is 'ｧ'..='ｰ'
+    or continues_sound(char)
+}
+
+// Japanese doesn't start a line with a small kana, or with a mark that lengthens or repeats a
+// sound.
+fn continues_sound(char: Char) -> Bool {
+  char is 'ぁ' | 'ぃ' | 'ぅ' | 'ぇ' | 'ぉ' | 'っ' | 'ゃ' | 'ゅ' | 'ょ' | 'ゎ' | 'ァ' | 'ィ' | 'ゥ'
+    | 'ェ' | 'ォ' | 'ッ' | 'ャ' | 'ュ' | 'ョ' | 'ヮ' | 'ヵ' | 'ヶ' | 'ー' | 'ゝ' | 'ゞ' | 'ヽ'
+    | 'ヾ' | '々' | '～' | 'ｧ'..='ｰ'
 }
 
 // The no-break spaces and the word joiner.
