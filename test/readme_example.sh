@@ -1,11 +1,11 @@
 #!/bin/sh
-# Releases README.md's examples from a project of their own, and checks what they print. The
+# Releases README.md's examples, each from a project of its own, and checks what they print. The
 # package's own proofs can pass while a claim or a `must` line in it fails the release of each user.
 set -eu
 
 package=$PWD
-game=$(mktemp -d)
-trap 'rm -rf "$game"' EXIT
+games=$(mktemp -d)
+trap 'rm -rf "$games"' EXIT
 
 # Prints the block with this language and number.
 block() {
@@ -15,10 +15,10 @@ block() {
     $0 == fence && ++count == wanted { is_inside = 1 }' "$package/README.md"
 }
 
-cd "$game"
-stet new . tool empty
-stet add "$package" story/dialogue
 for example in 1 2 3; do
+  stet new "$games/example$example" tool empty
+  cd "$games/example$example"
+  stet add "$package" story/dialogue
   block stet $example > src/main.stet
   stet accept
   stet release
