@@ -1,4 +1,4 @@
-import dialogue { BadWidth, Pace, Part, Passage, Reader, TextBox }
+import dialogue { BadWidth, Pace, Part, Reader, TextBox }
 import ./helpers {
   Look, a_match, at_door, at_this, backlog_texts, change_box, door, in_box, lamp, reading, shown,
   thunder, turn,

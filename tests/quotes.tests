@@ -1,6 +1,6 @@
 // Checks where a quote goes and where typing lingers, from the player's side.
 
-import dialogue { Passage, Reader }
+import dialogue { Passage }
 import unicode
 import ./helpers { Look, in_box, started }
 

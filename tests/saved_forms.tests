@@ -5,7 +5,7 @@ import codec
 import dialogue { Bookmark, Passage, Reader, Seen }
 import json
 import ./helpers {
-  Look, at_this, backlog_texts, fast_forward, having_read, in_box, read_to_end, resume, shop, shown,
+  Look, at_this, backlog_texts, fast_forward, having_read, read_to_end, resume, shop, shown,
   started,
 }
 
